@@ -1,0 +1,18 @@
+# Notes
+
+## Open questions about the spec
+- **Should payloads be checked too?** The spec puts a length and a check at the start of a frame, and
+  mends only headers. So the check covers only the length, and a payload is delivered as it was heard.
+- **Should payloads be scrambled?** With no escaping, a payload that holds a long enough run of frames
+  looks like the wire itself to a listener that's hunting. The spec names no scrambler, so there's none.
+- **Are the frames before the lock wanted?** We took it that they aren't, since keeping them would take
+  a buffer for each candidate. The first frame delivered is the one whose header completes the chain.
+
+## Rules that must always hold
+1. My receiver locks only after the number of consecutive headers that I chose have checked out.
+2. It never repairs a header while it's still hunting.
+3. I get the same frames however I divide the bits among calls.
+4. Once it's locked, I get every payload as it was sent, in order, even if each header has a flipped bit.
+5. A header with two flipped bits is never taken for a frame of some other length.
+6. False headers, however many, never make it forget a real one that it's following.
+7. Nothing on the wire can crash it, hang it, or make it use more memory than it started with.

@@ -1,0 +1,2 @@
+# framelock
+A Stet package that finds frames in a raw bit stream by their headers' checksums.
