@@ -15,8 +15,10 @@ const polynomial: u32 = 0x1_1021
 // cyclic, a header that had slipped by a bit would pass for another one, or be mended into it.
 const mask: u32 = 0xb6ab_31e0
 
+type Place = Int where 0 <= it < width
+
 pub fn encode(size: u16) -> u32 {
-  claim decode(result) == size
+  claim size_field(result) == size and remainder(result ^ mask) == 0
 
   shifted = u32(size) << 16
   (shifted | u32(remainder(shifted))) ^ mask
@@ -24,7 +26,32 @@ pub fn encode(size: u16) -> u32 {
 
 // Returns the payload's size, if the window is exactly a header.
 pub fn decode(window: u32) -> u16? {
-  if remainder(window ^ mask) == 0 { size_field(window) } else { none }
+  claim if result is some(size) { window == encode(size) }
+
+  prove window == encode(size_field(window)) ^ u32(syndrome(window)) by bits
+  if syndrome(window) == 0 { size_field(window) } else { none }
+}
+
+// Returns the payload's size, if the window is a header with exactly one bit flipped.
+pub fn mend(window: u32) -> u16? {
+  place = try flipped_place(syndrome(window))
+  size_field(window ^ (u32(1) << place))
+}
+
+// The remainder of a window, which is 0 for a header.
+pub fn syndrome(window: u32) -> u16 { remainder(window ^ mask) }
+
+// Returns the place of the one bit that would leave this syndrome if it were flipped in a header.
+// The check is linear, so a flipped bit leaves the remainder that it would have by itself.
+fn flipped_place(damage: u16) -> Place? {
+  claim if result is some(place) { remainder(u32(1) << place) == damage }
+  claim if result is none { is_no_single_flip(damage) }
+
+  for place in 0..width {
+    if remainder(u32(1) << place) == damage { return place }
+  }
+
+  none
 }
 
 fn size_field(window: u32) -> u16 { u16((window ^ mask) >> 16) }
@@ -49,3 +76,68 @@ fn long_division(word: u32) -> u32 {
 
   rest
 }
+
+proof fn flips_leave_their_own_remainder(size: u16, flips: u32) {
+  claim syndrome(encode(size) ^ flips) == remainder(flips) by bits
+}
+
+pub proof fn every_header_checks_out(size: u16) { claim decode(encode(size)) == size }
+
+pub proof fn one_flipped_bit_is_mended(size: u16, place: Int) {
+  require 0 <= place < 32
+
+  spec flip = u32(1) << place
+
+  claim decode(encode(size) ^ flip) is none and mend(encode(size) ^ flip) == size
+
+  flips_leave_their_own_remainder(size, flip)
+  prove remainder(flip) != 0 by bits
+  if flipped_place(remainder(flip)) is some(found) {
+    prove if remainder(u32(1) << found) == remainder(flip) { found == place } by bits
+  }
+
+  prove encode(size) ^ flip ^ flip == encode(size) by bits
+}
+
+pub proof fn two_flipped_bits_are_refused(size: u16, first: Int, second: Int) {
+  require 0 <= first < second < 32
+
+  spec flips = (u32(1) << first) | (u32(1) << second)
+
+  claim is_refused(encode(size) ^ flips)
+
+  flips_leave_their_own_remainder(size, flips)
+  prove remainder(flips) != 0 and is_no_single_flip(remainder(flips)) by bits
+}
+
+// If a listener's clock loses or gains a few bits, it reads the next header too late or too early,
+// along with some bits of a neighboring payload.
+pub proof fn a_slipped_header_is_refused(size: u16, slip: Int, neighbor: u8) {
+  require 1 <= slip <= 6, neighbor >> slip == 0
+
+  spec late = (encode(size) <<% slip) | u32(neighbor)
+  spec early = (encode(size) >> slip) | (u32(neighbor) <<% (32 - slip))
+
+  claim is_refused(late) and is_refused(early)
+
+  prove syndrome(late) != 0 and is_no_single_flip(syndrome(late)) by bits
+  prove syndrome(early) != 0 and is_no_single_flip(syndrome(early)) by bits
+  other_damage_is_refused(late)
+  other_damage_is_refused(early)
+}
+
+proof fn other_damage_is_refused(window: u32) {
+  require syndrome(window) != 0 and is_no_single_flip(syndrome(window))
+
+  claim is_refused(window)
+
+  if flipped_place(syndrome(window)) is some(place) {
+    prove not is_no_single_flip(remainder(u32(1) << place)) by bits
+  }
+}
+
+spec fn is_no_single_flip(damage: u16) -> Bool {
+  every place in 0..32 { remainder(u32(1) << place) != damage }
+}
+
+spec fn is_refused(window: u32) -> Bool { decode(window) is none and mend(window) is none }
