@@ -15,7 +15,16 @@ const polynomial: u32 = 0x1_1021
 // cyclic, a header that had slipped by a bit would pass for another one, or be mended into it.
 const mask: u32 = 0xb6ab_31e0
 
+// What a bit adds to the syndrome once it has slid out of the window.
+const leaving_term = times_x(remainder(1 << 31))
+
+// The mask stays where it is as the bits slide past it, and this makes up for that.
+const mask_term = times_x(remainder(mask)) ^ remainder(mask)
+
 type Place = Int where 0 <= it < width
+
+// Returns how many bits there are from the end of one header to the end of the next.
+pub fn frame_bits(size: u16) -> u32 { 8 * u32(size) + width }
 
 pub fn encode(size: u16) -> u32 {
   claim size_field(result) == size and remainder(result ^ mask) == 0
@@ -40,6 +49,13 @@ pub fn mend(window: u32) -> u16? {
 
 // The remainder of a window, which is 0 for a header.
 pub fn syndrome(window: u32) -> u16 { remainder(window ^ mask) }
+
+// Returns a window's syndrome after it has slid by one bit, from its syndrome before.
+pub fn roll(before: u16, leaving: Bool, entering: Bool) -> u16 {
+  times_x(before) ^ u16(entering) ^ (u16(leaving) * leaving_term) ^ mask_term
+}
+
+fn times_x(term: u16) -> u16 { (term <<% 1) ^ ((term >> 15) * u16.wrap(polynomial)) }
 
 // Returns the place of the one bit that would leave this syndrome if it were flipped in a header.
 // The check is linear, so a flipped bit leaves the remainder that it would have by itself.
@@ -75,6 +91,11 @@ fn long_division(word: u32) -> u32 {
   }
 
   rest
+}
+
+pub proof fn rolling_keeps_the_syndrome(window: u32, bit: Bool) {
+  claim roll(syndrome(window), window >> 31 == 1, bit)
+    == syndrome((window <<% 1) | u32(bit)) by bits
 }
 
 proof fn flips_leave_their_own_remainder(size: u16, flips: u32) {

@@ -1,0 +1,39 @@
+// The search for a chain of headers, each of which starts where the payload before it ends.
+
+import ./candidates { Candidates }
+import ./header
+import ./window { Window }
+
+// A candidate's length is kept in one byte.
+pub type ChainLength = u8 where it >= 1
+
+pub type Hunter {
+  pub readonly max_payload: u16,
+  pub readonly lock_after: ChainLength,
+  window: Window,
+  candidates: Candidates,
+}
+  claim @candidates.max_ahead() == header.frame_bits(@max_payload)
+
+pub fn Hunter.new(max_payload: u16, lock_after: ChainLength) -> Hunter {
+  candidates = Candidates.new(header.frame_bits(max_payload))
+  Hunter { max_payload, lock_after, window: Window.empty(), candidates }
+}
+
+// Hears one bit. If it ends the last header of a long enough chain, this returns the size of the
+// payload that comes next.
+pub fn Hunter.push_bit(edit self, bit: Bool) -> u16? {
+  @window.slide(bit)
+  @candidates.advance(1)
+  @judge_window()
+}
+
+fn Hunter.judge_window(edit self) -> u16? {
+  size = try @window.decode()
+  if size > @max_payload { return none }
+
+  earlier = @candidates.chain_at(0)
+  if earlier >= @lock_after - 1 { return size }
+  @candidates.predict(header.frame_bits(size), earlier + 1)
+  none
+}

@@ -1,0 +1,58 @@
+import ./wires { frames, header_bits, silence }
+
+// Returns how many bits it takes to lock.
+fn bits_to_lock(wire: [Bool], lock_after: ChainLength, max_payload: u16 = 100) -> Int? {
+  var hunter = Hunter.new(max_payload, lock_after)
+  for at, bit in wire {
+    if hunter.push_bit(bit) is not none { return at + 1 }
+  }
+
+  none
+}
+
+test "it locks on the last bit of the chosen header, wherever the frames start" {
+  offset = each(0..10)
+  wire = silence(offset) + frames(["ab", "", "cde"])
+  expect bits_to_lock(wire, 1) == offset + 32
+  expect bits_to_lock(wire, 2) == offset + 80
+  expect bits_to_lock(wire, 3) == offset + 112
+  expect bits_to_lock(wire, 4) is none
+}
+
+test "it counts the longest chain that can be asked for" {
+  expect bits_to_lock(frames(List.filled(300, ""[..])), 255) == 255 * 32
+}
+
+test "headers that miss each other by a bit aren't a chain" {
+  expect bits_to_lock(header_bits(1) + silence(each(7, 9)) + header_bits(1), 2) is none
+}
+
+test "a flipped header bit breaks the chain" {
+  var wire = frames(["a", "b", "c"])
+  at = 40 * each(0..3) + each(0..32)
+  wire[at] = not wire[at]
+  expect bits_to_lock(wire, 3) is none
+}
+
+test "a header doesn't count if its payload is too long" {
+  expect bits_to_lock(frames(["abc", "abc"]), 2, max_payload: 3) == 88
+  expect bits_to_lock(frames(["abc", "abc"]), 1, max_payload: 2) is none
+}
+
+test "a header doesn't count unless all of it was heard" {
+  wire = header_bits(0xb6ab)  // The mask makes this begin with 16 zeros.
+  expect bits_to_lock(wire, 1, max_payload: 65_535) == 32
+  expect bits_to_lock(wire[each(1, 16)..], 1, max_payload: 65_535) is none
+}
+
+test "false headers on both sides of a real one don't crowd it out" {
+  decoys = List.filled(20, header_bits(500)).flat_map(decoy => decoy)
+  wire = decoys + header_bits(80) + decoys + header_bits(0)
+  expect bits_to_lock(wire, 2, max_payload: 500) == wire.size
+}
+
+test "a false header that joins a chain neither shortens nor lengthens it" {
+  wire = header_bits(0) + header_bits(4) + header_bits(0) + header_bits(0)
+  expect bits_to_lock(wire, 3) == 128
+  expect bits_to_lock(wire, 4) is none
+}

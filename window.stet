@@ -1,0 +1,29 @@
+// The last 32 bits of the wire, with a check that's rolled along as they slide.
+
+import ./header
+
+pub type Window {
+  pub readonly bits: u32,
+  // How many more bits it takes to fill the window. Until then, some of its bits were never heard.
+  pub readonly missing: u8,
+  syndrome: u16,
+}
+  claim @syndrome == header.syndrome(@bits)
+
+pub fn Window.empty() -> Window {
+  Window { bits: 0, missing: header.width, syndrome: header.syndrome(0) }
+}
+
+pub fn Window.slide(edit self, bit: Bool) {
+  proof header.rolling_keeps_the_syndrome(@bits, bit)
+  @syndrome = header.roll(@syndrome, @bits >> 31 == 1, bit)
+  @bits = (@bits <<% 1) | u32(bit)
+  if @missing > 0 { @missing -= 1 }
+}
+
+// Returns the payload's size, if the window holds an exact header.
+pub fn Window.decode(self) -> u16? {
+  claim result == if @missing == 0 { header.decode(@bits) } else { none }
+
+  if @syndrome == 0 and @missing == 0 { header.decode(@bits) } else { none }
+}
