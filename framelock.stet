@@ -5,6 +5,8 @@ pub module
 must not panic
 
 import ./header
+import ./hunter { Hunter }
+import ./payload { Payload }
 
 // The most bytes that a header's length can stand for.
 pub const max_payload_size = 65_535
@@ -33,4 +35,99 @@ pub fn append_frame(edit wire: List<u8>, payload: [u8]) fails TooLong {
   size = u16.of(payload.size) else fail TooLong { size: payload.size }
   wire.extend(header_for(size))
   wire.extend(payload)
+}
+
+// A number of consecutive headers, from 1 to 255.
+pub type ChainLength = hunter.ChainLength
+
+pub data Frame {
+  // This borrows the receiver's buffer. No check covers it.
+  payload: [u8],
+  // Whether a flipped bit in its header was mended.
+  is_mended: Bool,
+  // Whether the receiver locked on this frame's header, and so may have missed some before it.
+  is_first: Bool,
+}
+
+type HeaderBits = Int where 1 <= it <= header.width
+type Phase = hunting | in_header | in_payload
+
+pub type Receiver {
+  phase: Phase = :hunting,
+  hunter: Hunter,
+  payload: Payload,
+  // The part of a header that has come while locked, and how many of its bits are still to come.
+  header_bits: u32 = 0,
+  header_missing: HeaderBits = header.width,
+  is_mended: Bool = false,
+  is_first: Bool = false,
+}
+  claim @payload.capacity() == @hunter.max_payload
+
+// Makes a receiver for payloads of up to max_payload bytes, which locks once lock_after consecutive
+// headers have checked out. All its memory is allocated here: 9 * max_payload + 33 bytes.
+pub fn Receiver.new(max_payload: u16 = max_payload_size, lock_after: ChainLength = 3) -> Receiver {
+  claim not result.is_locked()
+
+  Receiver { hunter: Hunter.new(max_payload, lock_after), payload: Payload.new(max_payload) }
+}
+
+pub fn Receiver.is_locked(self) -> Bool { @phase is not :hunting }
+
+// Returns the frame that the last call completed, if it did. The next call overwrites it.
+pub fn Receiver.frame(self) -> Frame? {
+  if not @has_frame() { return none }
+  Frame { payload: @payload.bytes(), is_mended: @is_mended, is_first: @is_first }
+}
+
+// Hears the wire's next bit. Call `frame` after each one.
+pub fn Receiver.push_bit(edit self, bit: Bool) {
+  claim never allocates
+  claim terminates
+
+  @release_frame()
+  match @phase {
+    :hunting => if @hunter.push_bit(bit) is some(size) { @start_payload(size, is_first: true) }
+    :in_header => @add_to_header(u32(bit), 1)
+    :in_payload => {
+      @hunter.pass_over(1)
+      @payload.push_bit(bit)
+    }
+  }
+}
+
+fn Receiver.add_to_header(edit self, bits: u32, count: Size) {
+  require count <= @header_missing
+
+  @hunter.pass_over(count)
+  @header_bits = u32.wrap(u64(@header_bits) << count) | bits
+  if count < @header_missing { @header_missing -= count } else { @judge_header() }
+}
+
+// This is the only place where a header is mended, and it's only reached while locked.
+fn Receiver.judge_header(edit self) {
+  exact = header.decode(@header_bits)
+  if (exact else header.mend(@header_bits)) is some(size) and size <= @hunter.max_payload {
+    @start_payload(size, is_mended: exact is none)
+  } else {
+    @hunter.resume(@header_bits)
+    @phase = :hunting
+  }
+}
+
+fn Receiver.start_payload(edit self, size: u16, is_mended: Bool = false, is_first: Bool = false) {
+  proved require size <= @hunter.max_payload
+
+  @payload.start(size)
+  @is_mended = is_mended
+  @is_first = is_first
+  @phase = :in_payload
+}
+
+fn Receiver.has_frame(self) -> Bool { @phase is :in_payload and @payload.missing() == 0 }
+
+fn Receiver.release_frame(edit self) {
+  if not @has_frame() { return }
+  @phase = :in_header
+  @header_missing = header.width
 }

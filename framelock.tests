@@ -1,3 +1,5 @@
+import ./wires { frames, header_bits, silence }
+
 // These were worked out with Python's binascii.crc_hqx.
 test "headers match another implementation of the check" {
   expect header_for(0) == [0xb6, 0xab, 0x31, 0xe0]
@@ -20,4 +22,65 @@ test "a payload that's too long for a header is refused" {
 
   append_frame(edit wire, List.filled(65_535, u8(0)))
   expect wire.size == 65_539
+}
+
+// Lists the payloads, with "!" before the first of a lock, and "~" before one that was mended.
+fn hear(wire: [Bool], lock_after: ChainLength, max_payload: u16 = 100) -> Text {
+  var receiver = Receiver.new(max_payload, lock_after), heard = List<Text>()
+  for bit in wire {
+    receiver.push_bit(bit)
+    frame = receiver.frame() else continue
+    first = if frame.is_first { "!" } else { "" }
+    mended = if frame.is_mended { "~" } else { "" }
+    heard.push("{first}{mended}{frame.payload.utf8_lossy()}")
+  }
+
+  heard.join(" ")
+}
+
+// Each frame is 40 bits long.
+fn seven_frames(flips: [Int]) -> List<Bool> {
+  var wire = frames(["a", "b", "c", "d", "e", "f", "g"])
+  for at in flips { wire[at] = not wire[at] }
+  wire
+}
+
+test "a listener may join at any bit" {
+  expect hear(seven_frames([]), 3) == "!c d e f g"
+  expect hear(seven_frames([])[each(1..=40)..], 3) == "!d e f g"
+}
+
+test "an empty frame is delivered on its header's last bit" {
+  expect hear(frames(["", "a", ""]), 1) == "! a "
+}
+
+test "a flipped header bit is mended once locked, and not before" {
+  place = each(0..32)
+  expect hear(seven_frames([120 + place, 160 + place]), 3) == "!c ~d ~e f g"
+  expect hear(seven_frames([80 + place]), 3) == "!f g"
+}
+
+test "two flipped bits lose the lock, and it takes a whole new chain to regain it" {
+  expect hear(seven_frames([125, 140]), 3) == "!c !g"
+  expect hear(seven_frames([85, 100, 130]), 2) == "!b !f g"
+}
+
+test "a flipped payload bit is delivered as it was heard" {
+  expect hear(seven_frames([154]), 3) == "!c D e f g"
+}
+
+test "a header that comes late is found among the bits that lost the lock" {
+  wire = frames(["a", "b"]) + silence(each(1, 6, 31, 32, 100)) + frames(["c", "d"])
+  expect hear(wire, 2) == "!b !d"
+}
+
+test "a frame that's too long for the buffer loses the lock, even if it's mended" {
+  var wire = frames(["a", "b", "long", "c", "d"])
+  if each(false, true) { wire[80] = not wire[80] }
+  expect hear(wire, 2, max_payload: 3) == "!b !d"
+}
+
+test "a real chain outlives a false lock on frames inside its payload" {
+  wire = header_bits(15) + frames(["x", "y"]) + silence(40) + frames(["a", "b"])
+  expect hear(wire, 2) == "!y !a b"
 }

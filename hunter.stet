@@ -28,6 +28,13 @@ pub fn Hunter.push_bit(edit self, bit: Bool) -> u16? {
   @judge_window()
 }
 
+// Lets bits go by while the receiver is locked. Other candidates stay in step with the wire, in
+// case the lock turns out to be false.
+pub fn Hunter.pass_over(edit self, count: Size) { @candidates.advance(count) }
+
+// Takes the search up again from the last 32 bits that went by.
+pub fn Hunter.resume(edit self, last_bits: u32) { @window = Window.holding(last_bits) }
+
 fn Hunter.judge_window(edit self) -> u16? {
   size = try @window.decode()
   if size > @max_payload { return none }

@@ -14,6 +14,10 @@ pub fn Window.empty() -> Window {
   Window { bits: 0, missing: header.width, syndrome: header.syndrome(0) }
 }
 
+pub fn Window.holding(bits: u32) -> Window {
+  Window { bits, missing: 0, syndrome: header.syndrome(bits) }
+}
+
 pub fn Window.slide(edit self, bit: Bool) {
   proof header.rolling_keeps_the_syndrome(@bits, bit)
   @syndrome = header.roll(@syndrome, @bits >> 31 == 1, bit)
