@@ -1,5 +1,7 @@
 // Builds wires for the tests, a bit at a time and with none of the package's code.
 
+import random { Rng }
+
 pub fn bits_of(number: Int, count: Int) -> List<Bool> {
   List.filled_by(count, i => (number >> (count - 1 - i)) & 1 == 1)
 }
@@ -23,3 +25,34 @@ pub fn frame(payload: [u8]) -> List<Bool> { header_bits(payload.size) + unpack(p
 pub fn frames(payloads: [Str]) -> List<Bool> { payloads.flat_map(payload => frame(payload)) }
 
 pub fn silence(count: Size) -> List<Bool> { List.filled(count, false) }
+
+// Runs of frames, among false headers, frames within frames, noise, flipped bits and lost bits. A
+// few payloads are a byte too long.
+pub fn rough_wire(edit rng: Rng, max_payload: Int) -> List<Bool> {
+  var wire = List<Bool>()
+  for _ in 0..40 {
+    start = wire.size
+    size = if rng.chance(0.5) {
+      rng.below(max_payload + 2)
+    } else {
+      rng.below(min(max_payload, 4) + 1)
+    }
+
+    match rng.below(16) {
+      0 | 1 => wire.extend(header_bits(size))
+      2 => wire.extend(header_bits(rng.below(max_payload / 4 + 1) * 4))
+      3 => wire.extend(unpack(rng.bytes(60))[..rng.below(480)])
+      4 => wire.truncate(max(start - rng.below(12), 0))
+      5 | 6 | 7 => {
+        wire.extend(frame(rng.bytes(size)))
+        for _ in 0..max(rng.below(4), 1) {
+          at = start + rng.below(32)
+          wire[at] = not wire[at]
+        }
+      }
+      else => wire.extend(frame(rng.bytes(size)))
+    }
+  }
+
+  wire
+}

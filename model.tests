@@ -1,0 +1,61 @@
+// A plain receiver that sees the whole wire at once. It shares no code with the package.
+
+import ./wires { header_value }
+
+pub data Delivery {
+  // How many bits of the wire had come when the frame was complete.
+  end: Int,
+  payload: List<u8>,
+  is_mended: Bool,
+  is_first: Bool,
+}
+
+pub fn receive(wire: [Bool], max_payload: Int, lock_after: Int) -> List<Delivery> {
+  var deliveries = List<Delivery>(), chains = Map<Int, Int>(), start = 0, is_locked = false
+  while start + 32 <= wire.size {
+    window = number(wire[start..start + 32])
+    exact = exact_size(window)
+    found = if is_locked { exact else mended_size(window) } else { exact }
+    size = found else max_payload + 1
+    if size > max_payload {
+      is_locked = false
+      start += 1
+      continue
+    }
+
+    end = start + 32 + 8 * size
+    chain = (chains.get(start) else 0) + 1
+    if not is_locked and chain < lock_after {
+      chains[end] = max(chain, chains.get(end) else 0)
+      start += 1
+      continue
+    }
+
+    if end > wire.size { break }
+    payload = wire[start + 32..end].chunks(8).map(bits => u8(number(bits)))
+    deliveries.push(Delivery { end, payload, is_mended: exact is none, is_first: not is_locked })
+    is_locked = true
+    start = end
+  }
+
+  deliveries
+}
+
+fn number(bits: [Bool]) -> Int {
+  var total = 0
+  for bit in bits { total = total * 2 + Int(bit) }
+  total
+}
+
+fn exact_size(window: Int) -> Int? {
+  size = (window >> 16) ^ 0xb6ab
+  if header_value(size) == window { size } else { none }
+}
+
+fn mended_size(window: Int) -> Int? {
+  for place in 0..32 {
+    if exact_size(window ^ (1 << place)) is some(size) { return size }
+  }
+
+  none
+}
