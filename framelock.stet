@@ -6,6 +6,7 @@ must not panic
 
 import ./header
 import ./hunter { Hunter }
+import ./packed
 import ./payload { Payload }
 
 // The most bytes that a header's length can stand for.
@@ -74,10 +75,54 @@ pub fn Receiver.new(max_payload: u16 = max_payload_size, lock_after: ChainLength
 
 pub fn Receiver.is_locked(self) -> Bool { @phase is not :hunting }
 
-// Returns the frame that the last call completed, if it did. The next call overwrites it.
+// Hears some bytes, each highest bit first, and calls on_frame with each frame that they complete.
+pub fn Receiver.feed(edit self, bytes: [u8], on_frame: fn(Frame)) {
+  @feed_bits(bytes, 0, 8 * bytes.size, on_frame)
+}
+
+// Does the same for just the bits in start..end, where 0 is the highest bit of the first byte.
+pub fn Receiver.feed_bits(edit self, bytes: [u8], start: Size, end: Size, on_frame: fn(Frame)) {
+  require start <= end <= 8 * bytes.size
+
+  var at = start
+  while at < end {
+    decreases end - at
+
+    at = @read(bytes, at, end)
+    if @frame() is some(frame) { on_frame(frame) }
+  }
+
+  @release_frame()
+}
+
+// Returns the frame that `read` or `push_bit` has just completed, if there is one.
 pub fn Receiver.frame(self) -> Frame? {
   if not @has_frame() { return none }
   Frame { payload: @payload.bytes(), is_mended: @is_mended, is_first: @is_first }
+}
+
+// Hears the bits in start..end, but stops early if it completes a frame. Returns the first bit that
+// it didn't hear. Call `frame` after each call, and then go on from that bit.
+pub fn Receiver.read(edit self, bytes: [u8], start: Size, end: Size) -> Size {
+  require start <= end <= 8 * bytes.size
+
+  claim never allocates
+  claim terminates
+  claim if @frame() is none { result == end } else { start < result <= end }
+
+  @release_frame()
+  var at = start
+  while at < end and not @has_frame() {
+    decreases end - at
+
+    at = match @phase {
+      :hunting => @hunt(bytes, at, end)
+      :in_header => @read_header(bytes, at, end)
+      :in_payload => @read_payload(bytes, at, end)
+    }
+  }
+
+  at
 }
 
 // Hears the wire's next bit. Call `frame` after each one.
@@ -94,6 +139,31 @@ pub fn Receiver.push_bit(edit self, bit: Bool) {
       @payload.push_bit(bit)
     }
   }
+}
+
+fn Receiver.hunt(edit self, bytes: [u8], start: Size, end: Size) -> Size {
+  require start < end <= 8 * bytes.size
+
+  (stop, found) = @hunter.read(bytes, start, end)
+  if found is some(size) { @start_payload(size, is_first: true) }
+  stop
+}
+
+fn Receiver.read_header(edit self, bytes: [u8], start: Size, end: Size) -> Size {
+  require start < end <= 8 * bytes.size
+
+  count = min(end - start, @header_missing)
+  @add_to_header(packed.number_at(bytes, start, count), count)
+  start + count
+}
+
+fn Receiver.read_payload(edit self, bytes: [u8], start: Size, end: Size) -> Size {
+  require start < end <= 8 * bytes.size
+
+  count = min(end - start, @payload.missing())
+  @hunter.pass_over(count)
+  @payload.push_bits(bytes, start, count)
+  start + count
 }
 
 fn Receiver.add_to_header(edit self, bits: u32, count: Size) {

@@ -84,3 +84,31 @@ test "a real chain outlives a false lock on frames inside its payload" {
   wire = header_bits(15) + frames(["x", "y"]) + silence(40) + frames(["a", "b"])
   expect hear(wire, 2) == "!y !a b"
 }
+
+test "what's sent is what's received" (payloads: List<List<u8>>) {
+  var wire = List<u8>(), receiver = Receiver.new(lock_after: 1), heard = List<List<u8>>()
+  for sent in payloads { append_frame(edit wire, sent) }
+  receiver.feed(wire, frame => heard.push(frame.payload))
+  expect heard == payloads
+}
+
+test "the longest payloads get through at every alignment" {
+  sent = List.filled_by(65_535, i => u8(i % 251))
+  offset = each(0..8)
+  one = wires.frame(sent)
+  wire = silence(offset) + one + one + one + one
+
+  var receiver = Receiver.new(), heard = List<List<u8>>()
+  receiver.feed_bits(wires.pack(wire), 0, wire.size, frame => heard.push(frame.payload))
+  expect heard == [sent, sent]
+}
+
+test "read stops after each frame, and no frame is shown twice" {
+  wire = wires.pack(frames(["ab", "c"]))
+  var receiver = Receiver.new(lock_after: 1)
+  expect receiver.read(wire, 0, 88) == 48 and receiver.frame()?.payload == "ab".bytes
+  expect receiver.read(wire, 48, 48) == 48 and receiver.frame() is none
+
+  receiver.feed_bits(wire, 48, 88, _ => {})
+  expect receiver.is_locked() and receiver.frame() is none
+}

@@ -2,6 +2,7 @@
 
 import ./candidates { Candidates }
 import ./header
+import ./packed
 import ./window { Window }
 
 // A candidate's length is kept in one byte.
@@ -26,6 +27,17 @@ pub fn Hunter.push_bit(edit self, bit: Bool) -> u16? {
   @window.slide(bit)
   @candidates.advance(1)
   @judge_window()
+}
+
+// Hears bits until push_bit would return a size. Returns where it stopped, and that size.
+pub fn Hunter.read(edit self, bytes: [u8], start: Size, end: Size) -> (Size, u16?) {
+  require start <= end <= 8 * bytes.size
+
+  for at in start..end {
+    if @push_bit(packed.bit_at(bytes, at)) is some(size) { return (at + 1, size) }
+  }
+
+  (end, none)
 }
 
 // Lets bits go by while the receiver is locked. Other candidates stay in step with the wire, in

@@ -1,5 +1,7 @@
 // The fixed buffer in which one payload at a time is gathered.
 
+import ./packed
+
 pub type Payload {
   buffer: List<u8>,
   pub readonly size: u16 = 0,
@@ -27,7 +29,33 @@ pub fn Payload.bytes(self) -> [u8] { @buffer[..@size] }
 pub fn Payload.push_bit(edit self, bit: Bool) {
   require @missing() > 0
 
+  @shift_in(u32(bit), 1)
+}
+
+// Adds count bits, starting at this bit of the bytes.
+pub fn Payload.push_bits(edit self, bytes: [u8], start: Size, count: Size) {
+  require count <= @missing(), start + count <= 8 * bytes.size
+
+  head = min(count, (8 - @filled % 8) % 8)
+  if head > 0 { @shift_in(packed.number_at(bytes, start, head), head) }
+
+  whole = (count - head) / 8
+  if whole > 0 {
+    first = @filled / 8
+    packed.copy_bytes(bytes, start + head, edit @buffer[first..first + whole])
+    @filled += 8 * whole
+  }
+
+  tail = (count - head) % 8
+  if tail > 0 {
+    @shift_in(packed.number_at(bytes, start + count - tail, tail), tail)
+  }
+}
+
+fn Payload.shift_in(edit self, bits: u32, count: Size) {
+  require 1 <= count <= @missing(), @filled % 8 + count <= 8
+
   edit byte = @buffer[@filled / 8]
-  byte = (byte <<% 1) | u8(bit)
-  @filled += 1
+  byte = u8.wrap((u32(byte) << count) | bits)
+  @filled += count
 }

@@ -8,6 +8,16 @@ pub fn bits_of(number: Int, count: Int) -> List<Bool> {
 
 pub fn unpack(bytes: [u8]) -> List<Bool> { bytes.flat_map(byte => bits_of(byte, 8)) }
 
+// The last byte is padded with ones.
+pub fn pack(bits: [Bool]) -> List<u8> {
+  var bytes = List.filled(bits.size.ceil_div(8), u8(0xff))
+  for at, bit in bits {
+    if not bit { bytes[at / 8] -= u8(0x80) >> (at % 8) }
+  }
+
+  bytes
+}
+
 // The usual shift register for CRC-16/XMODEM.
 pub fn header_value(size: Int) -> Int {
   var check = size
