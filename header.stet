@@ -55,6 +55,27 @@ pub fn roll(before: u16, leaving: Bool, entering: Bool) -> u16 {
   times_x(before) ^ u16(entering) ^ (u16(leaving) * leaving_term) ^ mask_term
 }
 
+// Checks all 64 windows that end in a word of the wire, given the window before it. Returns a word
+// with a 1 wherever a header ends.
+pub inline fn find_ends(before: u32, word: u64) -> u64 {
+  // This is 64 long divisions side by side. Each term holds one bit of every window.
+  var terms = [u64(0); width]
+  for place in 0..width {
+    earlier = (u64(before) << 32) <<% (32 - place)
+    terms[place] = ((word >> place) | earlier) ^ (u64(0) -% u64((mask >> place) & 1))
+  }
+
+  for place in reverse 0..16 {
+    terms[place + 12] ^= terms[place + 16]
+    terms[place + 5] ^= terms[place + 16]
+    terms[place] ^= terms[place + 16]
+  }
+
+  var has_remainder = u64(0)
+  for place in 0..16 { has_remainder |= terms[place] }
+  ~has_remainder
+}
+
 fn times_x(term: u16) -> u16 { (term <<% 1) ^ ((term >> 15) * u16.wrap(polynomial)) }
 
 // Returns the place of the one bit that would leave this syndrome if it were flipped in a header.

@@ -33,8 +33,23 @@ pub fn Hunter.push_bit(edit self, bit: Bool) -> u16? {
 pub fn Hunter.read(edit self, bytes: [u8], start: Size, end: Size) -> (Size, u16?) {
   require start <= end <= 8 * bytes.size
 
-  for at in start..end {
-    if @push_bit(packed.bit_at(bytes, at)) is some(size) { return (at + 1, size) }
+  var at = start
+  while at < end {
+    decreases end - at
+
+    // Nothing happens at a bit that ends no header, so go straight to the next that does.
+    word = packed.word_at(bytes, at)
+    ends = header.find_ends(@window.bits, word)
+    if ends == 0 and end - at >= 64 {
+      // On this branch, the processor can start on the next word before this one is checked.
+      @jump(word, 64)
+      at += 64
+    } else {
+      count = min(ends.leading_zeros() + 1, end - at)
+      @jump(word, count)
+      at += count
+      if @judge_window() is some(size) { return (at, size) }
+    }
   }
 
   (end, none)
@@ -46,6 +61,13 @@ pub fn Hunter.pass_over(edit self, count: Size) { @candidates.advance(count) }
 
 // Takes the search up again from the last 32 bits that went by.
 pub fn Hunter.resume(edit self, last_bits: u32) { @window = Window.holding(last_bits) }
+
+inline fn Hunter.jump(edit self, word: u64, count: Size) {
+  require 1 <= count <= 64
+
+  @window.jump(word, count)
+  @candidates.advance(count)
+}
 
 fn Hunter.judge_window(edit self) -> u16? {
   size = try @window.decode()

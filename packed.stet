@@ -10,14 +10,19 @@ pub fn bit_at(bytes: [u8], at: Size) -> Bool {
 pub fn number_at(bytes: [u8], at: Size, count: Size) -> u32 {
   require 1 <= count <= 32, at + count <= 8 * bytes.size
 
-  first = at / 8
-  word = if first + 8 <= bytes.size {
-    bytes.load_be64(first)
-  } else {
-    bytes[first..].load_le64_padded().swap_bytes()
-  }
+  u32(word_at(bytes, at) >> 32) >> (32 - count)
+}
 
-  u32((word <<% (at % 8)) >> 32) >> (32 - count)
+// Returns the 64 bits that start at this one, with zeros for any that are past the last byte.
+pub inline fn word_at(bytes: [u8], at: Size) -> u64 {
+  require at < 8 * bytes.size
+
+  first = at / 8
+  if first + 8 < bytes.size {
+    (bytes.load_be64(first) <<% (at % 8)) | (u64(bytes[first + 8]) >> (8 - at % 8))
+  } else {
+    bytes[first..].load_le64_padded().swap_bytes() <<% (at % 8)
+  }
 }
 
 // Fills the output with the bits that start at this one.

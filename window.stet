@@ -25,6 +25,16 @@ pub fn Window.slide(edit self, bit: Bool) {
   if @missing > 0 { @missing -= 1 }
 }
 
+// Slides by the highest count bits of a word, all at once.
+pub fn Window.jump(edit self, word: u64, count: Size) {
+  require 1 <= count <= 64
+
+  kept = if count < 32 { @bits <<% count } else { 0 }
+  @bits = kept | u32.wrap(word >> (64 - count))
+  @syndrome = header.syndrome(@bits)
+  @missing -= u8(min(count, @missing))
+}
+
 // Returns the payload's size, if the window holds an exact header.
 pub fn Window.decode(self) -> u16? {
   claim result == if @missing == 0 { header.decode(@bits) } else { none }
