@@ -52,28 +52,33 @@ pub fn syndrome(window: u32) -> u16 { remainder(window ^ mask) }
 
 // Returns a window's syndrome after it has slid by one bit, from its syndrome before.
 pub fn roll(before: u16, leaving: Bool, entering: Bool) -> u16 {
-  times_x(before) ^ u16(entering) ^ (u16(leaving) * leaving_term) ^ mask_term
+  times_x(before) ^ (u16(entering) ^ (u16(leaving) * leaving_term) ^ mask_term)
 }
 
-// Checks all 64 windows that end in a word of the wire, given the window before it. Returns a word
-// with a 1 wherever a header ends.
-pub inline fn find_ends(before: u32, word: u64) -> u64 {
-  // This is 64 long divisions side by side. Each term holds one bit of every window.
-  var terms = [u64(0); width]
+// Checks all 64 windows that end in each of some words of the wire, given the word before each.
+// Returns words with a 1 wherever a header ends.
+pub inline fn find_ends<n>(earlier: [u64; n], words: [u64; n]) -> [u64; n] {
+  // These are long divisions side by side. Each term holds one bit of every window.
+  var terms = [[u64(0); n]; width]
   for place in 0..width {
-    earlier = (u64(before) << 32) <<% (32 - place)
-    terms[place] = ((word >> place) | earlier) ^ (u64(0) -% u64((mask >> place) & 1))
+    unmask = u64(0) -% u64((mask >> place) & 1)
+    for k in 0..n {
+      terms[place][k] = ((words[k] >> place) | ((earlier[k] <<% 1) <<% (63 - place))) ^ unmask
+    }
   }
 
   for place in reverse 0..16 {
-    terms[place + 12] ^= terms[place + 16]
-    terms[place + 5] ^= terms[place + 16]
-    terms[place] ^= terms[place + 16]
+    for k in 0..n { terms[place + 12][k] ^= terms[place + 16][k] }
+    for k in 0..n { terms[place + 5][k] ^= terms[place + 16][k] }
+    for k in 0..n { terms[place][k] ^= terms[place + 16][k] }
   }
 
-  var has_remainder = u64(0)
-  for place in 0..16 { has_remainder |= terms[place] }
-  ~has_remainder
+  var ends = [u64.max_value(); n]
+  for place in 0..16 {
+    for k in 0..n { ends[k] &= ~terms[place][k] }
+  }
+
+  ends
 }
 
 fn times_x(term: u16) -> u16 { (term <<% 1) ^ ((term >> 15) * u16.wrap(polynomial)) }

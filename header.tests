@@ -25,6 +25,6 @@ test "the search of a word agrees with checking each window" (size: u16, noise: 
       if at >= 32 and decode(u32.wrap(wire)) is not none { expected |= u64(1) << (95 - at) }
     }
 
-    expect expected != 0 and find_ends(u32(wire >> 64), u64.wrap(wire)) == expected
+    expect expected != 0 and find_ends([u64(wire >> 64)], [u64.wrap(wire)]) == [expected]
   }
 }

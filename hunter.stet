@@ -5,6 +5,8 @@ import ./header
 import ./packed
 import ./window { Window }
 
+const block_words = 4  // This fills an AVX2 vector.
+
 // A candidate's length is kept in one byte.
 pub type ChainLength = u8 where it >= 1
 
@@ -39,14 +41,16 @@ pub fn Hunter.read(edit self, bytes: [u8], start: Size, end: Size) -> (Size, u16
 
     // Nothing happens at a bit that ends no header, so go straight to the next that does.
     word = packed.word_at(bytes, at)
-    ends = header.find_ends(@window.bits, word)
+    ends = header.find_ends([u64(@window.bits)], [word])[0]
     if ends == 0 and end - at >= 64 {
-      // On this branch, the processor can start on the next word before this one is checked.
-      @jump(word, 64)
-      at += 64
+      stop = max(at + 64, 8 * skip_quiet_blocks(bytes[..end / 8], at / 8 + 8))
+      @pass_over(stop - at)
+      @resume(packed.number_at(bytes, stop - header.width, header.width))
+      at = stop
     } else {
       count = min(ends.leading_zeros() + 1, end - at)
-      @jump(word, count)
+      @window.jump(word, count)
+      @candidates.advance(count)
       at += count
       if @judge_window() is some(size) { return (at, size) }
     }
@@ -62,13 +66,6 @@ pub fn Hunter.pass_over(edit self, count: Size) { @candidates.advance(count) }
 // Takes the search up again from the last 32 bits that went by.
 pub fn Hunter.resume(edit self, last_bits: u32) { @window = Window.holding(last_bits) }
 
-inline fn Hunter.jump(edit self, word: u64, count: Size) {
-  require 1 <= count <= 64
-
-  @window.jump(word, count)
-  @candidates.advance(count)
-}
-
 fn Hunter.judge_window(edit self) -> u16? {
   size = try @window.decode()
   if size > @max_payload { return none }
@@ -77,4 +74,23 @@ fn Hunter.judge_window(edit self) -> u16? {
   if earlier >= @lock_after - 1 { return size }
   @candidates.predict(header.frame_bits(size), earlier + 1)
   none
+}
+
+// Passes over blocks of bytes in which no header ends, and returns the first byte after them.
+simd fn skip_quiet_blocks(bytes: [u8], start: Size) -> Size {
+  require 8 <= start <= bytes.size
+
+  claim start <= result <= bytes.size
+
+  var at = start
+  while at + 8 * block_words <= bytes.size {
+    var earlier = [u64(0); block_words], words = [u64(0); block_words], ends = u64(0)
+    for k in 0..block_words { earlier[k] = bytes.load_be64(at + 8 * k - 8) }
+    for k in 0..block_words { words[k] = bytes.load_be64(at + 8 * k) }
+    for found in header.find_ends(earlier, words) { ends |= found }
+    if ends != 0 { break }
+    at += 8 * block_words
+  }
+
+  at
 }

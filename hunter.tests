@@ -1,3 +1,4 @@
+import random
 import ./wires { frames, header_bits, silence }
 
 // Returns how many bits it takes to lock.
@@ -55,4 +56,22 @@ test "a false header that joins a chain neither shortens nor lengthens it" {
   wire = header_bits(0) + header_bits(4) + header_bits(0) + header_bits(0)
   expect bits_to_lock(wire, 3) == 128
   expect bits_to_lock(wire, 4) is none
+}
+
+test "skipping quiet blocks misses no header, and keeps the candidates in step" {
+  noise = wires.unpack(random.new(1).bytes(200))
+  for gap in 0..800 {
+    size = gap % 101
+    wire = noise[..gap] + header_bits(size) + noise[..8 * size] + header_bits(7)
+    bytes = wires.pack(wire + noise)
+    start = gap % 13
+
+    var hunter = Hunter.new(100, 2)
+    expect hunter.read(bytes, start, 8 * bytes.size) == (wire.size, 7)
+
+    // The header's last bit is in the buffer, but mustn't be looked at until it's given.
+    hunter = Hunter.new(100, 2)
+    expect hunter.read(bytes, start, wire.size - 1) == (wire.size - 1, none)
+    expect hunter.push_bit(wire[wire.size - 1]) == 7
+  }
 }
