@@ -113,6 +113,7 @@ pub fn Receiver.read(edit self, bytes: [u8], start: Size, end: Size) -> Size {
   @release_frame()
   var at = start
   while at < end and not @has_frame() {
+    invariant start <= at <= end and (at > start or not @has_frame())
     decreases end - at
 
     at = match @phase {

@@ -1,11 +1,5 @@
 // Reads bits that are packed in bytes. Bit 0 is the highest bit of the first byte.
 
-pub fn bit_at(bytes: [u8], at: Size) -> Bool {
-  require at < 8 * bytes.size
-
-  (bytes[at / 8] >> (7 - at % 8)) & 1 == 1
-}
-
 // Returns the number that some bits spell.
 pub fn number_at(bytes: [u8], at: Size, count: Size) -> u32 {
   require 1 <= count <= 32, at + count <= 8 * bytes.size
