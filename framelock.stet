@@ -2,8 +2,11 @@
 
 pub module
 
+part laws
+
 must not panic
 
+import ./candidates { Candidates }
 import ./header
 import ./hunter { Hunter }
 import ./packed
@@ -177,6 +180,11 @@ fn Receiver.add_to_header(edit self, bits: u32, count: Size) {
 
 // This is the only place where a header is mended, and it's only reached while locked.
 fn Receiver.judge_header(edit self) {
+  spec found = header.decode(old @header_bits) else header.mend(old @header_bits)
+
+  claim @is_locked() == (found is some(size) and size <= @hunter.max_payload)
+  claim if @is_locked() { found == @payload.size }
+
   exact = header.decode(@header_bits)
   if (exact else header.mend(@header_bits)) is some(size) and size <= @hunter.max_payload {
     @start_payload(size, is_mended: exact is none)

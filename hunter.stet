@@ -13,8 +13,8 @@ pub type ChainLength = u8 where it >= 1
 pub type Hunter {
   pub readonly max_payload: u16,
   pub readonly lock_after: ChainLength,
-  window: Window,
-  candidates: Candidates,
+  pub readonly window: Window,
+  pub readonly candidates: Candidates,
 }
   claim @candidates.max_ahead() == header.frame_bits(@max_payload)
 
@@ -67,6 +67,24 @@ pub fn Hunter.pass_over(edit self, count: Size) { @candidates.advance(count) }
 pub fn Hunter.resume(edit self, last_bits: u32) { @window = Window.holding(last_bits) }
 
 fn Hunter.judge_window(edit self) -> u16? {
+  spec chain = Int((old @candidates).chain_at(0)) + 1
+
+  // An exact header that fits either completes its chain or is followed further.
+  claim if @window.decode() is some(size) and size <= @max_payload {
+    if chain >= @lock_after {
+      result == size
+    } else {
+      result is none and @candidates.chain_at(8 * Int(size) + 32) >= chain
+    }
+  } else {
+    result is none
+  }
+
+  // It never pushes another candidate out.
+  claim every ahead: Size {
+    @candidates.chain_at(ahead) >= (old @candidates).chain_at(ahead)
+  }
+
   size = try @window.decode()
   if size > @max_payload { return none }
 
