@@ -1,3 +1,4 @@
+import random
 import ./wires { frames, header_bits, silence }
 
 // These were worked out with Python's binascii.crc_hqx.
@@ -111,4 +112,29 @@ test "read stops after each frame, and no frame is shown twice" {
 
   receiver.feed_bits(wire, 48, 88, _ => {})
   expect receiver.is_locked() and receiver.frame() is none
+}
+
+test "a locked receiver loses nothing when every header has a flipped bit" (seed: Int) {
+  var rng = random.new(seed), wire = silence(rng.below(100)) + frames(["", "", ""])
+  sent = List.filled_by(20, _ => rng.bytes(rng.below(41)))
+  for bytes in sent {
+    flipped = wire.size + rng.below(32)
+    wire.extend(wires.frame(bytes))
+    wire[flipped] = not wire[flipped]
+  }
+
+  var receiver = Receiver.new(max_payload: 40), mended = List<List<u8>>()
+  receiver.feed_bits(wires.pack(wire), 0, wire.size, frame => {
+    if frame.is_mended { mended.push(frame.payload) }
+  })
+
+  expect mended == sent
+}
+
+test "a million bits of noise fool a chain of one header, but not of three" {
+  noise = random.new(7).bytes(125_000)
+  lock_after: ChainLength = each(1, 3)
+  var receiver = Receiver.new(lock_after: lock_after), count = 0
+  receiver.feed(noise, _ => { count += 1 })
+  expect (count > 0 or receiver.is_locked()) == (lock_after == 1)
 }
