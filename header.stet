@@ -169,6 +169,8 @@ pub proof fn a_slipped_header_is_refused(size: u16, slip: Int, neighbor: u8) {
 
   prove syndrome(late) != 0 and is_no_single_flip(syndrome(late)) by bits
   prove syndrome(early) != 0 and is_no_single_flip(syndrome(early)) by bits
+
+  // Neither syndrome is that of a header, or of one with a flipped bit.
   other_damage_is_refused(late)
   other_damage_is_refused(early)
 }

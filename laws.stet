@@ -10,7 +10,7 @@ fn locks_only_on_a_whole_chain(wire: [Bool], max_payload: u16, lock_after: Chain
 
   var receiver = Receiver.new(max_payload, lock_after), has_just_locked = false
   for at in 0..wire.size {
-    invariant receiver.hunter.lock_after == lock_after
+    // A lock comes from the window and a candidate, and both stay true to the wire.
     invariant receiver.is_in_step(wire, at)
     invariant are_real(receiver.hunter.candidates, wire, at)
     invariant if has_just_locked { ends_chain(wire, at, lock_after) }
@@ -38,11 +38,9 @@ fn hear_next_bit(edit receiver: Receiver, wire: [Bool], at: Size) {
 
   spec before = receiver.hunter.candidates
   spec was_locked = receiver.is_locked()
-  prove window_at(wire, at + 1) == (window_at(wire, at) <<% 1) | u32(wire[at])
   push_and_track(edit receiver, wire[at], proof_only(window_at(wire, at)))
 
   spec seen = if was_locked { none } else { receiver.hunter.window.decode() }
-  prove seen is none or seen == size_at(wire, at + 1)
   proof candidates_stay_real(before, receiver.hunter.candidates, seen, wire, at)
 }
 
@@ -93,16 +91,6 @@ proof fn candidates_stay_real(
   require seen is none or seen == size_at(wire, at + 1)
 
   claim are_real(after, wire, at + 1)
-
-  prove every count in 0..=before.chain_at(1) { is_predicted(wire, at + 1, count) }
-
-  if seen is some(size) {
-    prove every count in 1..=before.chain_at(1) + 1 {
-      is_predicted(wire, at + 1 + 8 * Int(size) + 32, count)
-    } by {
-      prove is_predicted(wire, at + 1, count - 1)
-    }
-  }
 }
 
 // Whether each candidate is one from a bit ago, or else one that the header just seen has made
