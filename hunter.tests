@@ -1,11 +1,29 @@
 import random
 import ./wires { frames, header_bits, silence }
 
-// Returns how many bits it takes to lock.
+// Returns how many bits it takes to lock, which has to be the same however they're passed in.
 fn bits_to_lock(wire: [Bool], lock_after: ChainLength, max_payload: u16 = 100) -> Int? {
-  var hunter = Hunter.new(max_payload, lock_after)
+  by_bits = lock_by_bits(Hunter.new(max_payload, lock_after), wire)
+  for piece_size in [1, 11, wire.size] {
+    expect lock_by_pieces(Hunter.new(max_payload, lock_after), wire, piece_size) == by_bits
+  }
+
+  by_bits
+}
+
+fn lock_by_bits(take hunter: Hunter, wire: [Bool]) -> Int? {
   for at, bit in wire {
     if hunter.push_bit(bit) is not none { return at + 1 }
+  }
+
+  none
+}
+
+fn lock_by_pieces(take hunter: Hunter, wire: [Bool], piece_size: Size) -> Int? {
+  bytes = wires.pack(wire)
+  for start in 0..wire.size by piece_size {
+    (stop, found) = hunter.read(bytes, start, min(start + piece_size, wire.size))
+    if found is not none { return stop }
   }
 
   none
