@@ -4,7 +4,9 @@
 - **Should payloads be checked too?** The spec puts a length and a check at the start of a frame, and
   mends only headers. So the check covers only the length, and a payload is delivered as it was heard.
 - **Should payloads be scrambled?** With no escaping, a payload that holds a long enough run of frames
-  looks like the wire itself to a listener that's hunting. The spec names no scrambler, so there's none.
+  looks like the wire itself to a listener that's hunting. And if every frame repeats a payload that
+  holds a header of that same length, a false lock lasts until the payload changes. The spec names no
+  scrambler, so there's none.
 - **Are the frames before the lock wanted?** We took it that they aren't, since keeping them would take
   a buffer for each candidate. The first frame delivered is the one whose header completes the chain.
 
@@ -16,3 +18,10 @@
 5. A header with two flipped bits is never taken for a frame of some other length.
 6. False headers, however many, never make it forget a real one that it's following.
 7. Nothing on the wire can crash it, hang it, or make it use more memory than it started with.
+
+## Other rules
+- A frame is delivered by the call that brings its last bit. Empty frames are delivered too.
+- One bad header loses the lock, and the hunt starts again one bit after that header's start.
+- Where two chains predict the same header, the longer one counts.
+- Other candidates are kept during a lock, but don't grow. If the lock is lost before one's next header
+  is due, it carries on from the length that it had.

@@ -1,2 +1,82 @@
 # framelock
-A Stet package that finds frames in a raw bit stream by their headers' checksums.
+A Stet package that finds frames in a raw bit stream, with no reserved marker and no escaping. A
+listener may join at any bit. It slides a cyclic check along the wire, follows every header that checks
+out, and locks once enough of them chain together. From then on it delivers payloads from a fixed
+buffer, and mends any header that has one flipped bit.
+
+## Using it
+Add it to a project with `stet add PATH/TO/THIS/FOLDER local/framelock`.
+
+```stet
+import local/framelock { Receiver }
+
+fn main() {
+  var wire = List<u8>()
+  for reading in ["12 kWh", "40 kWh", "7 kWh", "31 kWh", "9 kWh"] {
+    framelock.append_frame(edit wire, reading)
+  }
+
+  // This listener joins at bit 5, so it locks on the fourth header. It prints 31 kWh and 9 kWh.
+  var receiver = Receiver.new(max_payload: 64, lock_after: 3)
+  receiver.feed_bits(wire, 5, 8 * wire.size, frame => Console.print(frame.payload.utf8_lossy()))
+}
+```
+
+| Call | What it does |
+|-|-|
+| `append_frame(edit wire, payload)` | Adds a frame, or fails if the payload is over 65,535 bytes. |
+| `header_for(size)` | Returns just the four header bytes, with no allocation. |
+| `Receiver.new(max_payload, lock_after)` | Allocates `9 * max_payload + 33` bytes. The defaults are 65,535 and 3, and `lock_after` can be 1 to 255. |
+| `feed(bytes, on_frame)` | Hears whole bytes, and calls `on_frame` with each frame that they complete. |
+| `feed_bits(bytes, start, end, on_frame)` | Does the same for the bits in `start..end`. Bit 0 is the first byte's highest. |
+| `read(bytes, start, end)` | Hears bits until a frame is complete, and returns where it stopped. Use it if you may need to stop or fail between frames. |
+| `push_bit(bit)` | Hears one bit, in constant time. |
+| `frame()` | Returns the frame that `read` or `push_bit` just completed, if any. Ask after every call of those. |
+| `is_locked()` | Says whether it's locked or hunting. |
+
+A frame has `payload`, which borrows the receiver's buffer, `is_mended`, and `is_first`, which marks
+the first frame of each lock: some may have been missed before it.
+
+demo/main.stet shows meters on a noisy wire: `stet build demo/main.stet -o tmp/demo && tmp/demo`.
+
+## On the wire
+A frame is a 16-bit length in bytes, that length's CRC-16 (x^16 + x^12 + x^5 + 1), and the payload, all
+highest bit first. The four header bytes are XORed with B6 AB 31 E0, as in GFP (ITU-T G.7041).
+
+- **Send frames back to back.** A gap loses the lock, as does a header that can't be mended or whose
+  length is over `max_payload`. Fill idle time with empty frames, or start each burst with
+  `lock_after - 1` of them, since the first frame delivered is the one that completes the chain.
+- **Only the header is checked.** Put a checksum in the payload if a wrong one would matter. That also
+  catches a header with three or more flipped bits, which can be taken for another length.
+- **A lock can be false.** Noise imitates a header about once in 65,536 bits at the default
+  `max_payload`, so a `lock_after` of 1 only suits a listener that starts at a frame. Payloads can imitate
+  a whole chain too, as when they hold frames themselves.
+
+## What's proved
+- **Locking.** Fed by `push_bit`, a receiver locks only at the end of `lock_after` consecutive headers
+  that are exact on the wire, so it never repairs one to get there. That holds for any wire, and after
+  any number of lost locks (laws.stet).
+- **Hunting.** The rolled check always equals a long division of the last 32 bits. When the hunt judges
+  an exact header that fits, it either locks or follows it, and pushes no other candidate out.
+- **Mending.** A header with one flipped bit is mended to the length that was sent. One with two flipped
+  bits is refused, and so is an undamaged one that's read 1 to 6 bits early or late.
+- **Safety.** No bits can make the package panic, and `read` and `push_bit` always end and never
+  allocate. `feed` and `feed_bits` are loops around `read`.
+- **Sending.** `append_frame` adds exactly a header and the payload, or changes nothing if it's too long.
+
+A bit range that's backward or outside its bytes is checked at run time, and panics.
+
+## What's only tested
+`feed`, `feed_bits` and `read` take many bits at a step. That they lock as `push_bit` does, that the frames
+are the same however the bits are divided, and that each payload arrives whole and in order, are only
+tested. The tests compare all the ways in with a separate plain model, on damaged wires cut at random.
+
+## Speed
+These are rough figures from bench/main.stet, on one core of a shared x86-64 machine with AVX2.
+
+| Gbit/s | 4 KB a call | A byte a call | A bit a call |
+|-|-:|-:|-:|
+| Hunting in noise | 5 | 0.18 | 0.13 |
+| Hunting in nothing but false headers | 0.8 | | |
+| Locked, 16-byte payloads | 5 | 0.36 | 0.3 |
+| Locked, 65,535-byte payloads | 30 | | |
