@@ -1,76 +1,117 @@
 // Compares the receiver with the plain model, on damaged wires.
 
-import random
-import ./framelock { Frame, Receiver }
-import ./model { Delivery }
+import random { Rng }
+import ./framelock { ChainLength, Frame, Receiver }
+import ./model { Delivery, Hearing }
 import ./wires
 
-type MaxPayload = u16 where it <= 80
-type LockAfter = u8 where 1 <= it <= 4
+// Chains meet and locks are lost most often when these are small.
+type SmallPayload = u16 where it <= 80
+type ShortChain = u8 where 1 <= it <= 4
 
-fn delivery(frame: Frame, end: Int) -> Delivery {
-  Delivery { end, payload: frame.payload, is_mended: frame.is_mended, is_first: frame.is_first }
-}
+type WayIn = push_bit | read | feed_bits | feed
 
-test "a bit at a time, it delivers what the model does" (
+test "it agrees with the model on a rough wire" (
   seed: Int,
-  max_payload: MaxPayload,
-  lock_after: LockAfter,
+  max_payload: SmallPayload,
+  lock_after: ShortChain,
 ) {
   var rng = random.new(seed)
   wire = wires.rough_wire(edit rng, max_payload)
-
-  var receiver = Receiver.new(max_payload, lock_after), heard = List<Delivery>()
-  for at, bit in wire {
-    receiver.push_bit(bit)
-    if receiver.frame() is some(frame) { heard.push(delivery(frame, at + 1)) }
-  }
-
-  expect heard == model.receive(wire, max_payload, lock_after)
+  expect_agreement(edit rng, wire, max_payload, lock_after, [9, 70, 700, 100_000])
 }
 
-test "however the bits are divided, each frame comes in the call that has its last bit" (
+test "it agrees with the model for any lock_after" (
   seed: Int,
-  max_payload: MaxPayload,
-  lock_after: LockAfter,
+  max_payload: u16,
+  lock_after: ChainLength,
 ) {
   var rng = random.new(seed)
-  wire = wires.rough_wire(edit rng, max_payload)
+  wire = wires.wire_of_runs(edit rng, max_payload, lock_after)
+  expect_agreement(edit rng, wire, max_payload, lock_after, [70, 100_000])
+}
+
+test "it agrees with the model for any max_payload" (seed: Int, max_payload: u16) {
+  set_time_limit(120s)
+  var rng = random.new(seed)
+  wire = wires.wire_of_long_frames(edit rng, max_payload)
+  expect_agreement(edit rng, wire, max_payload, 2, [wire.size / 8])
+}
+
+test "it agrees with the model when both settings are at their limits" {
+  var rng = random.new(1)
+  longest = wires.frame(rng.bytes(65_535))
+  wire = longest + wires.frames(List.filled(253, "a"[..])) + longest + wires.frames(["z"])
+  expect model.receive(wire, 65_535, 255).deliveries.map(frame => frame.payload.size) == [65_535, 1]
+  expect_agreement(edit rng, wire, 65_535, 255, [100_000])
+}
+
+// Gives one receiver the wire a bit at a time. Then, for each limit, gives another the wire in
+// pieces of up to that many bits, each by any of the ways in.
+fn expect_agreement(
+  edit rng: Rng,
+  wire: [Bool],
+  max_payload: u16,
+  lock_after: ChainLength,
+  piece_limits: [Int],
+) {
   expected = model.receive(wire, max_payload, lock_after)
+  var receiver = Receiver.new(max_payload, lock_after)
+  expect_of_piece(edit receiver, edit rng, :push_bit, wire, 0, expected)
 
-  for longest in [9, 70, 700, 100_000] {
-    var receiver = Receiver.new(max_payload, lock_after), start = 0
+  for longest in piece_limits {
+    receiver = Receiver.new(max_payload, lock_after)
+    var start = 0
     while start < wire.size {
-      end = min(start + rng.below(longest + 1), wire.size)
-      due = expected.filter(frame => start < frame.end <= end)
-      heard = hear_piece(edit receiver, edit rng, wire[start..end], end)
-      expect heard == due.map(frame => Delivery { ..frame, end })
-      start = end
+      way = WayIn.all[rng.below(WayIn.all.size)]
+      var size = min(rng.below(longest + 1), wire.size - start)
+      if way is :feed { size -= size % 8 }
+      expect_of_piece(edit receiver, edit rng, way, wire[start..start + size], start, expected)
+      start += size
     }
   }
 }
 
-// Passes a piece in by any of the ways, from a buffer of its own that has other bits around it.
-fn hear_piece(
+// Passes in the piece that starts at this bit of the wire, from a buffer that has other bits around
+// it. Each frame has to come in the call that has its last bit.
+fn expect_of_piece(
   edit receiver: Receiver,
-  edit rng: random.Rng,
+  edit rng: Rng,
+  way: WayIn,
   piece: [Bool],
-  end: Int,
-) -> List<Delivery> {
+  start: Int,
+  expected: Hearing,
+) {
   var heard = List<Delivery>(), at = rng.below(17)
   bytes = wires.pack(wires.unpack(rng.bytes(2))[..at] + piece) + rng.bytes(rng.below(2) * 9)
   stop = at + piece.size
-  match rng.below(5) {
-    0 => for bit in piece {
+  end = start + piece.size
+  match way {
+    :push_bit => for i, bit in piece {
       receiver.push_bit(bit)
-      if receiver.frame() is some(frame) { heard.push(delivery(frame, end)) }
+      expect receiver.is_locked() == expected.is_locked_after[start + i + 1]
+      if receiver.frame() is some(frame) { heard.push(delivery(frame, start + i + 1)) }
     }
-    1 => while at < stop {
+    :read => while at < stop {
       at = receiver.read(bytes, at, stop)
-      if receiver.frame() is some(frame) { heard.push(delivery(frame, end)) }
+      reached = end - (stop - at)
+      expect receiver.is_locked() == expected.is_locked_after[reached]
+      if receiver.frame() is some(frame) { heard.push(delivery(frame, reached)) }
     }
-    else => receiver.feed_bits(bytes, at, stop, frame => heard.push(delivery(frame, end)))
+    :feed_bits => receiver.feed_bits(bytes, at, stop, frame => heard.push(delivery(frame, end)))
+    :feed => receiver.feed(wires.pack(piece), frame => heard.push(delivery(frame, end)))
   }
 
-  heard
+  // A callback can't tell where in the piece its frame ended.
+  var due = expected.deliveries.filter(frame => start < frame.end <= end)
+  if way is :feed | :feed_bits {
+    for edit frame in due { frame.end = end }
+  }
+
+  expect heard == due
+  expect receiver.is_locked() == expected.is_locked_after[end]
+}
+
+fn delivery(frame: Frame, end: Int) -> Delivery {
+  Delivery { end, payload: frame.payload, is_mended: frame.is_mended, is_first: frame.is_first }
 }

@@ -10,7 +10,14 @@ pub data Delivery {
   is_first: Bool,
 }
 
-pub fn receive(wire: [Bool], max_payload: Int, lock_after: Int) -> List<Delivery> {
+pub data Hearing {
+  deliveries: List<Delivery>,
+  // Whether it's locked after each number of bits, from none of the wire to all of it.
+  is_locked_after: List<Bool>,
+}
+
+pub fn receive(wire: [Bool], max_payload: Int, lock_after: Int) -> Hearing {
+  var is_locked_after = List.filled(wire.size + 1, false)
   var deliveries = List<Delivery>(), chains = Map<Int, Int>(), start = 0, is_locked = false
   while start + 32 <= wire.size {
     window = number(wire[start..start + 32])
@@ -31,6 +38,8 @@ pub fn receive(wire: [Bool], max_payload: Int, lock_after: Int) -> List<Delivery
       continue
     }
 
+    // The lock lasts at least until the next header's last bit.
+    is_locked_after[start + 32..min(end + 32, wire.size + 1)].fill(true)
     if end > wire.size { break }
     payload = wire[start + 32..end].chunks(8).map(bits => u8(number(bits)))
     deliveries.push(Delivery { end, payload, is_mended: exact is none, is_first: not is_locked })
@@ -38,7 +47,7 @@ pub fn receive(wire: [Bool], max_payload: Int, lock_after: Int) -> List<Delivery
     start = end
   }
 
-  deliveries
+  Hearing { deliveries, is_locked_after }
 }
 
 fn number(bits: [Bool]) -> Int {

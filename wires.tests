@@ -66,3 +66,29 @@ pub fn rough_wire(edit rng: Rng, max_payload: Int) -> List<Bool> {
 
   wire
 }
+
+// Undamaged runs that are about long enough to lock on, with a rough stretch after each.
+pub fn wire_of_runs(edit rng: Rng, max_payload: Int, lock_after: Int) -> List<Bool> {
+  var wire = List<Bool>()
+  for length in [lock_after - 1, lock_after, lock_after + 1] {
+    wire.extend(silence(1 + rng.below(100)))
+    for _ in 0..length {
+      wire.extend(frame(rng.bytes(rng.below(min(max_payload, 4) + 1))))
+    }
+
+    wire.extend(silence(rng.below(2)) + rough_wire(edit rng, min(max_payload, 4)))
+  }
+
+  wire
+}
+
+// Frames of nearly the longest size: one for the hunt to follow, one to lock on, and then a header
+// that may be too long.
+pub fn wire_of_long_frames(edit rng: Rng, max_payload: Int) -> List<Bool> {
+  var wire = silence(rng.below(100))
+  for _ in 0..2 {
+    wire.extend(frame(rng.bytes(max(max_payload - rng.below(2), 0))))
+  }
+
+  wire + header_bits(min(max_payload + rng.below(2), 65_535)) + rough_wire(edit rng, 4)
+}
