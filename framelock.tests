@@ -1,4 +1,5 @@
 import random
+import sim
 import ./wires { frames, header_bits, silence }
 
 // These were worked out with Python's binascii.crc_hqx.
@@ -137,4 +138,24 @@ test "a million bits of noise fool a chain of one header, but not of three" {
   var receiver = Receiver.new(lock_after: lock_after), count = 0
   receiver.feed(noise, _ => { count += 1 })
   expect (count > 0 or receiver.is_locked()) == (lock_after == 1)
+}
+
+test "a new receiver allocates 9 * max_payload + 33 bytes" (
+  max_payload: u16,
+  lock_after: ChainLength,
+) {
+  allocated = sim.bytes_allocated(() => { _ = Receiver.new(max_payload, lock_after) })
+  expect allocated == 9 * Int(max_payload) + 33
+  expect sim.bytes_allocated(() => { _ = Receiver.new() }) == 589_848
+}
+
+test "feed and feed_bits allocate nothing" (seed: Int) {
+  var rng = random.new(seed), receiver = Receiver.new(max_payload: 40, lock_after: 2), count = 0
+  bytes = wires.pack(frames(["a", "b"]) + wires.rough_wire(edit rng, 40))
+  allocated = sim.bytes_allocated(() => {
+    receiver.feed(bytes, _ => { count += 1 })
+    receiver.feed_bits(bytes, 3, 8 * bytes.size - 2, _ => { count += 1 })
+  })
+
+  expect allocated == 0 and count > 0
 }

@@ -23,7 +23,19 @@ fn locks_only_on_a_whole_chain(wire: [Bool], max_payload: u16, lock_after: Chain
   has_just_locked
 }
 
-// One step of that law.
+// With a callback that ends and doesn't allocate, so do feed and feed_bits. They can't claim that
+// themselves, since it would forbid any other callback.
+fn feeding_allocates_nothing(edit receiver: Receiver, bytes: [u8], start: Size, end: Size) {
+  require start <= end <= 8 * bytes.size
+
+  claim never allocates
+  claim terminates
+
+  receiver.feed(bytes, _ => {})
+  receiver.feed_bits(bytes, start, end, _ => {})
+}
+
+// One step of the locking law.
 fn hear_next_bit(edit receiver: Receiver, wire: [Bool], at: Size) {
   require at < wire.size
   proved require receiver.is_in_step(wire, at)
