@@ -9,6 +9,9 @@
   scrambler, so there's none.
 - **Are the frames before the lock wanted?** We took it that they aren't, since keeping them would take
   a buffer for each candidate. The first frame delivered is the one whose header completes the chain.
+- **Should it go on hunting while it's locked?** We took it that it shouldn't, which is why rule 6 has a
+  limit. Hunting on would let a real chain outlast any false lock, but a locked receiver would be no
+  faster than a hunting one, and something would have to choose between two whole chains.
 
 ## Rules that must always hold
 1. My receiver locks only after the number of consecutive headers that I chose have checked out.
@@ -16,7 +19,9 @@
 3. I get the same frames however I divide the bits among calls.
 4. Once it's locked, I get every payload as it was sent, in order, even if each header has a flipped bit.
 5. A header with two flipped bits is never taken for a frame of some other length.
-6. False headers, however many, never make it forget a real one that it's following.
+6. False headers, however many, never make it forget a real one that it's following, as long as it's
+   hunting when the next real header's last bit comes. If it's falsely locked just then, the real chain's
+   count is lost, and so are the real frames that go by until it's locked on them again.
 7. Nothing on the wire can crash it, hang it, or make it use more memory than it started with.
 
 ## Other rules

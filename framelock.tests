@@ -87,6 +87,34 @@ test "a real chain outlives a false lock on frames inside its payload" {
   expect hear(wire, 2) == "!y !a b"
 }
 
+test "a false lock that lasts past the next real header costs the real chain" {
+  decoys = header_bits(0) + header_bits(20)
+  wire = header_bits(8) + decoys + frames(["a", "b", "c", "d", "e", "f", "g", "h"])
+
+  var receiver = Receiver.new(max_payload: 64, lock_after: 2), heard = List<List<u8>>()
+  receiver.feed(wires.pack(wire), frame => heard.push(frame.payload))
+  expect heard == [wires.pack(frames(["a", "b", "c", "d"])), ['e'], ['f'], ['g'], ['h']]
+}
+
+test "a real header counts if a false lock was lost even one bit before its end" {
+  // The false lock is lost where its third header should end, which is `lead` bits before the end
+  // of a's. With no lead, a's header is that third one, and the lock never breaks.
+  lead = each(-40..=40)
+  decoys = header_bits(0) + header_bits(6)
+  wire = header_bits(19)
+    + silence(40 - lead)
+    + decoys
+    + silence(48 + lead)
+    + frames(["a", "b", "c", "d"])
+
+  var receiver = Receiver.new(max_payload: 64, lock_after: 2), heard = List<u8>()
+  receiver.feed(wires.pack(wire), frame => {
+    if frame.payload.size == 1 { heard.extend(frame.payload) }
+  })
+
+  expect heard.utf8_lossy() == if lead >= 0 { "abcd" } else if lead == -40 { "bcd" } else { "cd" }
+}
+
 test "what's sent is what's received" (payloads: List<List<u8>>) {
   var wire = List<u8>(), receiver = Receiver.new(lock_after: 1), heard = List<List<u8>>()
   for sent in payloads { append_frame(edit wire, sent) }
