@@ -6,7 +6,7 @@ pub type Payload {
   buffer: List<u8>,
   pub readonly size: u16 = 0,
   // How many bits have come. Those of an unfinished byte are at its low end.
-  filled: Size = 0,
+  pub readonly filled: Size = 0,
 }
   claim @size <= @buffer.size and @filled <= 8 * Int(@size)
 
@@ -24,10 +24,31 @@ pub fn Payload.start(edit self, size: u16) {
 // Returns how many bits are still to come.
 pub fn Payload.missing(self) -> Int { 8 * Int(@size) - @filled }
 
-pub fn Payload.bytes(self) -> [u8] { @buffer[..@size] }
+// One of the bits that have come, counting from the first.
+pub spec fn Payload.bit_at(self, at: Int) -> Bool {
+  0 <= at < @filled and has_bit(@buffer[at / 8], min(7 - at % 8, @filled - 1 - at))
+}
+
+// Whether this is an earlier payload with some more bits.
+pub spec fn Payload.extends(self, earlier: Payload, count: Int) -> Bool {
+  @size == earlier.size
+    and @filled == earlier.filled + count
+    and every at in 0..earlier.filled { @bit_at(at) == earlier.bit_at(at) }
+}
+
+pub fn Payload.bytes(self) -> [u8] {
+  claim result.size == @size
+  claim if @missing() == 0 {
+    every at in 0..@filled { packed.bit_at(result, at) == @bit_at(at) }
+  }
+
+  @buffer[..@size]
+}
 
 pub fn Payload.push_bit(edit self, bit: Bool) {
   require @missing() > 0
+
+  claim @extends(old self, 1) and @bit_at(old @filled) == bit
 
   @shift_in(u32(bit), 1)
 }
@@ -35,6 +56,11 @@ pub fn Payload.push_bit(edit self, bit: Bool) {
 // Adds count bits, starting at this bit of the bytes.
 pub fn Payload.push_bits(edit self, bytes: [u8], start: Size, count: Size) {
   require count <= @missing(), start + count <= 8 * bytes.size
+
+  spec offset = start - old @filled
+
+  claim @extends(old self, count)
+  claim every at in old @filled..@filled { @bit_at(at) == packed.bit_at(bytes, offset + at) }
 
   head = min(count, (8 - @filled % 8) % 8)
   if head > 0 { @shift_in(packed.number_at(bytes, start, head), head) }
@@ -54,8 +80,22 @@ pub fn Payload.push_bits(edit self, bytes: [u8], start: Size, count: Size) {
 
 fn Payload.shift_in(edit self, bits: u32, count: Size) {
   require 1 <= count <= @missing(), @filled % 8 + count <= 8
+  proved require u64(bits) >> count == 0
 
+  claim @extends(old self, count)
+  claim every at in old @filled..@filled { @bit_at(at) == has_bit(bits, @filled - 1 - at) }
+
+  proof a_byte_gains_bits(@buffer[@filled / 8], bits, count)
   edit byte = @buffer[@filled / 8]
   byte = u8.wrap((u32(byte) << count) | bits)
   @filled += count
+}
+
+proof fn a_byte_gains_bits(byte: u8, bits: u32, count: Int) {
+  require 1 <= count <= 8, u64(bits) >> count == 0
+
+  claim every place in 0..8 {
+    has_bit(u8.wrap((u32(byte) << count) | bits), place)
+      == if place < count { has_bit(bits, place) } else { has_bit(byte, place - count) }
+  } by bits
 }
