@@ -7,6 +7,8 @@
 //
 // A window is any 32 consecutive bits of the wire, with the newest as its lowest bit.
 
+part proofs/header
+
 pub const width = 32
 
 const polynomial: u32 = 0x1_1021
@@ -55,12 +57,35 @@ pub fn roll(before: u16, leaving: Bool, entering: Bool) -> u16 {
   times_x(before) ^ (u16(entering) ^ (u16(leaving) * leaving_term) ^ mask_term)
 }
 
+// A window after it has slid over the highest count bits of a word.
+pub spec fn slid(window: u32, word: u64, count: Int) -> u32 {
+  require 0 <= count <= 64
+
+  if count == 0 { return window }
+  u32.wrap(((u64(window) <<% 1) <<% (count - 1)) | (word >> (64 - count)))
+}
+
+// Whether ends has a 1 at just those bits of a word that end a header.
+pub spec fn marks_ends(ends: u64, window: u32, word: u64) -> Bool {
+  every count in 1..=64 {
+    has_bit(ends, 64 - count) == (syndrome(slid(window, word, count)) == 0)
+  }
+}
+
 // Checks all 64 windows that end in each of some words of the wire, given the word before each.
 // Returns words with a 1 wherever a header ends.
 pub inline fn find_ends<n>(earlier: [u64; n], words: [u64; n]) -> [u64; n] {
+  claim every k in 0..n { marks_ends(result[k], u32.wrap(earlier[k]), words[k]) } by {
+    zero_remainders_mark_ends(earlier[k], words[k])
+  }
+
   // These are long divisions side by side. Each term holds one bit of every window.
   var terms = [[u64(0); n]; width]
   for place in 0..width {
+    invariant every done in 0..place {
+      every k in 0..n { terms[done][k] == term(earlier[k], words[k], 16, done) }
+    }
+
     unmask = u64(0) -% u64((mask >> place) & 1)
     for k in 0..n {
       terms[place][k] = ((words[k] >> place) | ((earlier[k] <<% 1) <<% (63 - place))) ^ unmask
@@ -68,6 +93,10 @@ pub inline fn find_ends<n>(earlier: [u64; n], words: [u64; n]) -> [u64; n] {
   }
 
   for place in reverse 0..16 {
+    invariant every power in 0..width {
+      every k in 0..n { terms[power][k] == term(earlier[k], words[k], place, power) }
+    }
+
     for k in 0..n { terms[place + 12][k] ^= terms[place + 16][k] }
     for k in 0..n { terms[place + 5][k] ^= terms[place + 16][k] }
     for k in 0..n { terms[place][k] ^= terms[place + 16][k] }
@@ -75,6 +104,8 @@ pub inline fn find_ends<n>(earlier: [u64; n], words: [u64; n]) -> [u64; n] {
 
   var ends = [u64.max_value(); n]
   for place in 0..16 {
+    invariant every k in 0..n { ends[k] == zeros_below(earlier[k], words[k], place) }
+
     for k in 0..n { ends[k] &= ~terms[place][k] }
   }
 
