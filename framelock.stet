@@ -11,6 +11,7 @@ import ./header
 import ./hunter { Hunter }
 import ./packed
 import ./payload { Payload }
+import ./stream { size_at, window_at }
 
 // The most bytes that a header's length can stand for.
 pub const max_payload_size = 65_535

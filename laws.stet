@@ -116,15 +116,6 @@ spec fn follow_from(after: Candidates, before: Candidates, seen: u16?) -> Bool {
   }
 }
 
-// The 32 bits before this one.
-spec fn window_at(wire: [Bool], end: Int) -> u32 {
-  if 0 < end <= wire.size { (window_at(wire, end - 1) <<% 1) | u32(wire[end - 1]) } else { 0 }
-}
-
-spec fn size_at(wire: [Bool], end: Int) -> u16? {
-  if 32 <= end <= wire.size { header.decode(window_at(wire, end)) } else { none }
-}
-
 spec fn ends_chain(wire: [Bool], end: Int, length: Int) -> Bool {
   size_at(wire, end) is not none and is_predicted(wire, end, length - 1)
 }
