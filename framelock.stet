@@ -2,16 +2,17 @@
 
 pub module
 
-part laws
+part in_step, laws, proofs/in_step
 
 must not panic
 
 import ./candidates { Candidates }
 import ./header
 import ./hunter { Hunter }
+import ./ideal { Delivery, Listener }
 import ./packed
 import ./payload { Payload }
-import ./stream { size_at, window_at }
+import ./stream { carries, size_at, window_at }
 
 // The most bytes that a header's length can stand for.
 pub const max_payload_size = 65_535
@@ -73,6 +74,11 @@ pub type Receiver {
 // headers have checked out. All its memory is allocated here: 9 * max_payload + 33 bytes.
 pub fn Receiver.new(max_payload: u16 = max_payload_size, lock_after: ChainLength = 3) -> Receiver {
   claim not result.is_locked()
+  claim every listener: Listener {
+    if listener.max_payload == max_payload and listener.lock_after == lock_after {
+      result.follows(listener, 0)
+    }
+  }
 
   Receiver { hunter: Hunter.new(max_payload, lock_after), payload: Payload.new(max_payload) }
 }
@@ -134,16 +140,28 @@ pub fn Receiver.read(edit self, bytes: [u8], start: Size, end: Size) -> Size {
 pub fn Receiver.push_bit(edit self, bit: Bool) {
   claim never allocates
   claim terminates
+  claim @has_heard(old self, [bit])
 
   @release_frame()
+  spec released = self
   match @phase {
-    :hunting => if @hunter.push_bit(bit) is some(size) { @start_payload(size, is_first: true) }
-    :in_header => @add_to_header(u32(bit), 1)
+    :hunting => {
+      found = @hunter.push_bit(bit)
+      if found is some(size) { @start_payload(size, is_first: true) }
+      proof hunting_keeps_in_step(released, self, [bit], found)
+    }
+    :in_header => {
+      @add_to_header(u32(bit), 1)
+      proof a_header_keeps_in_step(released, self, [bit], u32(bit))
+    }
     :in_payload => {
       @hunter.pass_over(1)
       @payload.push_bit(bit)
+      proof gathering_keeps_in_step(released, self, [bit])
     }
   }
+
+  proof hearing_adds_up(old self, released, self, [], [bit])
 }
 
 fn Receiver.hunt(edit self, bytes: [u8], start: Size, end: Size) -> Size {
@@ -173,6 +191,8 @@ fn Receiver.read_payload(edit self, bytes: [u8], start: Size, end: Size) -> Size
 
 fn Receiver.add_to_header(edit self, bits: u32, count: Size) {
   require count <= @header_missing
+
+  claim @has_added(old self, bits, count)
 
   @hunter.pass_over(count)
   @header_bits = u32.wrap(u64(@header_bits) << count) | bits
@@ -207,6 +227,8 @@ fn Receiver.start_payload(edit self, size: u16, is_mended: Bool = false, is_firs
 fn Receiver.has_frame(self) -> Bool { @phase is :in_payload and @payload.missing() == 0 }
 
 fn Receiver.release_frame(edit self) {
+  claim @has_heard(old self, []) and not @has_frame()
+
   if not @has_frame() { return }
   @phase = :in_header
   @header_missing = header.width

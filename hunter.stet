@@ -1,8 +1,12 @@
 // The search for a chain of headers, each of which starts where the payload before it ends.
 
+part proofs/hunter
+
 import ./candidates { Candidates }
 import ./header
+import ./ideal { Listener }
 import ./packed
+import ./stream
 import ./window { Window }
 
 const block_words = 4  // This fills an AVX2 vector.
@@ -18,6 +22,36 @@ pub type Hunter {
 }
   claim @candidates.max_ahead() == header.frame_bits(@max_payload)
 
+// Whether it has the chains that the listener had after `heard` bits, in a ring that has turned to
+// `now`.
+pub spec fn Hunter.has_chains(self, listener: Listener, heard: Int, now: Int) -> Bool {
+  @max_payload == listener.max_payload
+    and @lock_after == listener.lock_after
+    and every ahead in 0..=@candidates.max_ahead() {
+      @candidates.chain_at(ahead) == listener.chain(heard, now + ahead)
+    }
+}
+
+// Whether it has the listener's chains and the wire's latest bits.
+pub spec fn Hunter.is_in_step(self, listener: Listener, at: Int) -> Bool {
+  @has_chains(listener, at, at) and @window.is_at(listener.wire, at)
+}
+
+// Whether it has done with these bits just what any listener would that was hunting in step with
+// it. That listener doesn't lock before the last of them, and found is the size that it locks on.
+pub spec fn Hunter.has_hunted(self, earlier: Hunter, bits: [Bool], found: u16?) -> Bool {
+  every listener: Listener {
+    every at in 0..=listener.wire.size {
+      end = at + bits.size
+      if earlier.is_in_step(listener, at)
+          and listener.lock(at) is none
+          and stream.carries(listener.wire, at, bits) {
+        @is_in_step(listener, end) and listener.hunts(at, end, found)
+      }
+    }
+  }
+}
+
 pub fn Hunter.new(max_payload: u16, lock_after: ChainLength) -> Hunter {
   candidates = Candidates.new(header.frame_bits(max_payload))
   Hunter { max_payload, lock_after, window: Window.empty(), candidates }
@@ -26,8 +60,10 @@ pub fn Hunter.new(max_payload: u16, lock_after: ChainLength) -> Hunter {
 // Hears one bit. If it ends the last header of a long enough chain, this returns the size of the
 // payload that comes next.
 pub fn Hunter.push_bit(edit self, bit: Bool) -> u16? {
+  claim @has_hunted(old self, [bit], result)
+
   @window.slide(bit)
-  @candidates.advance(1)
+  @pass_over(1)
   @judge_window()
 }
 
@@ -61,7 +97,20 @@ pub fn Hunter.read(edit self, bytes: [u8], start: Size, end: Size) -> (Size, u16
 
 // Lets bits go by while the receiver is locked. Other candidates stay in step with the wire, in
 // case the lock turns out to be false.
-pub fn Hunter.pass_over(edit self, count: Size) { @candidates.advance(count) }
+pub fn Hunter.pass_over(edit self, count: Size) {
+  claim @has_passed(old self, count)
+
+  @candidates.advance(count)
+}
+
+// Whether its ring has turned by count bits, and kept every chain that's still due.
+pub spec fn Hunter.has_passed(self, earlier: Hunter, count: Int) -> Bool {
+  every listener: Listener {
+    every at in 0..=listener.wire.size {
+      if earlier.has_chains(listener, at, at) { @has_chains(listener, at, at + count) }
+    }
+  }
+}
 
 // Takes the search up again from the last 32 bits that went by.
 pub fn Hunter.resume(edit self, last_bits: u32) { @window = Window.holding(last_bits) }
@@ -84,6 +133,8 @@ fn Hunter.judge_window(edit self) -> u16? {
   claim every ahead: Size {
     @candidates.chain_at(ahead) >= (old @candidates).chain_at(ahead)
   }
+
+  claim @has_judged(old self, result)
 
   size = try @window.decode()
   if size > @max_payload { return none }

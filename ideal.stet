@@ -86,6 +86,12 @@ pub spec fn Listener.frames_ending_at(self, at: Int) -> [Delivery] {
   }
 }
 
+// Whether a hunt that runs between these positions ends in a lock on a header of the size found, or
+// in none, and delivers nothing on the way.
+pub spec fn Listener.hunts(self, from: Int, to: Int, found: u16?) -> Bool {
+  @lock(to) == first_lock(to, found) and @frames(to) == @frames(from) + @frames_ending_at(to)
+}
+
 // Whether no header that fits ends after from, up to and including to.
 pub spec fn Listener.is_quiet(self, from: Int, to: Int) -> Bool {
   every at in from + 1..=to { @size_at(at) is none }

@@ -7,6 +7,16 @@ pub spec fn bit_at(bytes: [u8], at: Int) -> Bool {
   0 <= at < 8 * bytes.size and has_bit(bytes[at / 8], 7 - at % 8)
 }
 
+// The bits in start..end.
+pub spec fn bits(bytes: [u8], start: Int, end: Int) -> [Bool] {
+  opaque
+
+  claim result.size == max(end - start, 0)
+  claim every k in 0..result.size { result[k] == bit_at(bytes, start + k) }
+
+  range_list(start, end).map(at => bit_at(bytes, at))
+}
+
 // Returns the number that some bits spell.
 pub fn number_at(bytes: [u8], at: Size, count: Size) -> u32 {
   require 1 <= count <= 32, at + count <= 8 * bytes.size

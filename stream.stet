@@ -18,6 +18,12 @@ pub spec fn carries(wire: [Bool], at: Int, bits: [Bool]) -> Bool {
   0 <= at and at + bits.size <= wire.size and every k in 0..bits.size { wire[at + k] == bits[k] }
 }
 
+pub proof fn a_wire_carries_both_parts(wire: [Bool], at: Int, early: [Bool], late: [Bool]) {
+  require carries(wire, at, early + late)
+
+  claim carries(wire, at, early) and carries(wire, at + early.size, late)
+}
+
 pub proof fn a_word_slides_the_window(wire: [Bool], at: Int, word: u64, count: Int) {
   require 0 <= at, 0 <= count <= 64, at + count <= wire.size
   require every k in 0..count { has_bit(word, 63 - k) == wire[at + k] }

@@ -1,6 +1,7 @@
 // The last 32 bits of the wire, with a check that's rolled along as they slide.
 
 import ./header
+import ./stream
 
 pub type Window {
   pub readonly bits: u32,
@@ -9,6 +10,11 @@ pub type Window {
   syndrome: u16,
 }
   claim @syndrome == header.syndrome(@bits)
+
+// Whether it holds what it would after sliding over this many bits of the wire.
+pub spec fn Window.is_at(self, wire: [Bool], at: Int) -> Bool {
+  @bits == stream.window_at(wire, at) and @missing == max(32 - at, 0)
+}
 
 pub fn Window.empty() -> Window {
   Window { bits: 0, missing: header.width, syndrome: header.syndrome(0) }
@@ -28,6 +34,9 @@ pub fn Window.slide(edit self, bit: Bool) {
 // Slides by the highest count bits of a word, all at once.
 pub fn Window.jump(edit self, word: u64, count: Size) {
   require 1 <= count <= 64
+
+  claim @bits == header.slid(old @bits, word, count)
+  claim @missing == max(old @missing - count, 0)
 
   kept = if count < 32 { @bits <<% count } else { 0 }
   @bits = kept | u32.wrap(word >> (64 - count))

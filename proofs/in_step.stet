@@ -1,0 +1,167 @@
+// Why a receiver stays in step with the ideal listener in each of its phases.
+
+part of framelock
+
+// Whether it has just locked, or kept its lock, on this header.
+spec fn Receiver.has_started(self, size: u16, is_mended: Bool, is_first: Bool) -> Bool {
+  @phase is :in_payload
+    and @payload.size == size
+    and @payload.filled == 0
+    and @is_mended == is_mended
+    and @is_first == is_first
+}
+
+// has_heard, for one listener and one position.
+spec fn Receiver.has_heard_at(
+  self,
+  earlier: Receiver,
+  bits: [Bool],
+  listener: Listener,
+  at: Int,
+) -> Bool {
+  end = at + bits.size
+  not (earlier.follows(listener, at) and carries(listener.wire, at, bits))
+    or (@follows(listener, end) and listener.frames(end) == listener.frames(at) + @shown())
+}
+
+proof fn hearing_adds_up(
+  first: Receiver,
+  middle: Receiver,
+  last: Receiver,
+  early: [Bool],
+  late: [Bool],
+) {
+  require middle.has_heard(first, early), not middle.has_frame(), last.has_heard(middle, late)
+
+  claim last.has_heard(first, early + late)
+
+  prove every listener: Listener {
+    every at in 0..=listener.wire.size { last.has_heard_at(first, early + late, listener, at) }
+  } by {
+    if carries(listener.wire, at, early + late) {
+      stream.a_wire_carries_both_parts(listener.wire, at, early, late)
+      prove middle.has_heard_at(first, early, listener, at)
+      prove last.has_heard_at(middle, late, listener, at + early.size)
+    }
+  }
+}
+
+proof fn a_full_buffer_is_the_frame(receiver: Receiver, listener: Listener, at: Int) {
+  require receiver.follows(listener, at), receiver.phase is not :in_header
+
+  claim receiver.shown() == listener.frames_ending_at(at)
+
+  if listener.lock(at) is some(lock) and receiver.frame() is some(frame) {
+    prove packed.bits(frame.payload, 0, 8 * frame.payload.size) == listener.wire[lock.start..at]
+  }
+}
+
+proof fn hunting_keeps_in_step(earlier: Receiver, now: Receiver, bits: [Bool], found: u16?) {
+  require earlier.phase is :hunting, now.hunter.has_hunted(earlier.hunter, bits, found)
+  require if found is some(size) {
+    now.has_started(size, false, true)
+  } else {
+    now.phase is :hunting
+  }
+
+  claim now.has_heard(earlier, bits)
+
+  prove every listener: Listener {
+    every at in 0..=listener.wire.size { now.has_heard_at(earlier, bits, listener, at) }
+  } by {
+    if earlier.follows(listener, at) and carries(listener.wire, at, bits) {
+      prove earlier.hunter.is_in_step(listener, at)
+      prove now.hunter.is_in_step(listener, at + bits.size)
+        and listener.hunts(at, at + bits.size, found)
+      a_full_buffer_is_the_frame(now, listener, at + bits.size)
+    }
+  }
+}
+
+proof fn gathering_keeps_in_step(earlier: Receiver, now: Receiver, bits: [Bool]) {
+  require earlier.phase is :in_payload, now.phase is :in_payload
+  require now.is_mended == earlier.is_mended, now.is_first == earlier.is_first
+  require now.hunter.has_passed(earlier.hunter, bits.size)
+  require bits.size > 0, now.payload.extends(earlier.payload, bits.size)
+  require every k in earlier.payload.filled..now.payload.filled {
+    now.payload.bit_at(k) == bits[k - earlier.payload.filled]
+  }
+
+  claim now.has_heard(earlier, bits)
+
+  prove every listener: Listener {
+    every at in 0..=listener.wire.size { now.has_heard_at(earlier, bits, listener, at) }
+  } by {
+    if earlier.follows(listener, at)
+        and carries(listener.wire, at, bits)
+        and listener.lock(at) is some(lock) {
+      ideal.a_lock_lasts_until_the_next_header(listener, lock, at, at + bits.size)
+      prove now.hunter.has_chains(listener, at, at + bits.size)
+      prove now.hunter.has_chains(listener, at + bits.size, at + bits.size)
+      a_full_buffer_is_the_frame(now, listener, at + bits.size)
+    }
+  }
+}
+
+// Whether it has added this number's count bits to its header, and judged that if it's whole.
+spec fn Receiver.has_added(self, earlier: Receiver, number: u32, count: Int) -> Bool {
+  if not (0 <= count <= earlier.header_missing and @hunter.has_passed(earlier.hunter, count)) {
+    return false
+  }
+
+  window = u32.wrap(u64(earlier.header_bits) << count) | number
+  if count < earlier.header_missing {
+    @phase == earlier.phase
+      and @header_bits == window
+      and @header_missing == earlier.header_missing - count
+  } else if (header.decode(window) else header.mend(window)) is some(size)
+      and size <= earlier.hunter.max_payload {
+    @has_started(size, header.decode(window) is none, false)
+  } else {
+    @phase is :hunting and @hunter.window.bits == window and @hunter.window.missing == 0
+  }
+}
+
+proof fn a_header_keeps_in_step(earlier: Receiver, now: Receiver, bits: [Bool], number: u32) {
+  require earlier.phase is :in_header,
+    1 <= bits.size <= 32,
+    now.has_added(earlier, number, bits.size)
+  require u64(number) >> bits.size == 0
+  require every k in 0..bits.size { has_bit(number, bits.size - 1 - k) == bits[k] }
+
+  claim now.has_heard(earlier, bits)
+
+  prove every listener: Listener {
+    every at in 0..=listener.wire.size { now.has_heard_at(earlier, bits, listener, at) }
+  } by {
+    if earlier.follows(listener, at)
+        and carries(listener.wire, at, bits)
+        and listener.lock(at) is some(lock) {
+      spec end = at + bits.size
+      stream.a_number_slides_the_window(listener.wire, at, number, bits.size)
+      a_header_gains_bits(
+        earlier.header_bits,
+        window_at(listener.wire, at),
+        earlier.header_missing,
+        number,
+        bits.size,
+      )
+      ideal.a_lock_lasts_until_the_next_header(listener, lock, at, end - 1)
+      prove listener.keeps_chains(at, end)
+      prove now.hunter.has_chains(listener, at, end)
+      prove now.hunter.has_chains(listener, end, end)
+      prove now.follows(listener, end)
+      if now.phase is not :in_header { a_full_buffer_is_the_frame(now, listener, end) }
+    }
+  }
+}
+
+proof fn a_header_gains_bits(bits: u32, latest: u32, missing: Int, number: u32, count: Int) {
+  require 1 <= count <= missing <= 32, agree(bits, latest, missing)
+
+  spec new_bits = u32.wrap(u64(bits) << count) | number
+  spec new_latest = u32.wrap(u64(latest) << count) | number
+
+  claim agree(new_bits, new_latest, missing - count) by bits
+  claim if count == missing { new_bits == new_latest } by bits
+}
