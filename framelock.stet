@@ -119,18 +119,31 @@ pub fn Receiver.read(edit self, bytes: [u8], start: Size, end: Size) -> Size {
   claim never allocates
   claim terminates
   claim if @frame() is none { result == end } else { start < result <= end }
+  claim @has_heard(old self, packed.bits(bytes, start, result))
 
   @release_frame()
   var at = start
   while at < end and not @has_frame() {
     invariant start <= at <= end and (at > start or not @has_frame())
+    invariant @has_heard(old self, packed.bits(bytes, start, at))
     decreases end - at
 
+    spec before = self
+    spec turn = at
     at = match @phase {
       :hunting => @hunt(bytes, at, end)
       :in_header => @read_header(bytes, at, end)
       :in_payload => @read_payload(bytes, at, end)
     }
+
+    proof packed.runs_of_bits_join(bytes, start, turn, at)
+    proof hearing_adds_up(
+      old self,
+      before,
+      self,
+      packed.bits(bytes, start, turn),
+      packed.bits(bytes, turn, at),
+    )
   }
 
   at
@@ -166,26 +179,39 @@ pub fn Receiver.push_bit(edit self, bit: Bool) {
 
 fn Receiver.hunt(edit self, bytes: [u8], start: Size, end: Size) -> Size {
   require start < end <= 8 * bytes.size
+  proved require @phase is :hunting
+
+  claim @has_heard(old self, packed.bits(bytes, start, result))
 
   (stop, found) = @hunter.read(bytes, start, end)
   if found is some(size) { @start_payload(size, is_first: true) }
+  proof hunting_keeps_in_step(old self, self, packed.bits(bytes, start, stop), found)
   stop
 }
 
 fn Receiver.read_header(edit self, bytes: [u8], start: Size, end: Size) -> Size {
   require start < end <= 8 * bytes.size
+  proved require @phase is :in_header
+
+  claim @has_heard(old self, packed.bits(bytes, start, result))
 
   count = min(end - start, @header_missing)
-  @add_to_header(packed.number_at(bytes, start, count), count)
+  number = packed.number_at(bytes, start, count)
+  @add_to_header(number, count)
+  proof a_header_keeps_in_step(old self, self, packed.bits(bytes, start, start + count), number)
   start + count
 }
 
 fn Receiver.read_payload(edit self, bytes: [u8], start: Size, end: Size) -> Size {
   require start < end <= 8 * bytes.size
+  proved require @phase is :in_payload and not @has_frame()
+
+  claim @has_heard(old self, packed.bits(bytes, start, result))
 
   count = min(end - start, @payload.missing())
   @hunter.pass_over(count)
   @payload.push_bits(bytes, start, count)
+  proof gathering_keeps_in_step(old self, self, packed.bits(bytes, start, start + count))
   start + count
 }
 

@@ -71,9 +71,15 @@ pub fn Hunter.push_bit(edit self, bit: Bool) -> u16? {
 pub fn Hunter.read(edit self, bytes: [u8], start: Size, end: Size) -> (Size, u16?) {
   require start <= end <= 8 * bytes.size
 
+  claim start <= result.0 <= end and (result.1 is not none or result.0 == end)
+  claim @has_hunted(old self, packed.bits(bytes, start, result.0), result.1)
+
   var at = start
   while at < end {
+    invariant start <= at <= end and @has_hunted(old self, packed.bits(bytes, start, at), none)
     decreases end - at
+
+    spec before = self
 
     // Nothing happens at a bit that ends no header, so go straight to the next that does.
     word = packed.word_at(bytes, at)
@@ -82,13 +88,20 @@ pub fn Hunter.read(edit self, bytes: [u8], start: Size, end: Size) -> (Size, u16
       stop = max(at + 64, 8 * skip_quiet_blocks(bytes[..end / 8], at / 8 + 8))
       @pass_over(stop - at)
       @resume(packed.number_at(bytes, stop - header.width, header.width))
+      proof a_skip_misses_nothing(before, self, bytes, end / 8, at, stop)
+      proof hunts_add_up(old self, before, self, bytes, start, at, stop, none)
       at = stop
     } else {
       count = min(ends.leading_zeros() + 1, end - at)
       @window.jump(word, count)
-      @candidates.advance(count)
+      @pass_over(count)
+      spec jumped = self
+      spec bits = packed.bits(bytes, at, at + count)
+      found = @judge_window()
+      proof a_jump_misses_nothing(before, jumped, self, bits, word, ends, found)
+      proof hunts_add_up(old self, before, self, bytes, start, at, at + count, found)
       at += count
-      if @judge_window() is some(size) { return (at, size) }
+      if found is some(size) { return (at, size) }
     }
   }
 
@@ -150,14 +163,20 @@ simd fn skip_quiet_blocks(bytes: [u8], start: Size) -> Size {
   require 8 <= start <= bytes.size
 
   claim start <= result <= bytes.size
+  claim are_quiet(bytes, start, result)
 
   var at = start
   while at + 8 * block_words <= bytes.size {
+    invariant are_quiet(bytes, start, at)
+
     var earlier = [u64(0); block_words], words = [u64(0); block_words], ends = u64(0)
     for k in 0..block_words { earlier[k] = bytes.load_be64(at + 8 * k - 8) }
     for k in 0..block_words { words[k] = bytes.load_be64(at + 8 * k) }
-    for found in header.find_ends(earlier, words) { ends |= found }
+    marks = header.find_ends(earlier, words)
+    for found in marks { ends |= found }
     if ends != 0 { break }
+    prove every k in 0..block_words { marks[k] == 0 }
+    prove every k in 0..block_words { is_quiet_word(bytes, at + 8 * k) }
     at += 8 * block_words
   }
 

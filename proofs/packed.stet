@@ -155,3 +155,9 @@ proof fn shifted_bytes_have_shifted_bits(output: [u8], bytes: [u8], at: Int) {
     }
   }
 }
+
+pub proof fn runs_of_bits_join(bytes: [u8], start: Int, turn: Int, stop: Int) {
+  require start <= turn <= stop
+
+  claim bits(bytes, start, turn) + bits(bytes, turn, stop) == bits(bytes, start, stop)
+}
