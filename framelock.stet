@@ -2,7 +2,7 @@
 
 pub module
 
-part in_step, laws, proofs/in_step
+part calls, in_step, laws, proofs/in_step
 
 must not panic
 
@@ -136,14 +136,7 @@ pub fn Receiver.read(edit self, bytes: [u8], start: Size, end: Size) -> Size {
       :in_payload => @read_payload(bytes, at, end)
     }
 
-    proof packed.runs_of_bits_join(bytes, start, turn, at)
-    proof hearing_adds_up(
-      old self,
-      before,
-      self,
-      packed.bits(bytes, start, turn),
-      packed.bits(bytes, turn, at),
-    )
+    proof reads_add_up(old self, before, self, bytes, start, turn, at, [])
   }
 
   at
@@ -174,7 +167,7 @@ pub fn Receiver.push_bit(edit self, bit: Bool) {
     }
   }
 
-  proof hearing_adds_up(old self, released, self, [], [bit])
+  proof hearing_adds_up(old self, released, self, [], [bit], [])
 }
 
 fn Receiver.hunt(edit self, bytes: [u8], start: Size, end: Size) -> Size {

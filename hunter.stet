@@ -168,6 +168,7 @@ simd fn skip_quiet_blocks(bytes: [u8], start: Size) -> Size {
   var at = start
   while at + 8 * block_words <= bytes.size {
     invariant are_quiet(bytes, start, at)
+    decreases bytes.size - at
 
     var earlier = [u64(0); block_words], words = [u64(0); block_words], ends = u64(0)
     for k in 0..block_words { earlier[k] = bytes.load_be64(at + 8 * k - 8) }

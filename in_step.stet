@@ -3,17 +3,22 @@
 
 part of framelock
 
-// Whether it has done with these bits just what any listener would that it was in step with. The
-// frame that it now shows, if any, is the only one that they complete.
-spec fn Receiver.has_heard(self, earlier: Receiver, bits: [Bool]) -> Bool {
+// Whether it has done with these bits just what any listener would that it was in step with, and
+// these are all the frames that they complete.
+spec fn Receiver.has_delivered(self, earlier: Receiver, bits: [Bool], frames: [Delivery]) -> Bool {
   every listener: Listener {
     every at in 0..=listener.wire.size {
       end = at + bits.size
       if earlier.follows(listener, at) and carries(listener.wire, at, bits) {
-        @follows(listener, end) and listener.frames(end) == listener.frames(at) + @shown()
+        @follows(listener, end) and listener.frames(end) == listener.frames(at) + frames
       }
     }
   }
+}
+
+// The same, where the frame that it now shows, if any, is the only one.
+spec fn Receiver.has_heard(self, earlier: Receiver, bits: [Bool]) -> Bool {
+  @has_delivered(earlier, bits, @shown())
 }
 
 // What `frame` returns, as a list of one frame or none.

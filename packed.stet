@@ -65,6 +65,7 @@ pub fn copy_bytes(bytes: [u8], at: Size, edit output: [u8]) {
   var done: Size = 0
   while done + 8 <= output.size {
     invariant done <= output.size and is_shifted(output, input, shift, done)
+    decreases output.size - done
 
     spec before = output
     word = (input.load_be64(done) <<% shift) | u64(input[done + 8] >> (8 - shift))

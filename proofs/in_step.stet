@@ -30,20 +30,47 @@ proof fn hearing_adds_up(
   last: Receiver,
   early: [Bool],
   late: [Bool],
+  frames: [Delivery],
 ) {
-  require middle.has_heard(first, early), not middle.has_frame(), last.has_heard(middle, late)
+  require middle.has_delivered(first, early, frames), last.has_heard(middle, late)
 
-  claim last.has_heard(first, early + late)
+  claim last.has_delivered(first, early + late, frames + last.shown())
 
   prove every listener: Listener {
-    every at in 0..=listener.wire.size { last.has_heard_at(first, early + late, listener, at) }
-  } by {
-    if carries(listener.wire, at, early + late) {
-      stream.a_wire_carries_both_parts(listener.wire, at, early, late)
-      prove middle.has_heard_at(first, early, listener, at)
-      prove last.has_heard_at(middle, late, listener, at + early.size)
+    every at in 0..=listener.wire.size {
+      end = at + (early + late).size
+      if first.follows(listener, at) and carries(listener.wire, at, early + late) {
+        last.follows(listener, end)
+          and listener.frames(end) == listener.frames(at) + (frames + last.shown())
+      }
     }
+  } by {
+    stream.a_wire_carries_both_parts(listener.wire, at, early, late)
+    prove middle.follows(listener, at + early.size)
+    prove last.has_heard_at(middle, late, listener, at + early.size)
   }
+}
+
+proof fn reads_add_up(
+  first: Receiver,
+  middle: Receiver,
+  last: Receiver,
+  bytes: [u8],
+  start: Int,
+  turn: Int,
+  stop: Int,
+  frames: [Delivery],
+) {
+  spec early = packed.bits(bytes, start, turn)
+  spec late = packed.bits(bytes, turn, stop)
+
+  require start <= turn <= stop
+  require middle.has_delivered(first, early, frames), last.has_heard(middle, late)
+
+  claim last.has_delivered(first, packed.bits(bytes, start, stop), frames + last.shown())
+
+  packed.runs_of_bits_join(bytes, start, turn, stop)
+  hearing_adds_up(first, middle, last, early, late, frames)
 }
 
 proof fn a_full_buffer_is_the_frame(receiver: Receiver, listener: Listener, at: Int) {

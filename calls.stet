@@ -1,0 +1,153 @@
+// Any series of calls gets the ideal listener's frames. This file is only here for its proofs.
+
+part of framelock
+
+data Piece { bytes: List<u8>, start: Size, end: Size } where start <= end <= 8 * bytes.size
+
+// The ways to pass some bits in. A read is repeated until it has heard the whole piece.
+type Call = push_bit(Bool) | read(Piece) | feed_bits(Piece) | feed(List<u8>)
+
+// The frames that a caller has been given.
+type Received = ProofOnly<List<Delivery>>
+
+// Rule 3. However the bits are divided, and whichever way each piece goes in, the caller gets the
+// ideal listener's frames, and the receiver is locked just when that is. So the laws about the
+// listener hold for every way in. This returns the frames, and whether it ends up locked.
+fn only_the_bits_matter(
+  calls: [Call],
+  max_payload: u16,
+  lock_after: ChainLength,
+) -> (Received, Bool) {
+  spec wire = bits_in(calls)
+  spec listener = Listener { wire, max_payload, lock_after }
+
+  claim result.0 == listener.frames(wire.size)
+  claim result.1 == (listener.lock(wire.size) is not none)
+  claim never panics
+  claim terminates
+
+  var receiver = Receiver.new(max_payload, lock_after), received: Received = proof_only([])
+  for done, call in calls {
+    spec at = bits_in(calls[..done]).size
+
+    invariant receiver.follows(listener, at) and received == listener.frames(at)
+
+    proof the_wire_carries_each_call(calls, done)
+    more = make_call(edit receiver, call)
+    received = proof_only(received + more)
+  }
+
+  (received, receiver.is_locked())
+}
+
+spec fn bits_in(calls: [Call]) -> [Bool] { calls.flat_map(call => call.bits()) }
+
+spec fn Call.bits(self) -> [Bool] {
+  match self {
+    :push_bit(bit) => [bit]
+    :read(piece) | :feed_bits(piece) => packed.bits(piece.bytes, piece.start, piece.end)
+    :feed(bytes) => packed.bits(bytes, 0, 8 * bytes.size)
+  }
+}
+
+fn make_call(edit receiver: Receiver, call: Call) -> Received {
+  claim receiver.has_delivered(old receiver, call.bits(), result)
+
+  // `same as` only covers calls on which the plain version returns, so that's run too, on a twin.
+  var twin = copy receiver
+  match call {
+    :push_bit(bit) => by_push_bit(edit receiver, bit)
+    :read(piece) => by_read(edit receiver, piece.bytes, piece.start, piece.end)
+    :feed_bits(piece) => {
+      _ = plain_feed_bits(edit twin, piece.bytes, piece.start, piece.end)
+      by_feed_bits(edit receiver, piece.bytes, piece.start, piece.end)
+    }
+    :feed(bytes) => {
+      _ = plain_feed(edit twin, bytes)
+      by_feed(edit receiver, bytes)
+    }
+  }
+}
+
+fn by_push_bit(edit receiver: Receiver, bit: Bool) -> Received {
+  claim receiver.has_delivered(old receiver, [bit], result)
+
+  var received: Received = proof_only([])
+  receiver.push_bit(bit)
+  if receiver.frame() is some(frame) { note(edit received, frame) }
+  received
+}
+
+fn by_read(edit receiver: Receiver, bytes: [u8], start: Size, end: Size) -> Received {
+  require start <= end <= 8 * bytes.size
+
+  claim receiver.has_delivered(old receiver, packed.bits(bytes, start, end), result)
+
+  var received: Received = proof_only([]), at = start
+  while at < end {
+    invariant start <= at <= end
+    invariant receiver.has_delivered(old receiver, packed.bits(bytes, start, at), received)
+    decreases end - at
+
+    spec before = receiver
+    spec turn = at
+    at = receiver.read(bytes, at, end)
+    proof reads_add_up(old receiver, before, receiver, bytes, start, turn, at, received)
+    if receiver.frame() is some(frame) { note(edit received, frame) }
+  }
+
+  received
+}
+
+// What feed_bits does, with no callback.
+fn plain_feed_bits(edit receiver: Receiver, bytes: [u8], start: Size, end: Size) -> Received {
+  require start <= end <= 8 * bytes.size
+
+  claim receiver.has_delivered(old receiver, packed.bits(bytes, start, end), result)
+
+  received = by_read(edit receiver, bytes, start, end)
+  spec before = receiver
+  receiver.release_frame()
+  proof reads_add_up(old receiver, before, receiver, bytes, start, end, end, received)
+  received
+}
+
+fn by_feed_bits(edit receiver: Receiver, bytes: [u8], start: Size, end: Size) -> Received {
+  require start <= end <= 8 * bytes.size
+
+  claim same as plain_feed_bits
+
+  var received: Received = proof_only([])
+  receiver.feed_bits(bytes, start, end, frame => note(edit received, frame))
+  received
+}
+
+fn plain_feed(edit receiver: Receiver, bytes: [u8]) -> Received {
+  claim receiver.has_delivered(old receiver, packed.bits(bytes, 0, 8 * bytes.size), result)
+
+  plain_feed_bits(edit receiver, bytes, 0, 8 * bytes.size)
+}
+
+fn by_feed(edit receiver: Receiver, bytes: [u8]) -> Received {
+  claim same as plain_feed
+
+  var received: Received = proof_only([])
+  receiver.feed(bytes, frame => note(edit received, frame))
+  received
+}
+
+fn note(edit received: Received, frame: Frame) {
+  received = proof_only(received + [frame.in_bits()])
+}
+
+proof fn the_wire_carries_each_call(calls: [Call], done: Int) {
+  require 0 <= done < calls.size
+
+  spec before = bits_in(calls[..done])
+
+  claim carries(bits_in(calls), before.size, calls[done].bits())
+  claim bits_in(calls[..done + 1]).size == before.size + calls[done].bits().size
+
+  prove bits_in(calls[..done + 1]) == before + calls[done].bits()
+  prove bits_in(calls) == bits_in(calls[..done + 1]) + bits_in(calls[done + 1..])
+}
