@@ -2,11 +2,10 @@
 
 pub module
 
-part calls, in_step, laws, proofs/in_step
+part calls, in_step, laws, proofs/in_step, proofs/laws
 
 must not panic
 
-import ./candidates { Candidates }
 import ./header
 import ./hunter { Hunter }
 import ./ideal { Delivery, Listener }

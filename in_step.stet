@@ -50,3 +50,8 @@ spec fn Receiver.follows(self, listener: Listener, at: Int) -> Bool {
       and every k in 0..@payload.filled { @payload.bit_at(k) == listener.wire[lock.start + k] }
   }
 }
+
+// Whether two windows are the same, apart from their highest few bits.
+spec fn agree(a: u32, b: u32, ignored: Int) -> Bool {
+  0 <= ignored <= 32 and u32.wrap(u64(a ^ b) <<% ignored) == 0
+}
