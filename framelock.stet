@@ -8,7 +8,7 @@ must not panic
 
 import ./header
 import ./hunter { Hunter }
-import ./ideal { Delivery, Listener }
+import ./ideal { Delivery, Listener, Lock }
 import ./packed
 import ./payload { Payload }
 import ./stream { carries, size_at, window_at }

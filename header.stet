@@ -45,8 +45,15 @@ pub fn decode(window: u32) -> u16? {
 
 // Returns the payload's size, if the window is a header with exactly one bit flipped.
 pub fn mend(window: u32) -> u16? {
+  claim if result is some(size) { is_one_flip_from(window, encode(size)) }
+
   place = try flipped_place(syndrome(window))
+  proof a_matching_flip_leaves_a_header(window, place)
   size_field(window ^ (u32(1) << place))
+}
+
+pub spec fn is_one_flip_from(window: u32, sent: u32) -> Bool {
+  any place in 0..32 { window == sent ^ (u32(1) << place) }
 }
 
 // The remainder of a window, which is 0 for a header.
@@ -157,6 +164,22 @@ pub proof fn rolling_keeps_the_syndrome(window: u32, bit: Bool) {
 
 proof fn flips_leave_their_own_remainder(size: u16, flips: u32) {
   claim syndrome(encode(size) ^ flips) == remainder(flips) by bits
+}
+
+proof fn the_check_is_linear(window: u32, flips: u32) {
+  claim syndrome(window ^ flips) == syndrome(window) ^ remainder(flips) by bits
+}
+
+proof fn a_matching_flip_leaves_a_header(window: u32, place: Place) {
+  spec flip = u32(1) << place
+
+  require remainder(flip) == syndrome(window)
+
+  claim window == encode(size_field(window ^ flip)) ^ flip
+
+  the_check_is_linear(window, flip)
+  prove decode(window ^ flip) == size_field(window ^ flip)
+  prove window ^ flip ^ flip == window by bits
 }
 
 pub proof fn every_header_checks_out(size: u16) { claim decode(encode(size)) == size }

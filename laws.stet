@@ -88,6 +88,131 @@ internal proof fn the_first_whole_chain_locks(listener: Listener, at: Int) {
   a_hunt_locks_just_at_the_end_of_a_chain(listener, at)
 }
 
+// A frame as the sender made it, and the one bit of its header that was flipped on the way, if any.
+internal spec data Sent { payload: List<u8>, flipped: Int? }
+
+spec fn Sent.is_receivable(self, max_payload: u16) -> Bool {
+  @payload.size <= max_payload and 0 <= (@flipped else 0) < 32
+}
+
+// What append_frame adds to a wire, with that bit flipped.
+spec fn Sent.bits(self) -> [Bool] {
+  if @payload.size > 65_535 { return [] }
+  bytes = header_for(u16(@payload.size)) + @payload
+  range_list(0, 8 * bytes.size).map(at => packed.bit_at(bytes, at) != (@flipped == at))
+}
+
+spec fn Sent.delivery(self) -> Delivery {
+  Delivery {
+    payload: packed.bits(@payload, 0, 8 * @payload.size),
+    is_mended: @flipped is not none,
+    is_first: false,
+  }
+}
+
+// Rule 4, for the frame that it locks on. Its payload is the bits that come next, whatever they
+// are.
+internal proof fn the_frame_that_locks_is_delivered(listener: Listener, at: Int, size: u16) {
+  spec end = at + 8 * Int(size)
+
+  require listener.lock(at - 1) is none, listener.lock(at) is not none
+  require size_at(listener.wire, at) == size, end <= listener.wire.size
+
+  claim listener.frames(end)
+    == listener.frames(at - 1)
+      + [Delivery { payload: listener.wire[at..end], is_mended: false, is_first: true }]
+  claim is_between_frames(listener, end)
+
+  a_payload_is_delivered_once(listener, Lock { start: at, size, is_mended: false, is_first: true })
+}
+
+// Rule 4, for the rest. Frames that are sent back to back after that one are delivered once each,
+// in order and with nothing else, even if every header has a flipped bit.
+internal proof fn a_locked_listener_gets_every_frame(listener: Listener, at: Int, sent: [Sent]) {
+  spec bits = sent.flat_map(frame => frame.bits())
+
+  require is_between_frames(listener, at), carries(listener.wire, at, bits)
+  require every frame in sent { frame.is_receivable(listener.max_payload) }
+  decreases sent.size
+
+  claim listener.frames(at + bits.size) == listener.frames(at) + sent.map(frame => frame.delivery())
+  claim is_between_frames(listener, at + bits.size)
+
+  if sent.last() is some(last) {
+    spec earlier = sent[..sent.size - 1].flat_map(frame => frame.bits())
+    prove bits == earlier + last.bits()
+    stream.a_wire_carries_both_parts(listener.wire, at, earlier, last.bits())
+    a_locked_listener_gets_every_frame(listener, at, sent[..sent.size - 1])
+    the_next_frame_is_delivered(listener, at + earlier.size, last)
+  }
+}
+
+// Whether it's locked, and has just heard a frame's last bit.
+spec fn is_between_frames(listener: Listener, at: Int) -> Bool {
+  listener.lock(at) is some(lock) and lock.end() == at
+}
+
+// No frame is made up, on any wire. Its payload is the bits that have just come, and before those
+// is the header for that size, with one flipped bit if the frame says so and otherwise none.
+internal proof fn every_frame_was_on_the_wire(listener: Listener, at: Int, frame: Delivery) {
+  require listener.frames_ending_at(at).has(frame)
+
+  spec start = at - frame.payload.size
+  spec heard = window_at(listener.wire, start)
+
+  claim 32 <= start <= at <= listener.wire.size and frame.payload == listener.wire[start..at]
+  claim any size: u16 {
+    frame.payload.size == 8 * Int(size)
+      and if frame.is_mended {
+        header.is_one_flip_from(heard, header.encode(size))
+      } else {
+        heard == header.encode(size)
+      }
+  }
+
+  // Rule 2. Only a listener that was already locked mends a header.
+  claim frame.is_first == (listener.lock(start - 1) is none)
+  claim not (frame.is_first and frame.is_mended)
+
+  if listener.lock(at) is some(lock) { a_lock_begins_at_its_header(listener, lock, at) }
+}
+
+// Rule 5. A header with two flipped bits loses the lock, and isn't taken for any length.
+internal proof fn two_flipped_bits_lose_the_lock(
+  listener: Listener,
+  at: Int,
+  size: u16,
+  first: Int,
+  second: Int,
+) {
+  require is_between_frames(listener, at), 0 <= first < second < 32
+  require window_at(listener.wire, at + 32)
+    == header.encode(size) ^ ((u32(1) << first) | (u32(1) << second))
+
+  claim listener.lock(at + 32) is none and listener.frames(at + 32) == listener.frames(at)
+
+  header.two_flipped_bits_are_refused(size, first, second)
+  if listener.lock(at) is some(lock) {
+    ideal.a_lock_lasts_until_the_next_header(listener, lock, at, at + 31)
+  }
+}
+
+// The laws spell payloads out in bits, which loses nothing.
+internal proof fn the_same_bits_mean_the_same_bytes(a: [u8], b: [u8]) {
+  require packed.bits(a, 0, 8 * a.size) == packed.bits(b, 0, 8 * b.size)
+
+  claim a == b
+
+  prove every i in 0..a.size { a[i] == b[i] } by {
+    prove every place in 0..8 { has_bit(a[i], place) == has_bit(b[i], place) } by {
+      spec at = 8 * i + 7 - place
+      prove packed.bits(a, 0, 8 * a.size)[at] == packed.bit_at(b, at)
+    }
+
+    a_byte_is_its_bits(a[i], b[i])
+  }
+}
+
 // Rule 7. With a callback that ends and doesn't allocate, so do feed and feed_bits. They can't
 // claim that themselves, since it would forbid any other callback.
 fn feeding_allocates_nothing(edit receiver: Receiver, bytes: [u8], start: Size, end: Size) {

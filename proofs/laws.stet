@@ -88,3 +88,100 @@ proof fn no_chain_means_no_lock(listener: Listener, end: Int) {
   no_chain_means_no_lock(listener, end - 1)
   a_hunt_locks_just_at_the_end_of_a_chain(listener, end - 1)
 }
+
+proof fn a_payload_is_delivered_once(listener: Listener, lock: Lock) {
+  require listener.lock(lock.start) == lock, lock.end() <= listener.wire.size
+
+  claim listener.lock(lock.end()) == lock
+  claim listener.frames(lock.end())
+    == listener.frames(lock.start - 1) + listener.frames_ending_at(lock.end())
+
+  ideal.a_lock_lasts_until_the_next_header(listener, lock, lock.start, lock.end())
+}
+
+proof fn a_lock_begins_at_its_header(listener: Listener, lock: Lock, at: Int) {
+  require listener.lock(at) == lock
+  decreases at
+
+  claim listener.lock(lock.start) == lock
+
+  if at > lock.start { a_lock_begins_at_its_header(listener, lock, at - 1) }
+}
+
+// A sent frame's header, as a window.
+spec fn damaged_header(size: u16, flipped: Int?) -> u32 {
+  if flipped is some(at) and 0 <= at < 32 {
+    header.encode(size) ^ (u32(1) << (31 - at))
+  } else {
+    header.encode(size)
+  }
+}
+
+proof fn bit_of_a_header(size: u16, flipped: Int?, k: Int) {
+  require 0 <= k < 32
+
+  spec word = header.encode(size)
+
+  claim has_bit(damaged_header(size, flipped), 31 - k)
+    == (packed.bit_at(header_for(size), k) != (flipped == k))
+
+  prove header_for(size)[k / 8] == u8.wrap(word >> (24 - 8 * (k / 8))) by { cases k / 8 }
+  bit_of_a_flipped_word(word, if flipped is some(at) and 0 <= at < 32 { at } else { 0 }, k)
+}
+
+proof fn bit_of_a_flipped_word(word: u32, flipped: Int, k: Int) {
+  require 0 <= flipped < 32, 0 <= k < 32
+
+  claim has_bit(word, 31 - k) == has_bit(u8.wrap(word >> (24 - 8 * (k / 8))), 7 - k % 8) by bits
+  claim has_bit(word ^ (u32(1) << (31 - flipped)), 31 - k)
+    == (has_bit(word, 31 - k) != (flipped == k)) by bits
+}
+
+proof fn the_next_frame_is_delivered(listener: Listener, at: Int, sent: Sent) {
+  require is_between_frames(listener, at), carries(listener.wire, at, sent.bits())
+  require sent.is_receivable(listener.max_payload)
+
+  spec end = at + sent.bits().size
+
+  claim listener.frames(end) == listener.frames(at) + [sent.delivery()]
+  claim is_between_frames(listener, end)
+
+  spec size = u16(sent.payload.size)
+  a_sent_frame_is_a_header_and_a_payload(listener.wire, at, sent, size)
+  header.every_header_checks_out(size)
+  if sent.flipped is some(flipped) { header.one_flipped_bit_is_mended(size, 31 - flipped) }
+  if listener.lock(at) is some(lock) {
+    ideal.a_lock_lasts_until_the_next_header(listener, lock, at, at + 31)
+  }
+
+  spec next = Lock { start: at + 32, size, is_mended: sent.flipped is not none, is_first: false }
+  prove listener.next_lock(at + 32) == next
+  a_payload_is_delivered_once(listener, next)
+}
+
+proof fn a_sent_frame_is_a_header_and_a_payload(wire: [Bool], at: Int, sent: Sent, size: u16) {
+  require carries(wire, at, sent.bits()), sent.payload.size == size, sent.is_receivable(size)
+
+  spec count = 8 * Int(size)
+  spec window = damaged_header(size, sent.flipped)
+
+  claim sent.bits().size == 32 + count
+  claim window_at(wire, at + 32) == window
+  claim wire[at + 32..at + 32 + count] == packed.bits(sent.payload, 0, count)
+
+  prove every k in 0..32 { has_bit(window, 31 - k) == wire[at + k] } by {
+    bit_of_a_header(size, sent.flipped, k)
+    prove sent.bits()[k] == wire[at + k]
+  }
+
+  stream.a_number_slides_the_window(wire, at, window, 32)
+  prove every k in 0..count { wire[at + 32 + k] == packed.bit_at(sent.payload, k) } by {
+    prove sent.bits()[32 + k] == wire[at + 32 + k]
+  }
+}
+
+proof fn a_byte_is_its_bits(a: u8, b: u8) {
+  require every place in 0..8 { has_bit(a, place) == has_bit(b, place) }
+
+  claim a == b by bits
+}
