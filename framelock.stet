@@ -2,7 +2,7 @@
 
 pub module
 
-part calls, in_step, laws, proofs/in_step, proofs/laws
+part in_step, laws, proofs/in_step, proofs/laws
 
 must not panic
 
@@ -246,7 +246,7 @@ fn Receiver.start_payload(edit self, size: u16, is_mended: Bool = false, is_firs
 
 fn Receiver.has_frame(self) -> Bool { @phase is :in_payload and @payload.missing() == 0 }
 
-fn Receiver.release_frame(edit self) {
+internal fn Receiver.release_frame(edit self) {
   claim @has_heard(old self, []) and not @has_frame()
 
   if not @has_frame() { return }

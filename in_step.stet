@@ -5,7 +5,12 @@ part of framelock
 
 // Whether it has done with these bits just what any listener would that it was in step with, and
 // these are all the frames that they complete.
-spec fn Receiver.has_delivered(self, earlier: Receiver, bits: [Bool], frames: [Delivery]) -> Bool {
+internal spec fn Receiver.has_delivered(
+  self,
+  earlier: Receiver,
+  bits: [Bool],
+  frames: [Delivery],
+) -> Bool {
   every listener: Listener {
     every at in 0..=listener.wire.size {
       end = at + bits.size
@@ -26,7 +31,7 @@ spec fn Receiver.shown(self) -> [Delivery] {
   if @frame() is some(frame) { [frame.in_bits()] } else { [] }
 }
 
-spec fn Frame.in_bits(self) -> Delivery {
+internal spec fn Frame.in_bits(self) -> Delivery {
   Delivery {
     payload: packed.bits(@payload, 0, 8 * @payload.size),
     is_mended: @is_mended,
@@ -35,7 +40,7 @@ spec fn Frame.in_bits(self) -> Delivery {
 }
 
 // Whether its state stands for the listener's after this many bits.
-spec fn Receiver.follows(self, listener: Listener, at: Int) -> Bool {
+internal spec fn Receiver.follows(self, listener: Listener, at: Int) -> Bool {
   if not (0 <= at <= listener.wire.size and @hunter.has_chains(listener, at, at)) { return false }
   lock =
     listener.lock(at) else return @phase is :hunting and @hunter.window.is_at(listener.wire, at)

@@ -1,7 +1,7 @@
 // What a receiver does over a whole wire. This file is only here for its proofs.
 //
-// Most laws are about the ideal listener, and calls.stet shows that a receiver does the same by any
-// way in. The rules' numbers are those in NOTES.md.
+// Most laws are about the ideal listener, and proved.stet shows that a receiver does the same by
+// any way in. The rules' numbers are those in NOTES.md.
 
 part of framelock
 

@@ -51,7 +51,7 @@ proof fn hearing_adds_up(
   }
 }
 
-proof fn reads_add_up(
+internal proof fn reads_add_up(
   first: Receiver,
   middle: Receiver,
   last: Receiver,

@@ -1,6 +1,12 @@
 // Any series of calls gets the ideal listener's frames. This file is only here for its proofs.
+//
+// It mustn't be a part of framelock, or `stet add` tries its `same as` claims again in each user's
+// project, where they aren't proved.
 
-part of framelock
+import ./framelock { ChainLength, Frame, Receiver, reads_add_up }
+import ./ideal { Delivery, Listener }
+import ./packed
+import ./stream { carries }
 
 data Piece { bytes: List<u8>, start: Size, end: Size } where start <= end <= 8 * bytes.size
 
@@ -27,12 +33,17 @@ fn only_the_bits_matter(
   claim terminates
 
   var receiver = Receiver.new(max_payload, lock_after), received: Received = proof_only([])
+
+  // `same as` only covers calls on which the plain version returns, so that's run too, on a twin.
+  var twin = copy receiver
   for done, call in calls {
     spec at = bits_in(calls[..done]).size
 
     invariant receiver.follows(listener, at) and received == listener.frames(at)
+    invariant identical(twin, receiver)
 
     proof the_wire_carries_each_call(calls, done)
+    _ = plain_call(edit twin, call)
     more = make_call(edit receiver, call)
     received = proof_only(received + more)
   }
@@ -51,21 +62,24 @@ spec fn Call.bits(self) -> [Bool] {
 }
 
 fn make_call(edit receiver: Receiver, call: Call) -> Received {
+  claim same as plain_call
+
+  match call {
+    :push_bit(_) | :read(_) => plain_call(edit receiver, call)
+    :feed_bits(piece) => by_feed_bits(edit receiver, piece.bytes, piece.start, piece.end)
+    :feed(bytes) => by_feed(edit receiver, bytes)
+  }
+}
+
+// Makes a call with no callback, since a claim can't say what one is given.
+fn plain_call(edit receiver: Receiver, call: Call) -> Received {
   claim receiver.has_delivered(old receiver, call.bits(), result)
 
-  // `same as` only covers calls on which the plain version returns, so that's run too, on a twin.
-  var twin = copy receiver
   match call {
     :push_bit(bit) => by_push_bit(edit receiver, bit)
     :read(piece) => by_read(edit receiver, piece.bytes, piece.start, piece.end)
-    :feed_bits(piece) => {
-      _ = plain_feed_bits(edit twin, piece.bytes, piece.start, piece.end)
-      by_feed_bits(edit receiver, piece.bytes, piece.start, piece.end)
-    }
-    :feed(bytes) => {
-      _ = plain_feed(edit twin, bytes)
-      by_feed(edit receiver, bytes)
-    }
+    :feed_bits(piece) => plain_feed_bits(edit receiver, piece.bytes, piece.start, piece.end)
+    :feed(bytes) => plain_feed(edit receiver, bytes)
   }
 }
 
