@@ -164,7 +164,6 @@ pub fn Receiver.push_bit(edit self, bit: Bool) {
     :in_payload => {
       @hunter.pass_over(1)
       @payload.push_bit(bit)
-      proof gathering_keeps_in_step(released, self, [bit])
     }
   }
 

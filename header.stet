@@ -179,7 +179,6 @@ proof fn a_matching_flip_leaves_a_header(window: u32, place: Place) {
 
   the_check_is_linear(window, flip)
   prove decode(window ^ flip) == size_field(window ^ flip)
-  prove window ^ flip ^ flip == window by bits
 }
 
 pub proof fn every_header_checks_out(size: u16) { claim decode(encode(size)) == size }

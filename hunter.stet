@@ -108,8 +108,8 @@ pub fn Hunter.read(edit self, bytes: [u8], start: Size, end: Size) -> (Size, u16
   (end, none)
 }
 
-// Lets bits go by while the receiver is locked. Other candidates stay in step with the wire, in
-// case the lock turns out to be false.
+// Lets bits go by without judging them. A locked receiver calls this too, so that other candidates
+// stay in step with the wire, in case the lock turns out to be false.
 pub fn Hunter.pass_over(edit self, count: Size) {
   claim @has_passed(old self, count)
 
@@ -167,6 +167,7 @@ simd fn skip_quiet_blocks(bytes: [u8], start: Size) -> Size {
 
   var at = start
   while at + 8 * block_words <= bytes.size {
+    // No header ends in the blocks so far.
     invariant are_quiet(bytes, start, at)
     decreases bytes.size - at
 

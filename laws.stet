@@ -140,8 +140,6 @@ internal proof fn a_locked_listener_gets_every_frame(listener: Listener, at: Int
 
   if sent.last() is some(last) {
     spec earlier = sent[..sent.size - 1].flat_map(frame => frame.bits())
-    prove bits == earlier + last.bits()
-    stream.a_wire_carries_both_parts(listener.wire, at, earlier, last.bits())
     a_locked_listener_gets_every_frame(listener, at, sent[..sent.size - 1])
     the_next_frame_is_delivered(listener, at + earlier.size, last)
   }
@@ -204,12 +202,7 @@ internal proof fn the_same_bits_mean_the_same_bytes(a: [u8], b: [u8]) {
   claim a == b
 
   prove every i in 0..a.size { a[i] == b[i] } by {
-    prove every place in 0..8 { has_bit(a[i], place) == has_bit(b[i], place) } by {
-      spec at = 8 * i + 7 - place
-      prove packed.bits(a, 0, 8 * a.size)[at] == packed.bit_at(b, at)
-    }
-
-    a_byte_is_its_bits(a[i], b[i])
+    prove every place in 0..8 { has_bit(a[i], place) == has_bit(b[i], place) }
   }
 }
 

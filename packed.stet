@@ -64,6 +64,7 @@ pub fn copy_bytes(bytes: [u8], at: Size, edit output: [u8]) {
   input = bytes[first..first + output.size + 1]
   var done: Size = 0
   while done + 8 <= output.size {
+    // The bytes so far are right, and each store makes eight more so.
     invariant done <= output.size and is_shifted(output, input, shift, done)
     decreases output.size - done
 
@@ -75,8 +76,6 @@ pub fn copy_bytes(bytes: [u8], at: Size, edit output: [u8]) {
   }
 
   for i in done..output.size {
-    invariant is_shifted(output, input, shift, i)
-
     output[i] = (input[i] <<% shift) | (input[i + 1] >> (8 - shift))
   }
 

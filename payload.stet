@@ -85,17 +85,7 @@ fn Payload.shift_in(edit self, bits: u32, count: Size) {
   claim @extends(old self, count)
   claim every at in old @filled..@filled { @bit_at(at) == has_bit(bits, @filled - 1 - at) }
 
-  proof a_byte_gains_bits(@buffer[@filled / 8], bits, count)
   edit byte = @buffer[@filled / 8]
   byte = u8.wrap((u32(byte) << count) | bits)
   @filled += count
-}
-
-proof fn a_byte_gains_bits(byte: u8, bits: u32, count: Int) {
-  require 1 <= count <= 8, u64(bits) >> count == 0
-
-  claim every place in 0..8 {
-    has_bit(u8.wrap((u32(byte) << count) | bits), place)
-      == if place < count { has_bit(bits, place) } else { has_bit(byte, place - count) }
-  } by bits
 }

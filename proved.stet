@@ -99,7 +99,6 @@ fn by_read(edit receiver: Receiver, bytes: [u8], start: Size, end: Size) -> Rece
 
   var received: Received = proof_only([]), at = start
   while at < end {
-    invariant start <= at <= end
     invariant receiver.has_delivered(old receiver, packed.bits(bytes, start, at), received)
     decreases end - at
 
@@ -120,9 +119,7 @@ fn plain_feed_bits(edit receiver: Receiver, bytes: [u8], start: Size, end: Size)
   claim receiver.has_delivered(old receiver, packed.bits(bytes, start, end), result)
 
   received = by_read(edit receiver, bytes, start, end)
-  spec before = receiver
   receiver.release_frame()
-  proof reads_add_up(old receiver, before, receiver, bytes, start, end, end, received)
   received
 }
 
@@ -161,7 +158,4 @@ proof fn the_wire_carries_each_call(calls: [Call], done: Int) {
 
   claim carries(bits_in(calls), before.size, calls[done].bits())
   claim bits_in(calls[..done + 1]).size == before.size + calls[done].bits().size
-
-  prove bits_in(calls[..done + 1]) == before + calls[done].bits()
-  prove bits_in(calls) == bits_in(calls[..done + 1]) + bits_in(calls[done + 1..])
 }

@@ -18,12 +18,6 @@ pub spec fn carries(wire: [Bool], at: Int, bits: [Bool]) -> Bool {
   0 <= at and at + bits.size <= wire.size and every k in 0..bits.size { wire[at + k] == bits[k] }
 }
 
-pub proof fn a_wire_carries_both_parts(wire: [Bool], at: Int, early: [Bool], late: [Bool]) {
-  require carries(wire, at, early + late)
-
-  claim carries(wire, at, early) and carries(wire, at + early.size, late)
-}
-
 pub proof fn a_word_slides_the_window(wire: [Bool], at: Int, word: u64, count: Int) {
   require 0 <= at, 0 <= count <= 64, at + count <= wire.size
   require every k in 0..count { has_bit(word, 63 - k) == wire[at + k] }
@@ -53,11 +47,6 @@ pub proof fn a_number_slides_the_window(wire: [Bool], at: Int, number: u32, coun
   claim window_at(wire, at + count) == u32.wrap(u64(before) << count) | number
   claim if count == 32 { window_at(wire, at + count) == number }
 
-  prove every k in 0..count { has_bit(word, 63 - k) == wire[at + k] } by {
-    prove has_bit(word, 63 - k) == has_bit(number, count - 1 - k) by bits
-  }
-
   a_word_slides_the_window(wire, at, word, count)
   prove header.slid(before, word, count) == u32.wrap(u64(before) << count) | number by bits
-  prove u32.wrap(u64(before) << 32) | number == number by bits
 }

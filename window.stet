@@ -25,6 +25,7 @@ pub fn Window.holding(bits: u32) -> Window {
 }
 
 pub fn Window.slide(edit self, bit: Bool) {
+  // One roll gives what a whole division of the new window would.
   proof header.rolling_keeps_the_syndrome(@bits, bit)
   @syndrome = header.roll(@syndrome, @bits >> 31 == 1, bit)
   @bits = (@bits <<% 1) | u32(bit)

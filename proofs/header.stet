@@ -52,16 +52,6 @@ proof fn bit_of_two_words(a: u64, b: u64, place: Int) {
   claim has_bit(a & ~b, place) == (has_bit(a, place) and not has_bit(b, place)) by bits
 }
 
-proof fn the_first_terms_hold_the_windows(earlier: u64, word: u64, count: Int, power: Int) {
-  require 1 <= count <= 64, 0 <= power < 32
-
-  spec bits = (word >> power) | ((earlier <<% 1) <<% (63 - power))
-  spec unmask = u64(0) -% u64((mask >> power) & 1)
-
-  claim has_bit(bits ^ unmask, 64 - count)
-    == has_bit(partly_divided(slid(u32.wrap(earlier), word, count), 16), power) by bits
-}
-
 proof fn terms_hold_each_division(earlier: u64, word: u64, count: Int, left: Int, power: Int) {
   require 1 <= count <= 64, 0 <= left <= 16, 0 <= power < 32
   decreases 16 - left
@@ -71,9 +61,7 @@ proof fn terms_hold_each_division(earlier: u64, word: u64, count: Int, left: Int
   claim has_bit(term(earlier, word, left, power), 64 - count)
     == has_bit(partly_divided(window, left), power)
 
-  if left == 16 {
-    the_first_terms_hold_the_windows(earlier, word, count, power)
-  } else {
+  if left < 16 {
     spec leading = term(earlier, word, left + 1, left + 16)
     terms_hold_each_division(earlier, word, count, left + 1, power)
     terms_hold_each_division(earlier, word, count, left + 1, left + 16)
@@ -102,9 +90,7 @@ proof fn zeros_hold_each_remainder(earlier: u64, word: u64, count: Int, power: I
 
   claim has_bit(zeros_below(earlier, word, power), 64 - count) == ends_in_zeros(rest, power)
 
-  if power == 0 {
-    prove has_bit(u64.max_value(), 64 - count) by bits
-  } else {
+  if power > 0 {
     zeros_hold_each_remainder(earlier, word, count, power - 1)
     terms_hold_each_division(earlier, word, count, 0, power - 1)
     bit_of_two_words(

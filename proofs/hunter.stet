@@ -54,15 +54,6 @@ proof fn hunts_add_up(
   claim last.has_hunted(first, whole, found)
 
   packed.runs_of_bits_join(bytes, start, turn, stop)
-  prove every listener: Listener {
-    every at in 0..=listener.wire.size { last.has_hunted_at(first, whole, found, listener, at) }
-  } by {
-    if first.is_about_to_hunt(whole, listener, at) {
-      stream.a_wire_carries_both_parts(listener.wire, at, early, late)
-      prove middle.has_hunted_at(first, early, none, listener, at)
-      prove last.has_hunted_at(middle, late, found, listener, at + early.size)
-    }
-  }
 }
 
 // Whether no header ends in the eight bytes that start here.
@@ -127,38 +118,30 @@ proof fn quiet_bytes_make_a_quiet_wire(
     quiet_bytes_make_a_quiet_wire(listener, offset, bytes, start, last)
     prove every k in 0..32 { has_bit(window, 31 - k) == listener.wire[at - 32 + k] } by {
       packed.bit_of_a_load(bytes, last - 8, 32 + k)
-      bit_of_a_low_half(bytes.load_be64(last - 8), 31 - k)
     }
 
     stream.a_number_slides_the_window(listener.wire, at - 32, window, 32)
     prove every k in 0..64 {
       has_bit(bytes.load_be64(last), 63 - k) == listener.wire[at + k]
-    } by {
-      packed.bit_of_a_load(bytes, last, k)
     }
 
     no_header_ends_before_the_first_mark(listener, at, bytes.load_be64(last), 0, 64)
   }
 }
 
-proof fn bit_of_a_low_half(word: u64, place: Int) {
-  require 0 <= place < 32
-
-  claim has_bit(u32.wrap(word), place) == has_bit(word, place) by bits
-}
-
-// The first branch of read: one quiet word, and then any quiet blocks among the first few bytes.
+// The first branch of read: one quiet word, and then any quiet blocks before the byte at limit.
 proof fn a_skip_misses_nothing(
   earlier: Hunter,
   now: Hunter,
   bytes: [u8],
-  few: Int,
+  limit: Int,
   start: Size,
   stop: Size,
 ) {
-  require start + 64 <= stop <= 8 * bytes.size, 0 <= few <= bytes.size
+  require start + 64 <= stop <= 8 * bytes.size, 0 <= limit <= bytes.size
   require header.marks_ends(0, earlier.window.bits, packed.word_at(bytes, start))
-  require stop == start + 64 or (stop % 8 == 0 and are_quiet(bytes[..few], start / 8 + 8, stop / 8))
+  require stop == start + 64
+    or (stop % 8 == 0 and are_quiet(bytes[..limit], start / 8 + 8, stop / 8))
   require now.has_passed(earlier, stop - start)
   require now.window.bits == packed.number_at(bytes, stop - 32, 32), now.window.missing == 0
 
@@ -171,18 +154,14 @@ proof fn a_skip_misses_nothing(
   } by {
     if earlier.is_about_to_hunt(bits, listener, at) {
       spec offset = at - start
-      prove every k in start..stop { packed.bit_at(bytes, k) == listener.wire[offset + k] } by {
-        prove bits[k - start] == listener.wire[offset + k]
-      }
 
       no_header_ends_before_the_first_mark(listener, at, packed.word_at(bytes, start), 0, 64)
       if stop > start + 64 {
-        quiet_bytes_make_a_quiet_wire(listener, offset, bytes[..few], start / 8 + 8, stop / 8)
+        quiet_bytes_make_a_quiet_wire(listener, offset, bytes[..limit], start / 8 + 8, stop / 8)
       }
 
       ideal.a_quiet_stretch_changes_nothing(listener, at, offset + stop)
       stream.a_number_slides_the_window(listener.wire, offset + stop - 32, now.window.bits, 32)
-      prove now.has_chains(listener, at, offset + stop)
     }
   }
 }
@@ -216,9 +195,7 @@ proof fn a_jump_misses_nothing(
       no_header_ends_before_the_first_mark(listener, at, word, ends, count - 1)
       ideal.a_quiet_stretch_changes_nothing(listener, at, end - 1)
       stream.a_word_slides_the_window(listener.wire, at, word, count)
-      prove jumped.has_chains(listener, at, end)
       prove jumped.has_chains(listener, end - 1, end)
-      prove now.is_in_step(listener, end) and listener.hunts(end - 1, end, found)
     }
   }
 }

@@ -35,20 +35,6 @@ proof fn hearing_adds_up(
   require middle.has_delivered(first, early, frames), last.has_heard(middle, late)
 
   claim last.has_delivered(first, early + late, frames + last.shown())
-
-  prove every listener: Listener {
-    every at in 0..=listener.wire.size {
-      end = at + (early + late).size
-      if first.follows(listener, at) and carries(listener.wire, at, early + late) {
-        last.follows(listener, end)
-          and listener.frames(end) == listener.frames(at) + (frames + last.shown())
-      }
-    }
-  } by {
-    stream.a_wire_carries_both_parts(listener.wire, at, early, late)
-    prove middle.follows(listener, at + early.size)
-    prove last.has_heard_at(middle, late, listener, at + early.size)
-  }
 }
 
 internal proof fn reads_add_up(
@@ -70,17 +56,6 @@ internal proof fn reads_add_up(
   claim last.has_delivered(first, packed.bits(bytes, start, stop), frames + last.shown())
 
   packed.runs_of_bits_join(bytes, start, turn, stop)
-  hearing_adds_up(first, middle, last, early, late, frames)
-}
-
-proof fn a_full_buffer_is_the_frame(receiver: Receiver, listener: Listener, at: Int) {
-  require receiver.follows(listener, at), receiver.phase is not :in_header
-
-  claim receiver.shown() == listener.frames_ending_at(at)
-
-  if listener.lock(at) is some(lock) and receiver.frame() is some(frame) {
-    prove packed.bits(frame.payload, 0, 8 * frame.payload.size) == listener.wire[lock.start..at]
-  }
 }
 
 proof fn hunting_keeps_in_step(earlier: Receiver, now: Receiver, bits: [Bool], found: u16?) {
@@ -92,17 +67,6 @@ proof fn hunting_keeps_in_step(earlier: Receiver, now: Receiver, bits: [Bool], f
   }
 
   claim now.has_heard(earlier, bits)
-
-  prove every listener: Listener {
-    every at in 0..=listener.wire.size { now.has_heard_at(earlier, bits, listener, at) }
-  } by {
-    if earlier.follows(listener, at) and carries(listener.wire, at, bits) {
-      prove earlier.hunter.is_in_step(listener, at)
-      prove now.hunter.is_in_step(listener, at + bits.size)
-        and listener.hunts(at, at + bits.size, found)
-      a_full_buffer_is_the_frame(now, listener, at + bits.size)
-    }
-  }
 }
 
 proof fn gathering_keeps_in_step(earlier: Receiver, now: Receiver, bits: [Bool]) {
@@ -123,9 +87,6 @@ proof fn gathering_keeps_in_step(earlier: Receiver, now: Receiver, bits: [Bool])
         and carries(listener.wire, at, bits)
         and listener.lock(at) is some(lock) {
       ideal.a_lock_lasts_until_the_next_header(listener, lock, at, at + bits.size)
-      prove now.hunter.has_chains(listener, at, at + bits.size)
-      prove now.hunter.has_chains(listener, at + bits.size, at + bits.size)
-      a_full_buffer_is_the_frame(now, listener, at + bits.size)
     }
   }
 }
@@ -175,10 +136,6 @@ proof fn a_header_keeps_in_step(earlier: Receiver, now: Receiver, bits: [Bool], 
       )
       ideal.a_lock_lasts_until_the_next_header(listener, lock, at, end - 1)
       prove listener.keeps_chains(at, end)
-      prove now.hunter.has_chains(listener, at, end)
-      prove now.hunter.has_chains(listener, end, end)
-      prove now.follows(listener, end)
-      if now.phase is not :in_header { a_full_buffer_is_the_frame(now, listener, end) }
     }
   }
 }

@@ -14,7 +14,6 @@ proof fn a_counted_chain_was_hunted(listener: Listener, at: Int, end: Int, lengt
     a_counted_chain_was_hunted(listener, at - 1, end, length)
   } else {
     a_counted_chain_was_hunted(listener, at - 1, at, length - 1)
-    prove leads_to(listener.wire, at, end)
   }
 }
 
@@ -120,21 +119,8 @@ spec fn damaged_header(size: u16, flipped: Int?) -> u32 {
 proof fn bit_of_a_header(size: u16, flipped: Int?, k: Int) {
   require 0 <= k < 32
 
-  spec word = header.encode(size)
-
   claim has_bit(damaged_header(size, flipped), 31 - k)
     == (packed.bit_at(header_for(size), k) != (flipped == k))
-
-  prove header_for(size)[k / 8] == u8.wrap(word >> (24 - 8 * (k / 8))) by { cases k / 8 }
-  bit_of_a_flipped_word(word, if flipped is some(at) and 0 <= at < 32 { at } else { 0 }, k)
-}
-
-proof fn bit_of_a_flipped_word(word: u32, flipped: Int, k: Int) {
-  require 0 <= flipped < 32, 0 <= k < 32
-
-  claim has_bit(word, 31 - k) == has_bit(u8.wrap(word >> (24 - 8 * (k / 8))), 7 - k % 8) by bits
-  claim has_bit(word ^ (u32(1) << (31 - flipped)), 31 - k)
-    == (has_bit(word, 31 - k) != (flipped == k)) by bits
 }
 
 proof fn the_next_frame_is_delivered(listener: Listener, at: Int, sent: Sent) {
@@ -148,14 +134,12 @@ proof fn the_next_frame_is_delivered(listener: Listener, at: Int, sent: Sent) {
 
   spec size = u16(sent.payload.size)
   a_sent_frame_is_a_header_and_a_payload(listener.wire, at, sent, size)
-  header.every_header_checks_out(size)
   if sent.flipped is some(flipped) { header.one_flipped_bit_is_mended(size, 31 - flipped) }
   if listener.lock(at) is some(lock) {
     ideal.a_lock_lasts_until_the_next_header(listener, lock, at, at + 31)
   }
 
   spec next = Lock { start: at + 32, size, is_mended: sent.flipped is not none, is_first: false }
-  prove listener.next_lock(at + 32) == next
   a_payload_is_delivered_once(listener, next)
 }
 
@@ -178,10 +162,4 @@ proof fn a_sent_frame_is_a_header_and_a_payload(wire: [Bool], at: Int, sent: Sen
   prove every k in 0..count { wire[at + 32 + k] == packed.bit_at(sent.payload, k) } by {
     prove sent.bits()[32 + k] == wire[at + 32 + k]
   }
-}
-
-proof fn a_byte_is_its_bits(a: u8, b: u8) {
-  require every place in 0..8 { has_bit(a, place) == has_bit(b, place) }
-
-  claim a == b by bits
 }

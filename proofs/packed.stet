@@ -34,7 +34,7 @@ proof fn top_of_a_word(word: u64, count: Int) {
 proof fn bytes_of_a_load(bytes: [u8], first: Int, index: Int) {
   require 0 <= first, first + 8 <= bytes.size, 0 <= index < 8
 
-  claim byte_of(bytes.load_be64(first), index) == bytes[first + index] by { cases index }
+  claim byte_of(bytes.load_be64(first), index) == bytes[first + index]
 }
 
 proof fn bit_of_a_byte(word: u64, k: Int) {
@@ -48,7 +48,6 @@ pub proof fn bit_of_a_load(bytes: [u8], first: Int, k: Int) {
 
   claim has_bit(bytes.load_be64(first), 63 - k) == bit_at(bytes, 8 * first + k)
 
-  bytes_of_a_load(bytes, first, k / 8)
   bit_of_a_byte(bytes.load_be64(first), k)
 }
 
@@ -74,11 +73,7 @@ proof fn bit_of_a_word(bytes: [u8], at: Int, k: Int) {
     == bit_at(bytes, at + k)
 
   bit_of_a_shift(loaded, next, at % 8, k)
-  if k + at % 8 < 64 {
-    bit_of_a_load(bytes, at / 8, k + at % 8)
-  } else {
-    prove (at + k) / 8 == at / 8 + 8 and 7 - (at + k) % 8 == 71 - (k + at % 8)
-  }
+  if k + at % 8 < 64 { bit_of_a_load(bytes, at / 8, k + at % 8) }
 }
 
 proof fn bytes_of_a_swap(word: u64, index: Int) {
@@ -123,37 +118,15 @@ proof fn a_word_shifts_eight_bytes(before: [u8], after: [u8], input: [u8], shift
 
   prove every i in done..done + 8 { after[i] == straddling(input[i], input[i + 1], shift) } by {
     bytes_of_a_load(after, done, i - done)
-    bytes_of_a_load(input, done, i - done)
-    if i - done < 7 { bytes_of_a_load(input, done, i - done + 1) }
     byte_of_a_shift(input.load_be64(done), input[done + 8], shift, i - done)
   }
-}
-
-proof fn bit_of_a_straddle(high: u8, low: u8, shift: Int, k: Int) {
-  require 1 <= shift <= 7, 0 <= k < 8
-
-  claim has_bit(straddling(high, low, shift), 7 - k)
-    == if k + shift < 8 {
-      has_bit(high, 7 - (k + shift))
-    } else {
-      has_bit(low, 15 - (k + shift))
-    } by bits
 }
 
 proof fn shifted_bytes_have_shifted_bits(output: [u8], bytes: [u8], at: Int) {
   require 0 <= at, at / 8 + output.size < bytes.size
   require is_shifted(output, bytes[at / 8..at / 8 + output.size + 1], at % 8, output.size)
 
-  claim every k in 0..8 * output.size { bit_at(output, k) == bit_at(bytes, at + k) } by {
-    spec index = at / 8 + k / 8
-    prove output[k / 8] == straddling(bytes[index], bytes[index + 1], at % 8)
-    bit_of_a_straddle(bytes[index], bytes[index + 1], at % 8, k % 8)
-    if k % 8 + at % 8 < 8 {
-      prove (at + k) / 8 == index and (at + k) % 8 == k % 8 + at % 8
-    } else {
-      prove (at + k) / 8 == index + 1 and (at + k) % 8 == k % 8 + at % 8 - 8
-    }
-  }
+  claim every k in 0..8 * output.size { bit_at(output, k) == bit_at(bytes, at + k) }
 }
 
 pub proof fn runs_of_bits_join(bytes: [u8], start: Int, turn: Int, stop: Int) {
