@@ -50,26 +50,50 @@ highest bit first. The four header bytes are XORed with B6 AB 31 E0, as in GFP (
   catches a header with three or more flipped bits, which can be taken for another length.
 - **A lock can be false.** Noise imitates a header about once in 65,536 bits at the default
   `max_payload`, so a `lock_after` of 1 only suits a listener that starts at a frame. Payloads can imitate
-  a whole chain too, as when they hold frames themselves.
+  a whole chain too, as when they hold frames themselves. A locked receiver doesn't hunt, so real
+  frames that go by during a false lock are missed.
 
 ## What's proved
-- **Locking.** Fed by `push_bit`, a receiver locks only at the end of `lock_after` consecutive headers
-  that are exact on the wire, so it never repairs one to get there. That holds for any wire, and after
-  any number of lost locks (laws.stet).
-- **Hunting.** The rolled check always equals a long division of the last 32 bits. When the hunt judges
-  an exact header that fits, it either locks or follows it, and pushes no other candidate out.
-- **Mending.** A header with one flipped bit is mended to the length that was sent. One with two flipped
-  bits is refused, and so is an undamaged one that's read 1 to 6 bits early or late.
-- **Safety.** No bits can make the package panic, and `read` and `push_bit` always end and never
-  allocate. `feed` and `feed_bits` are loops around `read`.
+These hold for any wire, any `max_payload` and any `lock_after`.
+
+- **Dividing the bits.** Any mix of `push_bit`, `read`, `feed_bits` and `feed`, on pieces of any size,
+  gives the same frames and the same `is_locked()`. So the rules below hold for every way in.
+- **Locking.** A receiver locks only at the end of `lock_after` consecutive headers that are exact on the
+  wire and fit `max_payload`, so it never repairs one to get there. Its first lock comes with the last
+  bit of the wire's first such chain.
+- **False headers.** After that, such a chain ends in a new lock exactly when the receiver was hunting as
+  each of its headers ended. No other header can stop it, except by a lock that's held at one of those bits.
+- **Delivery.** The frame that it locks on, and those that fit and are sent back to back after it, each
+  arrive once, whole and in order, even if every later header has a flipped bit.
+- **No invented frames.** Each payload is the bits that follow a header for its length. That header is
+  exact, or has just one flipped bit if the frame `is_mended`.
+- **Damage.** A header with two flipped bits loses the lock. An undamaged one that's read 1 to 6 bits early
+  or late is refused too.
+- **The check.** The rolled check always equals a long division of the last 32 bits, and `push_bit` takes
+  constant time, by Stet's count of steps.
+- **Safety.** No bits can make the package panic. `read` and `push_bit` always end and never allocate, and
+  nor do `feed` and `feed_bits` hang or allocate, apart from what `on_frame` does.
 - **Sending.** `append_frame` adds exactly a header and the payload, or changes nothing if it's too long.
 
-A bit range that's backward or outside its bytes is checked at run time, and panics.
+To read the claims, start with ideal.stet, which defines an ideal listener. proved.stet shows that any
+series of calls does what that does, and laws.stet has the rules that it keeps. The lemmas in proofs/
+can be skipped.
+
+The proofs stop here:
+- They take it that you ask for `frame()` after every `read` and `push_bit`. The next call drops a frame
+  that you didn't ask for.
+- `feed` and `feed_bits` are proved with an `on_frame` that only notes each frame, and for safety with one
+  that does nothing. Nothing is proved about yours.
+- They promise no delivery across a gap, a header with more than one flipped bit, or a false lock.
+- A bit range that's backward or outside its bytes is checked at run time, and panics.
 
 ## What's only tested
-`feed`, `feed_bits` and `read` take many bits at a step. That they lock as `push_bit` does, that the frames
-are the same however the bits are divided, and that each payload arrives whole and in order, are only
-tested. The tests compare all the ways in with a separate plain model, on damaged wires cut at random.
+- That `Receiver.new` allocates exactly `9 * max_payload + 33` bytes, before the allocator's overhead.
+- That the polynomial and the mask are the ones given above. The proofs share those with the code.
+- That `frame()` is none after `feed` or `feed_bits`.
+
+The tests also compare all four ways in, and `is_locked()`, with a plain model that shares no code with
+the package or its proofs. They use damaged wires cut at random, and settings up to both limits.
 
 ## Speed
 These are rough figures from bench/main.stet, on one core of a shared x86-64 machine with AVX2.
