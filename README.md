@@ -69,8 +69,7 @@ These hold for any wire, any `max_payload` and any `lock_after`.
   exact, or has just one flipped bit if the frame `is_mended`.
 - **Damage.** A header with two flipped bits loses the lock. An undamaged one that's read 1 to 6 bits early
   or late is refused too.
-- **The check.** The rolled check always equals a long division of the last 32 bits, and `push_bit` takes
-  constant time, by Stet's count of steps.
+- **The check.** The rolled check always equals a long division of the last 32 bits.
 - **Safety.** No bits can make the package panic. `read` and `push_bit` always end and never allocate, and
   nor do `feed` and `feed_bits` hang or allocate, apart from what `on_frame` does.
 - **Sending.** `append_frame` adds exactly a header and the payload, or changes nothing if it's too long.
@@ -94,6 +93,8 @@ The proofs stop here:
 
 The tests also compare all four ways in, and `is_locked()`, with a plain model that shares no code with
 the package or its proofs. They use damaged wires cut at random, and settings up to both limits.
+
+That `push_bit` takes constant time is neither proved nor tested. bench/main.stet only times it.
 
 ## Speed
 These are rough figures from bench/main.stet, on one core of a shared x86-64 machine with AVX2.

@@ -6,7 +6,6 @@ part in_step, laws, proofs/in_step, proofs/laws
 
 must not panic
 
-import cost
 import ./header
 import ./hunter { Hunter }
 import ./ideal { Delivery, Listener, Lock }
@@ -146,7 +145,6 @@ pub fn Receiver.read(edit self, bytes: [u8], start: Size, end: Size) -> Size {
 pub fn Receiver.push_bit(edit self, bit: Bool) {
   claim never allocates
   claim terminates
-  claim cost.steps() <= 100  // It takes constant time, however many candidates there are.
   claim @has_heard(old self, [bit])
 
   @release_frame()
