@@ -90,6 +90,7 @@ The proofs stop here:
 - That `Receiver.new` allocates exactly `9 * max_payload + 33` bytes, before the allocator's overhead.
 - That the polynomial and the mask are the ones given above. The proofs share those with the code.
 - That `frame()` is none after `feed` or `feed_bits`.
+- That a new project can add the package, run the example above, and prove its own call of `feed` safe.
 
 The tests also compare all four ways in, and `is_locked()`, with a plain model that shares no code with
 the package or its proofs. They use damaged wires cut at random, and settings up to both limits.

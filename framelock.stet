@@ -170,8 +170,9 @@ pub fn Receiver.push_bit(edit self, bit: Bool) {
 
 fn Receiver.hunt(edit self, bytes: [u8], start: Size, end: Size) -> Size {
   require start < end <= 8 * bytes.size
-  proved require @phase is :hunting
+  require @phase is :hunting
 
+  claim start < result <= end
   claim @has_heard(old self, packed.bits(bytes, start, result))
 
   (stop, found) = @hunter.read(bytes, start, end)
@@ -182,8 +183,9 @@ fn Receiver.hunt(edit self, bytes: [u8], start: Size, end: Size) -> Size {
 
 fn Receiver.read_header(edit self, bytes: [u8], start: Size, end: Size) -> Size {
   require start < end <= 8 * bytes.size
-  proved require @phase is :in_header
+  require @phase is :in_header
 
+  claim start < result <= end
   claim @has_heard(old self, packed.bits(bytes, start, result))
 
   count = min(end - start, @header_missing)
@@ -195,8 +197,9 @@ fn Receiver.read_header(edit self, bytes: [u8], start: Size, end: Size) -> Size 
 
 fn Receiver.read_payload(edit self, bytes: [u8], start: Size, end: Size) -> Size {
   require start < end <= 8 * bytes.size
-  proved require @phase is :in_payload and not @has_frame()
+  require @phase is :in_payload and not @has_frame()
 
+  claim start < result <= end
   claim @has_heard(old self, packed.bits(bytes, start, result))
 
   count = min(end - start, @payload.missing())

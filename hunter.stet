@@ -71,12 +71,14 @@ pub fn Hunter.push_bit(edit self, bit: Bool) -> u16? {
 pub fn Hunter.read(edit self, bytes: [u8], start: Size, end: Size) -> (Size, u16?) {
   require start <= end <= 8 * bytes.size
 
-  claim start <= result.0 <= end and (result.1 is not none or result.0 == end)
+  claim if result.1 is none { result.0 == end } else { start < result.0 <= end }
+  claim if result.1 is some(size) { size <= @max_payload }
   claim @has_hunted(old self, packed.bits(bytes, start, result.0), result.1)
 
   var at = start
   while at < end {
-    invariant start <= at <= end and @has_hunted(old self, packed.bits(bytes, start, at), none)
+    invariant start <= at <= end
+    invariant @has_hunted(old self, packed.bits(bytes, start, at), none)
     decreases end - at
 
     spec before = self

@@ -143,9 +143,26 @@ proof fn a_header_keeps_in_step(earlier: Receiver, now: Receiver, bits: [Bool], 
 proof fn a_header_gains_bits(bits: u32, latest: u32, missing: Int, number: u32, count: Int) {
   require 1 <= count <= missing <= 32, agree(bits, latest, missing)
 
-  spec new_bits = u32.wrap(u64(bits) << count) | number
-  spec new_latest = u32.wrap(u64(latest) << count) | number
+  spec moved_bits = u32.wrap(u64(bits) << count)
+  spec moved_latest = u32.wrap(u64(latest) << count)
 
-  claim agree(new_bits, new_latest, missing - count) by bits
-  claim if count == missing { new_bits == new_latest } by bits
+  claim agree(moved_bits | number, moved_latest | number, missing - count)
+  claim if count == missing { moved_bits | number == moved_latest | number }
+
+  // In one step this is too slow for a user's project, which has to prove it again.
+  shifting_keeps_agreement(bits, latest, missing, count)
+  setting_bits_keeps_agreement(moved_bits, moved_latest, missing - count, number)
+}
+
+proof fn shifting_keeps_agreement(a: u32, b: u32, ignored: Int, count: Int) {
+  require 1 <= count <= ignored <= 32, agree(a, b, ignored)
+
+  claim agree(u32.wrap(u64(a) << count), u32.wrap(u64(b) << count), ignored - count) by bits
+}
+
+proof fn setting_bits_keeps_agreement(a: u32, b: u32, ignored: Int, set: u32) {
+  require 0 <= ignored <= 32, agree(a, b, ignored)
+
+  claim agree(a | set, b | set, ignored) by bits
+  claim if ignored == 0 { a == b } by bits
 }
