@@ -123,6 +123,7 @@ pub fn Receiver.read(edit self, bytes: [u8], start: Size, end: Size) -> Size {
   @release_frame()
   var at = start
   while at < end and not @has_frame() {
+    // It takes at least one bit to complete a frame.
     invariant start <= at <= end and (at > start or not @has_frame())
     invariant @has_heard(old self, packed.bits(bytes, start, at))
     decreases end - at

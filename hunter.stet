@@ -77,7 +77,7 @@ pub fn Hunter.read(edit self, bytes: [u8], start: Size, end: Size) -> (Size, u16
 
   var at = start
   while at < end {
-    invariant start <= at <= end
+    // The bits so far have been hunted through, with no lock.
     invariant @has_hunted(old self, packed.bits(bytes, start, at), none)
     decreases end - at
 

@@ -40,7 +40,7 @@ fn only_the_bits_matter(
     spec at = bits_in(calls[..done]).size
 
     invariant receiver.follows(listener, at) and received == listener.frames(at)
-    invariant identical(twin, receiver)
+    invariant identical(twin, receiver)  // So both versions are given the same call.
 
     proof the_wire_carries_each_call(calls, done)
     _ = plain_call(edit twin, call)

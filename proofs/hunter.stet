@@ -116,9 +116,6 @@ proof fn quiet_bytes_make_a_quiet_wire(
     spec window = u32.wrap(bytes.load_be64(last - 8))
     spec at = offset + 8 * last
     quiet_bytes_make_a_quiet_wire(listener, offset, bytes, start, last)
-    prove every k in 0..32 { has_bit(window, 31 - k) == listener.wire[at - 32 + k] } by {
-      packed.bit_of_a_load(bytes, last - 8, 32 + k)
-    }
 
     stream.a_number_slides_the_window(listener.wire, at - 32, window, 32)
     prove every k in 0..64 {
@@ -195,7 +192,6 @@ proof fn a_jump_misses_nothing(
       no_header_ends_before_the_first_mark(listener, at, word, ends, count - 1)
       ideal.a_quiet_stretch_changes_nothing(listener, at, end - 1)
       stream.a_word_slides_the_window(listener.wire, at, word, count)
-      prove jumped.has_chains(listener, end - 1, end)
     }
   }
 }

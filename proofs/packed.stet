@@ -43,7 +43,7 @@ proof fn bit_of_a_byte(word: u64, k: Int) {
   claim has_bit(word, 63 - k) == has_bit(byte_of(word, k / 8), 7 - k % 8) by bits
 }
 
-pub proof fn bit_of_a_load(bytes: [u8], first: Int, k: Int) {
+proof fn bit_of_a_load(bytes: [u8], first: Int, k: Int) {
   require 0 <= first, first + 8 <= bytes.size, 0 <= k < 64
 
   claim has_bit(bytes.load_be64(first), 63 - k) == bit_at(bytes, 8 * first + k)
