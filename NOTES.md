@@ -3,6 +3,10 @@
 ## Open questions about the spec
 - **Should payloads be checked too?** The spec puts a length and a check at the start of a frame, and
   mends only headers. So the check covers only the length, and a payload is delivered as it was heard.
+- **Is a false frame now and then a fair price for mending?** A locked receiver can't tell a header with a
+  flipped bit from a gap or noise that spells the same 32 bits (README.md has the odds). We mend, as the
+  spec says. A 32-bit check would make it far rarer, for two more bytes a frame. So would a lower default
+  for `max_payload`, which would refuse long frames unless they were asked for.
 - **Should payloads be scrambled?** With no escaping, a payload that holds a long enough run of frames
   looks like the wire itself to a listener that's hunting. And if every frame repeats a payload that
   holds a header of that same length, a false lock lasts until the payload changes. The spec names no

@@ -43,9 +43,13 @@ demo/main.stet shows meters on a noisy wire: `stet build demo/main.stet -o tmp/d
 A frame is a 16-bit length in bytes, that length's CRC-16 (x^16 + x^12 + x^5 + 1), and the payload, all
 highest bit first. The four header bytes are XORed with B6 AB 31 E0, as in GFP (ITU-T G.7041).
 
-- **Send frames back to back.** A gap loses the lock, as does a header that can't be mended or whose
-  length is over `max_payload`. Fill idle time with empty frames, or start each burst with
+- **Send frames back to back.** A header that can't be mended, or whose length is over `max_payload`,
+  loses the lock, and a gap nearly always does. Fill idle time with empty frames, or start each burst with
   `lock_after - 1` of them, since the first frame delivered is the one that completes the chain.
+- **Set `max_payload` no higher than you need.** At the default, a locked receiver takes noise for its next
+  header about once in 2,000 tries, since it mends. A gap can do the same: two zero bytes before a frame of
+  1,104 bytes read as a header for 47,019. That many bytes are then delivered as one payload, and the real
+  frames in them are lost. At a `max_payload` of 64, noise does this once in 2 million tries.
 - **Only the header is checked.** Put a checksum in the payload if a wrong one would matter. That also
   catches a header with three or more flipped bits, which can be taken for another length.
 - **A lock can be false.** Noise imitates a header about once in 65,536 bits at the default
@@ -65,8 +69,8 @@ These hold for any wire, any `max_payload` and any `lock_after`.
   each of its headers ended. No other header can stop it, except by a lock that's held at one of those bits.
 - **Delivery.** The frame that it locks on, and those that fit and are sent back to back after it, each
   arrive once, whole and in order, even if every later header has a flipped bit.
-- **No invented frames.** Each payload is the bits that follow a header for its length. That header is
-  exact, or has just one flipped bit if the frame `is_mended`.
+- **Where frames come from.** Each payload is the bits that follow a header for its length. That header is
+  exact, or has just one flipped bit if the frame `is_mended`. It may not be one that a sender meant.
 - **Damage.** A header with two flipped bits loses the lock. An undamaged one that's read 1 to 6 bits early
   or late is refused too.
 - **The check.** The rolled check always equals a long division of the last 32 bits.

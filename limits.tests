@@ -1,0 +1,35 @@
+// Wires on which a receiver follows the spec, and still misses frames or delivers false ones.
+// README.md warns of each.
+
+import ./framelock { Receiver }
+import ./wires { frames, silence }
+
+// Lists the payloads' sizes, with "!" before the first of a lock, and "~" before a mended one.
+fn sizes_heard(take receiver: Receiver, wire: [Bool]) -> Text {
+  var heard = List<Text>()
+  receiver.feed_bits(wires.pack(wire), 0, wire.size, frame => {
+    first = if frame.is_first { "!" } else { "" }
+    mended = if frame.is_mended { "~" } else { "" }
+    heard.push("{first}{mended}{frame.payload.size}")
+  })
+
+  heard.join(" ")
+}
+
+fn repeated(bits: [Bool], count: Size) -> List<Bool> {
+  List.filled_by(bits.size * count, at => bits[at % bits.size])
+}
+
+fn frame_of_zeros(size: Size) -> List<Bool> { wires.frame(List.filled(size, u8(0))) }
+
+test "two idle bytes and half a header can pass for a header, and swallow the frames after it" {
+  (size, count, heard) =
+    each((1104, 43, "!1 ~47019"), (14_177, 4, "!1 46763"), (1103, 3, "!1 !1103"))
+  wire = frames(["a", "b", "c"]) + silence(16) + repeated(frame_of_zeros(size), count)
+  expect sizes_heard(Receiver.new(), wire) == heard
+}
+
+test "seven stray bits can be mended into a header" {
+  wire = frames(["a", "b", "c"]) + wires.bits_of(0b110_0001, 7) + repeated(frame_of_zeros(20), 1257)
+  expect sizes_heard(Receiver.new(), wire) == "!1 ~30150"
+}
