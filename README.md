@@ -73,6 +73,8 @@ These hold for any wire, any `max_payload` and any `lock_after`.
   exact, or has just one flipped bit if the frame `is_mended`. It may not be one that a sender meant.
 - **Damage.** A header with two flipped bits loses the lock. An undamaged one that's read 1 to 6 bits early
   or late is refused too.
+- **Gaps.** A gap between frames, in which the wire stays high or stays low, loses the lock and delivers
+  nothing in the missing header's place, if the next payload is under 827 bytes or `max_payload` is under 2,388.
 - **The check.** The rolled check always equals a long division of the last 32 bits.
 - **Safety.** No bits can make the package panic. `read` and `push_bit` always end and never allocate, and
   nor do `feed` and `feed_bits` hang or allocate, apart from what `on_frame` does.

@@ -76,6 +76,14 @@ test "a header that comes late is found among the bits that lost the lock" {
   expect hear(wire, 2) == "!b !d"
 }
 
+test "a burst that starts with empty frames gets through after any idle gap" {
+  lock_after: ChainLength = each(2, 3, 4)
+  gap = List.filled(each(1..=40), each(false, true))
+  lead = frames(List.filled(lock_after - 1, ""[..]))
+  wire = gap + lead + frames(["a", "b"]) + gap + lead + frames(["c"])
+  expect hear(wire, lock_after, max_payload: 65_535) == "!a b !c"
+}
+
 test "a frame that's too long for the buffer loses the lock, even if it's mended" {
   var wire = frames(["a", "b", "long", "c", "d"])
   if each(false, true) { wire[80] = not wire[80] }

@@ -228,6 +228,32 @@ pub proof fn a_slipped_header_is_refused(size: u16, slip: Int, neighbor: u8) {
   other_damage_is_refused(early)
 }
 
+// What's read in place of a header that comes after a gap, in which the wire stayed high or low.
+pub spec fn after_gap(size: u16, gap: Int, is_high: Bool) -> u32 {
+  require 1 <= gap <= 32
+
+  idle: u64 = if is_high { 0xffff_ffff_0000_0000 } else { 0 }
+  u32.wrap((idle | u64(encode(size))) >> gap)
+}
+
+// Such a window can pass for a header, but only if both that size and the real one are large.
+pub proof fn a_gap_only_confuses_large_sizes(size: u16, gap: Int, is_high: Bool, taken: u16) {
+  require 1 <= gap <= 32
+
+  spec window = after_gap(size, gap, is_high)
+
+  require (decode(window) else mend(window)) == taken
+
+  claim size >= 827 and taken >= 2388
+
+  prove if syndrome(window) == 0 { size >= 827 and size_field(window) >= 2388 } by bits
+  if flipped_place(syndrome(window)) is some(place) {
+    prove if syndrome(window) == remainder(u32(1) << place) {
+      size >= 827 and size_field(window ^ (u32(1) << place)) >= 2388
+    } by bits
+  }
+}
+
 proof fn other_damage_is_refused(window: u32) {
   require syndrome(window) != 0 and is_no_single_flip(syndrome(window))
 

@@ -195,6 +195,35 @@ internal proof fn two_flipped_bits_lose_the_lock(
   }
 }
 
+// A gap in which the wire stays high or low loses the lock, unless both the next payload and
+// max_payload are large. Only a gap's first 32 bits count, so this covers longer ones too.
+internal proof fn an_idle_gap_loses_the_lock(
+  listener: Listener,
+  at: Int,
+  gap: Int,
+  is_high: Bool,
+  size: u16,
+) {
+  require is_between_frames(listener, at), 1 <= gap <= 32, at + 32 <= listener.wire.size
+  require every k in 0..32 {
+    listener.wire[at + k]
+      == if k < gap { is_high } else { packed.bit_at(header_for(size), k - gap) }
+  }
+
+  require size < 827 or listener.max_payload < 2388
+
+  claim listener.lock(at + 32) is none and listener.frames(at + 32) == listener.frames(at)
+
+  a_gap_shifts_the_header(listener.wire, at, gap, is_high, size)
+  if listener.next_lock(at + 32) is some(next) {
+    header.a_gap_only_confuses_large_sizes(size, gap, is_high, next.size)
+  }
+
+  if listener.lock(at) is some(lock) {
+    ideal.a_lock_lasts_until_the_next_header(listener, lock, at, at + 31)
+  }
+}
+
 // The laws spell payloads out in bits, which loses nothing.
 internal proof fn the_same_bits_mean_the_same_bytes(a: [u8], b: [u8]) {
   require packed.bits(a, 0, 8 * a.size) == packed.bits(b, 0, 8 * b.size)

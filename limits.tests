@@ -33,3 +33,17 @@ test "seven stray bits can be mended into a header" {
   wire = frames(["a", "b", "c"]) + wires.bits_of(0b110_0001, 7) + repeated(frame_of_zeros(20), 1257)
   expect sizes_heard(Receiver.new(), wire) == "!1 ~30150"
 }
+
+// These show that the limits in an_idle_gap_loses_the_lock are exact.
+test "an idle gap can keep the lock from a payload of 827 bytes, and a max_payload of 2,388" {
+  expect keeps_lock(gap: 13, size: 827, max_payload: 65_535)
+  expect keeps_lock(gap: 15, size: 32_303, max_payload: 2388)
+  expect not keeps_lock(gap: 15, size: 32_303, max_payload: 2387)
+}
+
+fn keeps_lock(gap: Size, size: u16, max_payload: u16) -> Bool {
+  wire = frames(["a", "b", "c"]) + List.filled(gap, true) + wires.header_bits(size)
+  var receiver = Receiver.new(max_payload)
+  receiver.feed_bits(wires.pack(wire), 0, wire.size, _ => {})
+  receiver.is_locked()
+}
