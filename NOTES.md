@@ -22,7 +22,8 @@
 2. It never repairs a header while it's still hunting.
 3. I get the same frames however I divide the bits among calls.
 4. Once it's locked, I get every payload as it was sent, in order, even if each header has a flipped bit.
-5. A header with two flipped bits is never taken for a frame of some other length.
+5. A header with two flipped bits loses the lock, and is never mended into one of some other length.
+   The hunt then goes through its bits like any others, and may find a false header that overlaps it.
 6. False headers, however many, never make it forget a real one that it's following, as long as it's
    hunting when the next real header's last bit comes. If it's falsely locked just then, the real chain's
    count is lost, and so are the real frames that go by until it's locked on them again.

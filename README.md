@@ -53,7 +53,8 @@ highest bit first. The four header bytes are XORed with B6 AB 31 E0, as in GFP (
 - **Only the header is checked.** Put a checksum in the payload if a wrong one would matter. That also
   catches a header with three or more flipped bits, which can be taken for another length.
 - **A lock can be false.** Noise imitates a header about once in 65,536 bits at the default
-  `max_payload`, so a `lock_after` of 1 only suits a listener that starts at a frame. Payloads can imitate
+  `max_payload`, and so can part of a damaged header with the bits after it. So a `lock_after` of 1 only
+  suits a listener that starts at a frame, on a wire that never costs it the lock. Payloads can imitate
   a whole chain too, as when they hold frames themselves. A locked receiver doesn't hunt, so real
   frames that go by during a false lock are missed.
 

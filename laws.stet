@@ -175,7 +175,7 @@ internal proof fn every_frame_was_on_the_wire(listener: Listener, at: Int, frame
   if listener.lock(at) is some(lock) { a_lock_begins_at_its_header(listener, lock, at) }
 }
 
-// Rule 5. A header with two flipped bits loses the lock, and isn't taken for any length.
+// Rule 5. A header with two flipped bits loses the lock, and isn't mended into any length.
 internal proof fn two_flipped_bits_lose_the_lock(
   listener: Listener,
   at: Int,

@@ -47,3 +47,11 @@ fn keeps_lock(gap: Size, size: u16, max_payload: u16) -> Bool {
   receiver.feed_bits(wires.pack(wire), 0, wire.size, _ => {})
   receiver.is_locked()
 }
+
+test "a lock_after of 1 can lock on what's left of a header with two flipped bits" {
+  var damaged = wires.frame([0b1001_1100])
+  for at in [6, 26] { damaged[at] = not damaged[at] }
+  wire = frames(["a", "b"]) + damaged + repeated(frame_of_zeros(20_000), 2)
+  expect sizes_heard(Receiver.new(lock_after: 1), wire) == "!1 1 !39971"
+  expect sizes_heard(Receiver.new(lock_after: 2), wire) == "!1 !20000"
+}
