@@ -7,6 +7,10 @@
   flipped bit from a gap or noise that spells the same 32 bits (README.md has the odds). We mend, as the
   spec says. A 32-bit check would make it far rarer, for two more bytes a frame. So would a lower default
   for `max_payload`, which would refuse long frames unless they were asked for.
+- **Should a frame that's too long for the buffer be skipped?** We took it that its header doesn't check
+  out, so it breaks a chain or a lock. With a `lock_after` of 3, a listener then hears nothing at all if every
+  third frame is too long for it. Skipping would let the others through, but every receiver would need the
+  largest ring of candidates (512 KB), and a low `max_payload` would no longer make false headers rarer.
 - **Should payloads be scrambled?** With no escaping, a payload that holds a long enough run of frames
   looks like the wire itself to a listener that's hunting. And if every frame repeats a payload that
   holds a header of that same length, a false lock lasts until the payload changes. The spec names no
@@ -31,7 +35,8 @@
 
 ## Other rules
 - A frame is delivered by the call that brings its last bit. Empty frames are delivered too.
-- One bad header loses the lock, and the hunt starts again one bit after that header's start.
+- One bad header loses the lock, and the hunt starts again one bit after that header's start. So a header
+  that comes late counts toward the next chain, and one that comes early, after a lost bit, doesn't.
 - Where two chains predict the same header, the longer one counts.
 - Other candidates are kept during a lock, but don't grow. If the lock is lost before one's next header
   is due, it carries on from the length that it had.

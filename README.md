@@ -50,6 +50,8 @@ highest bit first. The four header bytes are XORed with B6 AB 31 E0, as in GFP (
   header about once in 2,000 tries, since it mends. A gap can do the same: two zero bytes before a frame of
   1,104 bytes read as a header for 47,019. That many bytes are then delivered as one payload, and the real
   frames in them are lost. At a `max_payload` of 64, noise does this once in 2 million tries.
+- **But let it fit every frame on the wire,** even those meant for others. A longer one breaks the chain,
+  so a listener that never gets `lock_after` short ones in a row hears nothing.
 - **Only the header is checked.** Put a checksum in the payload if a wrong one would matter. That also
   catches a header with three or more flipped bits, which can be taken for another length.
 - **A lock can be false.** Noise imitates a header about once in 65,536 bits at the default

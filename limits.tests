@@ -1,5 +1,5 @@
 // Wires on which a receiver follows the spec, and still misses frames or delivers false ones.
-// README.md warns of each.
+// README.md or NOTES.md warns of each.
 
 import ./framelock { Receiver }
 import ./wires { frames, silence }
@@ -54,4 +54,27 @@ test "a lock_after of 1 can lock on what's left of a header with two flipped bit
   wire = frames(["a", "b"]) + damaged + repeated(frame_of_zeros(20_000), 2)
   expect sizes_heard(Receiver.new(lock_after: 1), wire) == "!1 1 !39971"
   expect sizes_heard(Receiver.new(lock_after: 2), wire) == "!1 !20000"
+}
+
+test "a false lock lasts as long as every payload holds a header for its own length" {
+  decoy = wires.frame(wires.pack(wires.header_bits(6)) + "ok".bytes)
+  wire = repeated(decoy, 100) + frames(["a", "b", "c", "d"])
+
+  var receiver = Receiver.new(), heard = List<List<u8>>()
+  receiver.feed_bits(wires.pack(wire), 1, wire.size, frame => heard.push(frame.payload))
+  expect heard[..97] == List.filled(97, concat(["ok", framelock.header_for(6)]))
+  expect heard[97..] == [concat(["ok", framelock.header_for(1)]), ['d']]
+}
+
+test "a listener hears nothing if every third frame is too long for it" {
+  wire = repeated(frames(["a", "b", "long"]), 3)
+  expect sizes_heard(Receiver.new(max_payload: 3), wire) == ""
+  expect sizes_heard(Receiver.new(max_payload: 4), wire) == "!4 1 1 4 1 1 4"
+}
+
+test "a lost bit costs one more frame than a stray one, since its next header ends during the lock" {
+  before = frames(["a", "b", "c"])
+  after = frames(["22", "333", "4444", "55555"])
+  expect sizes_heard(Receiver.new(), before + silence(1) + after) == "!1 !4 5"
+  expect sizes_heard(Receiver.new(), before[..before.size - 1] + after) == "!1 !5"
 }
