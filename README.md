@@ -96,6 +96,8 @@ The proofs stop here:
 - A bit range that's backward or outside its bytes is checked at run time, and panics.
 
 ## What's only tested
+- That `push_bit` takes constant time. On five kinds of wire, its average time with the largest buffer has
+  to be within three times that with a tiny one. A rare slow call would pass.
 - That `Receiver.new` allocates exactly `9 * max_payload + 33` bytes, before the allocator's overhead.
 - That the polynomial and the mask are the ones given above. The proofs share those with the code.
 - That `frame()` is none after `feed` or `feed_bits`.
@@ -103,8 +105,6 @@ The proofs stop here:
 
 The tests also compare all four ways in, and `is_locked()`, with a plain model that shares no code with
 the package or its proofs. They use damaged wires cut at random, and settings up to both limits.
-
-That `push_bit` takes constant time is neither proved nor tested. bench/main.stet only times it.
 
 ## Speed
 These are rough figures from bench/main.stet, on one core of a shared x86-64 machine with AVX2.
