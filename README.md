@@ -78,7 +78,8 @@ These hold for any wire, any `max_payload` and any `lock_after`.
   or late is refused too.
 - **Gaps.** A gap between frames, in which the wire stays high or stays low, loses the lock and delivers
   nothing in the missing header's place, if the next payload is under 827 bytes or `max_payload` is under 2,388.
-- **The check.** The rolled check always equals a long division of the last 32 bits.
+- **The check.** Every header has the layout, the polynomial and the mask given above. The check that's rolled
+  while hunting always equals a long division of the last 32 bits, with the mask taken off.
 - **Safety.** No bits can make the package panic. `read` and `push_bit` always end and never allocate, and
   nor do `feed` and `feed_bits` hang or allocate, apart from what `on_frame` does.
 - **Sending.** `append_frame` adds exactly a header and the payload, or changes nothing if it's too long.
@@ -99,7 +100,6 @@ The proofs stop here:
 - That `push_bit` takes constant time. On five kinds of wire, its average time with the largest buffer has
   to be within three times that with a tiny one. A rare slow call would pass.
 - That `Receiver.new` allocates exactly `9 * max_payload + 33` bytes, before the allocator's overhead.
-- That the polynomial and the mask are the ones given above. The proofs share those with the code.
 - That `frame()` is none after `feed` or `feed_bits`.
 - That a new project can add the package, run the example above, and prove its own call of `feed` safe.
 

@@ -88,6 +88,24 @@ internal proof fn the_first_whole_chain_locks(listener: Listener, at: Int) {
   a_hunt_locks_just_at_the_end_of_a_chain(listener, at)
 }
 
+// The header is the one that README.md gives, which other implementations rely on. The numbers are
+// written out again here, so that a slip in header.stet can't change both.
+internal proof fn the_header_is_that_of_gfp(size: u16) {
+  claim header_for(size) == (((u32(size) << 16) | u32(crc_16(size))) ^ 0xb6ab_31e0).be_bytes()
+
+  prove header.encode(size) == ((u32(size) << 16) | u32(crc_16(size))) ^ 0xb6ab_31e0 by bits
+}
+
+// The usual shift register for x^16 + x^12 + x^5 + 1.
+fn crc_16(message: u16) -> u16 {
+  var check = message
+  for _ in 0..16 {
+    check = if check >= 0x8000 { (check <<% 1) ^ 0x1021 } else { check <<% 1 }
+  }
+
+  check
+}
+
 // A frame as the sender made it, and the one bit of its header that was flipped on the way, if any.
 internal spec data Sent { payload: List<u8>, flipped: Int? }
 
