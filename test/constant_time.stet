@@ -1,14 +1,15 @@
 // Checks that push_bit takes about as long with the largest buffer and thousands of candidates as
-// it does with a tiny buffer and two. Work that grew with either would leave every claim true.
+// it does with a tiny buffer and 17. Work that grew with either would leave every claim true.
 
 import framelock { Receiver, header_for, max_payload_size }
 
-const tiny_payload = 3
+// A payload's bits cost more than a header's, so even a tiny frame has to be mostly payload.
+const tiny_payload = 63
 const wire_size = 140_000  // This holds two of the longest frames.
 const piece_size = 1024
 const rounds = 7
 
-// The real ratios are near 1. Clearing the buffer or the ring for each header gives 6 or more.
+// The real ratios are near 1. Clearing the buffer or the ring for each header goes well over this.
 const max_ratio = 3.0
 
 type Kind = many_candidates | few_candidates | empty_frames | longest_frames | lost_locks
