@@ -64,7 +64,8 @@ highest bit first. The four header bytes are XORed with B6 AB 31 E0, as in GFP (
 These hold for any wire, any `max_payload` and any `lock_after`.
 
 - **Dividing the bits.** Any mix of `push_bit`, `read`, `feed_bits` and `feed`, on pieces of any size,
-  gives the same frames and the same `is_locked()`. So the rules below hold for every way in.
+  gives the same frames and the same `is_locked()`. So the rules below hold for every way in. After `feed`
+  or `feed_bits`, `frame()` is none.
 - **Locking.** A receiver locks only at the end of `lock_after` consecutive headers that are exact on the
   wire and fit `max_payload`, so it never repairs one to get there. Its first lock comes with the last
   bit of the wire's first such chain.
@@ -100,7 +101,6 @@ The proofs stop here:
 - That `push_bit` takes constant time. On five kinds of wire, its average time with the largest buffer has
   to be within three times that with a tiny one. A rare slow call would pass.
 - That `Receiver.new` allocates exactly `9 * max_payload + 33` bytes, before the allocator's overhead.
-- That `frame()` is none after `feed` or `feed_bits`.
 - That a new project can add the package, run the example above, and prove its own call of `feed` safe.
 
 The tests also compare all four ways in, and `is_locked()`, with a plain model that shares no code with

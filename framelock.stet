@@ -86,12 +86,16 @@ pub fn Receiver.is_locked(self) -> Bool { @phase is not :hunting }
 
 // Hears some bytes, each highest bit first, and calls on_frame with each frame that they complete.
 pub fn Receiver.feed(edit self, bytes: [u8], on_frame: fn(Frame)) {
+  claim @frame() is none
+
   @feed_bits(bytes, 0, 8 * bytes.size, on_frame)
 }
 
 // Does the same for just the bits in start..end, where 0 is the highest bit of the first byte.
 pub fn Receiver.feed_bits(edit self, bytes: [u8], start: Size, end: Size, on_frame: fn(Frame)) {
   require start <= end <= 8 * bytes.size
+
+  claim @frame() is none  // So no frame that on_frame was given is shown again.
 
   var at = start
   while at < end {

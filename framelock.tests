@@ -1,5 +1,6 @@
 import random
 import sim
+import tasks
 import ./wires { frames, header_bits, silence }
 
 // These were worked out with Python's binascii.crc_hqx.
@@ -24,6 +25,11 @@ test "a payload that's too long for a header is refused" {
 
   append_frame(edit wire, List.filled(65_535, u8(0)))
   expect wire.size == 65_539
+}
+
+test "the refusal gives the payload's size and the limit" {
+  expect TooLong { size: 70_000 }.text()
+    == "a payload of 70000 bytes is longer than the 65535 that a frame can hold"
 }
 
 // Lists the payloads, with "!" before the first of a lock, and "~" before one that was mended.
@@ -149,6 +155,27 @@ test "read stops after each frame, and no frame is shown twice" {
 
   receiver.feed_bits(wire, 48, 88, _ => {})
   expect receiver.is_locked() and receiver.frame() is none
+}
+
+test "a range of bits panics just if it's backward or outside its bytes" {
+  start: Size = each(0, 1, 16, 17)
+  end: Size = each(0, 1, 16, 17)
+  is_read = each(false, true)
+  sim.allow_panics(1)
+  has_returned = tasks.isolated(() => {
+    var receiver = Receiver.new(max_payload: 0)
+    if is_read {
+      _ = receiver.read([1, 2], start, end)
+    } else {
+      receiver.feed_bits([1, 2], start, end, _ => {})
+    }
+
+    true
+  }) catch tasks.StopReport(_) {
+    false
+  }
+
+  expect has_returned == (start <= end <= 16)
 }
 
 test "a locked receiver loses nothing when every header has a flipped bit" (seed: Int) {
