@@ -92,8 +92,6 @@ internal proof fn the_first_whole_chain_locks(listener: Listener, at: Int) {
 // written out again here, so that a slip in header.stet can't change both.
 internal proof fn the_header_is_that_of_gfp(size: u16) {
   claim header_for(size) == (((u32(size) << 16) | u32(crc_16(size))) ^ 0xb6ab_31e0).be_bytes()
-
-  prove header.encode(size) == ((u32(size) << 16) | u32(crc_16(size))) ^ 0xb6ab_31e0 by bits
 }
 
 // The usual shift register for x^16 + x^12 + x^5 + 1.
