@@ -81,8 +81,8 @@ These hold for any wire, any `max_payload` and any `lock_after`.
   nothing in the missing header's place, if the next payload is under 827 bytes or `max_payload` is under 2,388.
 - **The check.** Every header has the layout, the polynomial and the mask given above. The check that's rolled
   while hunting always equals a long division of the last 32 bits, with the mask taken off.
-- **Safety.** No bits can make the package panic. `read` and `push_bit` always end and never allocate, and
-  nor do `feed` and `feed_bits` hang or allocate, apart from what `on_frame` does.
+- **Safety.** No bits can make the package panic or hang, and none of the four ways in allocates. That
+  leaves out whatever `on_frame` does.
 - **Sending.** `append_frame` adds exactly a header and the payload, or changes nothing if it's too long.
 
 To read the claims, start with ideal.stet, which defines an ideal listener. proved.stet shows that any
@@ -101,7 +101,8 @@ The proofs stop here:
 - That `push_bit` takes constant time. On five kinds of wire, its average time with the largest buffer has
   to be within three times that with a tiny one. A rare slow call would pass.
 - That `Receiver.new` allocates exactly `9 * max_payload + 33` bytes, before the allocator's overhead.
-- That a new project can add the package, run the example above, and prove its own call of `feed` safe.
+- That a new project can add the package with no warning of a hang, run the example above, and prove its
+  own call of `feed` safe.
 
 The tests also compare all four ways in, and `is_locked()`, with a plain model that shares no code with
 the package or its proofs. They use damaged wires cut at random, and settings up to both limits.

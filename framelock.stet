@@ -5,6 +5,7 @@ pub module
 part in_step, laws, proofs/in_step, proofs/laws
 
 must not panic
+must terminate
 
 import ./header
 import ./hunter { Hunter }

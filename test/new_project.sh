@@ -9,7 +9,8 @@ trap 'rm -rf "$scratch"' EXIT
 cd "$scratch"
 stet new user tool empty
 cd user
-stet add "$package" local/framelock
+added=$(stet add "$package" local/framelock) || { echo "$added"; exit 1; }
+if echo "$added" | grep 'may not terminate'; then exit 1; fi
 
 rm -f src/main.tests
 sed -n '/^```stet$/,/^```$/p' "$package/README.md" | grep -v '^```' > src/main.stet
