@@ -55,7 +55,7 @@ highest bit first. The four header bytes are XORed with B6 AB 31 E0, as in GFP (
 - **Only the header is checked.** Put a checksum in the payload if a wrong one would matter. That also
   catches a header with three or more flipped bits, which can be taken for another length.
 - **A lock can be false.** Noise imitates a header about once in 65,536 bits at the default
-  `max_payload`, and so can part of a damaged header with the bits after it. So a `lock_after` of 1 only
+  `max_payload`. Part of a damaged header, with the bits after it, can too. So a `lock_after` of 1 only
   suits a listener that starts at a frame, on a wire that never costs it the lock. Payloads can imitate
   a whole chain too, as when they hold frames themselves. A locked receiver doesn't hunt, so real
   frames that go by during a false lock are missed.
@@ -76,9 +76,10 @@ These hold for any wire, any `max_payload` and any `lock_after`.
 - **Where frames come from.** Each payload is the bits that follow a header for its length. That header is
   exact, or has just one flipped bit if the frame `is_mended`. It may not be one that a sender meant.
 - **Damage.** A header with two flipped bits loses the lock. An undamaged one that's read 1 to 6 bits early
-  or late is refused too.
+  or late is refused too. A slip of 7 bits or more may not be.
 - **Gaps.** A gap between frames, in which the wire stays high or stays low, loses the lock and delivers
-  nothing in the missing header's place, if the next payload is under 827 bytes or `max_payload` is under 2,388.
+  nothing in the missing header's place, if the next payload is under 827 bytes or `max_payload` is under
+  2,388. This takes it that the header after the gap is undamaged.
 - **The check.** Every header has the layout, the polynomial and the mask given above. The check that's rolled
   while hunting always equals a long division of the last 32 bits, with the mask taken off.
 - **Safety.** No bits can make the package panic or hang, and none of the four ways in allocates. That
