@@ -51,12 +51,14 @@ pub data Frame {
   payload: [u8],
   // Whether a flipped bit in its header was mended.
   is_mended: Bool,
-  // Whether the receiver locked on this frame's header, and so may have missed some before it.
+  // Whether it's the first to be delivered in this lock, so that some before it may have been
+  // missed.
   is_first: Bool,
 }
 
 type HeaderBits = Int where 1 <= it <= header.width
-type Phase = hunting | in_header | in_payload
+type SkippedBits = Size where it >= 1
+type Phase = hunting | in_header | in_payload | skipping
 
 pub type Receiver {
   phase: Phase = :hunting,
@@ -65,22 +67,35 @@ pub type Receiver {
   // The part of a header that has come while locked, and how many of its bits are still to come.
   header_bits: u32 = 0,
   header_missing: HeaderBits = header.width,
+  // How many bits are still to come of a payload that's being skipped.
+  skip_missing: SkippedBits = 1,
   is_mended: Bool = false,
+  // This stays set from the start of a lock until its first frame is released.
   is_first: Bool = false,
 }
   claim @payload.capacity() == @hunter.max_payload
 
 // Makes a receiver for payloads of up to max_payload bytes, which locks once lock_after consecutive
-// headers have checked out. All its memory is allocated here: 9 * max_payload + 33 bytes.
-pub fn Receiver.new(max_payload: u16 = max_payload_size, lock_after: ChainLength = 3) -> Receiver {
+// headers have checked out. It passes over longer payloads of up to skip_up_to bytes, and keeps its
+// lock. All its memory is allocated here: 9 * max_payload + 33 bytes.
+pub fn Receiver.new(
+  max_payload: u16 = max_payload_size,
+  lock_after: ChainLength = 3,
+  skip_up_to: u16 = 0,
+) -> Receiver {
   claim not result.is_locked()
   claim every listener: Listener {
-    if listener.max_payload == max_payload and listener.lock_after == lock_after {
+    if listener.max_payload == max_payload
+        and listener.lock_after == lock_after
+        and listener.skip_up_to == skip_up_to {
       result.follows(listener, 0)
     }
   }
 
-  Receiver { hunter: Hunter.new(max_payload, lock_after), payload: Payload.new(max_payload) }
+  Receiver {
+    hunter: Hunter.new(max_payload, lock_after, skip_up_to),
+    payload: Payload.new(max_payload),
+  }
 }
 
 pub fn Receiver.is_locked(self) -> Bool { @phase is not :hunting }
@@ -139,6 +154,11 @@ pub fn Receiver.read(edit self, bytes: [u8], start: Size, end: Size) -> Size {
       :hunting => @hunt(bytes, at, end)
       :in_header => @read_header(bytes, at, end)
       :in_payload => @read_payload(bytes, at, end)
+      :skipping => {
+        count = min(end - at, @skip_missing)
+        @skip(count)
+        at + count
+      }
     }
 
     proof reads_add_up(old self, before, self, bytes, start, turn, at, [])
@@ -169,6 +189,7 @@ pub fn Receiver.push_bit(edit self, bit: Bool) {
       @hunter.pass_over(1)
       @payload.push_bit(bit)
     }
+    :skipping => @skip(1)
   }
 
   proof hearing_adds_up(old self, released, self, [], [bit], [])
@@ -215,6 +236,13 @@ fn Receiver.read_payload(edit self, bytes: [u8], start: Size, end: Size) -> Size
   start + count
 }
 
+fn Receiver.skip(edit self, count: Size) {
+  require count <= @skip_missing
+
+  @hunter.pass_over(count)
+  if count < @skip_missing { @skip_missing -= count } else { @start_header() }
+}
+
 fn Receiver.add_to_header(edit self, bits: u32, count: Size) {
   require count <= @header_missing
 
@@ -229,12 +257,14 @@ fn Receiver.add_to_header(edit self, bits: u32, count: Size) {
 fn Receiver.judge_header(edit self) {
   spec found = header.decode(old @header_bits) else header.mend(old @header_bits)
 
-  claim @is_locked() == (found is some(size) and size <= @hunter.max_payload)
-  claim if @is_locked() { found == @payload.size }
+  claim @is_locked() == (found is some(size) and size <= @hunter.max_size)
+  claim if @is_locked() and found is some(size) {
+    if size <= @hunter.max_payload { @payload.size == size } else { @skip_missing == 8 * Int(size) }
+  }
 
   exact = header.decode(@header_bits)
-  if (exact else header.mend(@header_bits)) is some(size) and size <= @hunter.max_payload {
-    @start_payload(size, is_mended: exact is none)
+  if (exact else header.mend(@header_bits)) is some(size) and size <= @hunter.max_size {
+    @start_payload(size, is_mended: exact is none, is_first: @is_first)
   } else {
     @hunter.resume(@header_bits)
     @phase = :hunting
@@ -242,12 +272,20 @@ fn Receiver.judge_header(edit self) {
 }
 
 fn Receiver.start_payload(edit self, size: u16, is_mended: Bool = false, is_first: Bool = false) {
-  proved require size <= @hunter.max_payload
-
-  @payload.start(size)
   @is_mended = is_mended
   @is_first = is_first
-  @phase = :in_payload
+  if size <= @hunter.max_payload {
+    @payload.start(size)
+    @phase = :in_payload
+  } else {
+    @skip_missing = 8 * Int(size)
+    @phase = :skipping
+  }
+}
+
+fn Receiver.start_header(edit self) {
+  @phase = :in_header
+  @header_missing = header.width
 }
 
 fn Receiver.has_frame(self) -> Bool { @phase is :in_payload and @payload.missing() == 0 }
@@ -256,6 +294,6 @@ internal fn Receiver.release_frame(edit self) {
   claim @has_heard(old self, []) and not @has_frame()
 
   if not @has_frame() { return }
-  @phase = :in_header
-  @header_missing = header.width
+  @is_first = false
+  @start_header()
 }

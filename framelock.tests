@@ -206,8 +206,9 @@ test "a million bits of noise fool a chain of one header, but not of three" {
 test "a new receiver allocates 9 * max_payload + 33 bytes" (
   max_payload: u16,
   lock_after: ChainLength,
+  skip_up_to: u16,
 ) {
-  allocated = sim.bytes_allocated(() => { _ = Receiver.new(max_payload, lock_after) })
+  allocated = sim.bytes_allocated(() => { _ = Receiver.new(max_payload, lock_after, skip_up_to) })
   expect allocated == 9 * Int(max_payload) + 33
   expect sim.bytes_allocated(() => { _ = Receiver.new() }) == 589_848
 }

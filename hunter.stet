@@ -16,6 +16,8 @@ pub type ChainLength = u8 where it >= 1
 
 pub type Hunter {
   pub readonly max_payload: u16,
+  // The largest size that a header may give. A payload over max_payload is to be skipped.
+  pub readonly max_size: u16,
   pub readonly lock_after: ChainLength,
   pub readonly window: Window,
   pub readonly candidates: Candidates,
@@ -26,6 +28,7 @@ pub type Hunter {
 // `now`.
 pub spec fn Hunter.has_chains(self, listener: Listener, heard: Int, now: Int) -> Bool {
   @max_payload == listener.max_payload
+    and @max_size == listener.max_size()
     and @lock_after == listener.lock_after
     and every ahead in 0..=@candidates.max_ahead() {
       @candidates.chain_at(ahead) == listener.chain(heard, now + ahead)
@@ -52,9 +55,10 @@ pub spec fn Hunter.has_hunted(self, earlier: Hunter, bits: [Bool], found: u16?) 
   }
 }
 
-pub fn Hunter.new(max_payload: u16, lock_after: ChainLength) -> Hunter {
+pub fn Hunter.new(max_payload: u16, lock_after: ChainLength, skip_up_to: u16 = 0) -> Hunter {
+  max_size = max(max_payload, skip_up_to)
   candidates = Candidates.new(header.frame_bits(max_payload))
-  Hunter { max_payload, lock_after, window: Window.empty(), candidates }
+  Hunter { max_payload, max_size, lock_after, window: Window.empty(), candidates }
 }
 
 // Hears one bit. If it ends the last header of a long enough chain, this returns the size of the
@@ -72,7 +76,7 @@ pub fn Hunter.read(edit self, bytes: [u8], start: Size, end: Size) -> (Size, u16
   require start <= end <= 8 * bytes.size
 
   claim if result.1 is none { result.0 == end } else { start < result.0 <= end }
-  claim if result.1 is some(size) { size <= @max_payload }
+  claim if result.1 is some(size) { size <= @max_size }
   claim @has_hunted(old self, packed.bits(bytes, start, result.0), result.1)
 
   var at = start
@@ -133,12 +137,13 @@ pub fn Hunter.resume(edit self, last_bits: u32) { @window = Window.holding(last_
 fn Hunter.judge_window(edit self) -> u16? {
   spec chain = Int((old @candidates).chain_at(0)) + 1
 
-  // An exact header that fits either completes its chain or is followed further.
-  claim if @window.decode() is some(size) and size <= @max_payload {
+  // An exact header that fits either completes its chain or is followed further. A long one can
+  // only complete it.
+  claim if @window.decode() is some(size) and size <= @max_size {
     if chain >= @lock_after {
       result == size
     } else {
-      result is none and @candidates.chain_at(8 * Int(size) + 32) >= chain
+      result is none and (size > @max_payload or @candidates.chain_at(8 * Int(size) + 32) >= chain)
     }
   } else {
     result is none
@@ -152,11 +157,13 @@ fn Hunter.judge_window(edit self) -> u16? {
   claim @has_judged(old self, result)
 
   size = try @window.decode()
-  if size > @max_payload { return none }
+  if size > @max_size { return none }
 
   earlier = @candidates.chain_at(0)
   if earlier >= @lock_after - 1 { return size }
-  @candidates.predict(header.frame_bits(size), earlier + 1)
+
+  // The ring doesn't reach past a long payload, so its chain ends here.
+  if size <= @max_payload { @candidates.predict(header.frame_bits(size), earlier + 1) }
   none
 }
 

@@ -7,9 +7,13 @@
 import ./header
 import ./stream
 
-pub spec data Listener { wire: List<Bool>, max_payload: u16, lock_after: u8 }
+pub spec data Listener { wire: List<Bool>, max_payload: u16, lock_after: u8, skip_up_to: u16 }
 
-// The header that a listener is locked on. Its payload begins at start.
+// The largest size that a header may give. One that's over max_payload is long.
+pub spec fn Listener.max_size(self) -> u16 { max(@max_payload, @skip_up_to) }
+
+// The header that a listener is locked on. Its payload begins at start. It's first if no frame has
+// been delivered since the listener was last hunting.
 pub spec data Lock { start: Int, size: u16, is_mended: Bool, is_first: Bool }
 
 pub spec fn Lock.end(self) -> Int { @start + 8 * Int(@size) }
@@ -17,9 +21,9 @@ pub spec fn Lock.end(self) -> Int { @start + 8 * Int(@size) }
 // A frame, with its payload spelled out in bits.
 pub spec data Delivery { payload: List<Bool>, is_mended: Bool, is_first: Bool }
 
-// The payload's size, if an exact header ends here and its payload isn't too long.
+// The payload's size, if an exact header ends here and its payload fits or can be skipped.
 pub spec fn Listener.size_at(self, at: Int) -> u16? {
-  if stream.size_at(@wire, at) is some(size) and size <= @max_payload { size } else { none }
+  if stream.size_at(@wire, at) is some(size) and size <= @max_size() { size } else { none }
 }
 
 // What it's locked on once it has heard this many bits, or none if it's hunting.
@@ -27,12 +31,13 @@ pub spec fn Listener.lock(self, at: Int) -> Lock? {
   decreases at
 
   claim if result is some(lock) {
-    32 <= lock.start <= at < lock.end() + 32 and lock.size <= @max_payload
+    32 <= lock.start <= at < lock.end() + 32 and lock.size <= @max_size()
   }
 
   if at <= 0 { return none }
   if @lock(at - 1) is some(lock) {
-    return if at < lock.end() + 32 { lock } else { @next_lock(at) }
+    if at < lock.end() + 32 { return lock }
+    return @next_lock(at, is_first: lock.is_first and lock.size > @max_payload)
   }
 
   if @chain(at - 1, at) + 1 >= @lock_after { first_lock(at, @size_at(at)) } else { none }
@@ -44,11 +49,11 @@ pub spec fn first_lock(start: Int, found: u16?) -> Lock? {
 }
 
 // What it makes of the header that a lock has led it to expect here.
-pub spec fn Listener.next_lock(self, start: Int) -> Lock? {
+pub spec fn Listener.next_lock(self, start: Int, is_first: Bool) -> Lock? {
   window = stream.window_at(@wire, start)
   size = try (header.decode(window) else header.mend(window))
-  if size > @max_payload { return none }
-  Lock { start, size, is_mended: header.decode(window) is none, is_first: false }
+  if size > @max_size() { return none }
+  Lock { start, size, is_mended: header.decode(window) is none, is_first }
 }
 
 // Once it has heard this many bits, the longest chain that expects a header to end at due.
@@ -62,6 +67,7 @@ pub spec fn Listener.chain(self, at: Int, due: Int) -> Int {
   length = @chain(at - 1, at) + 1
   is_followed = @lock(at - 1) is none
     and @size_at(at) is some(size)
+    and size <= @max_payload
     and at + 8 * Int(size) + 32 == due
     and length < @lock_after
   if is_followed { max(@chain(at - 1, due), length) } else { @chain(at - 1, due) }
@@ -73,7 +79,7 @@ pub spec fn Listener.frames(self, at: Int) -> [Delivery] {
 }
 
 pub spec fn Listener.frames_ending_at(self, at: Int) -> [Delivery] {
-  if @lock(at) is some(lock) and lock.end() == at <= @wire.size {
+  if @lock(at) is some(lock) and lock.end() == at <= @wire.size and lock.size <= @max_payload {
     [
       Delivery {
         payload: @wire[lock.start..at],
@@ -92,7 +98,7 @@ pub spec fn Listener.hunts(self, from: Int, to: Int, found: u16?) -> Bool {
   @lock(to) == first_lock(to, found) and @frames(to) == @frames(from) + @frames_ending_at(to)
 }
 
-// Whether no header that fits ends after from, up to and including to.
+// Whether no header that it accepts ends after from, up to and including to.
 pub spec fn Listener.is_quiet(self, from: Int, to: Int) -> Bool {
   every at in from + 1..=to { @size_at(at) is none }
 }

@@ -48,11 +48,15 @@ internal spec fn Receiver.follows(self, listener: Listener, at: Int) -> Bool {
     :hunting => false
     :in_header => at + @header_missing == lock.end() + 32
       and agree(@header_bits, window_at(listener.wire, at), @header_missing)
+      and @is_first == (lock.is_first and lock.size > listener.max_payload)
     :in_payload => at == lock.start + @payload.filled
       and @payload.size == lock.size
       and @is_mended == lock.is_mended
       and @is_first == lock.is_first
       and every k in 0..@payload.filled { @payload.bit_at(k) == listener.wire[lock.start + k] }
+    :skipping => at + @skip_missing == lock.end()
+      and lock.size > listener.max_payload
+      and @is_first == lock.is_first
   }
 }
 

@@ -32,12 +32,17 @@ spec fn leads_to(wire: [Bool], earlier: Int, end: Int) -> Bool {
 // Rules 1 and 2. Whenever a receiver locks, even after losing any number of locks, the bit that it
 // has just heard ends a chain of lock_after consecutive headers. None of them has a flipped bit.
 // This returns whether it locked on the wire's last bit.
-fn locks_only_on_a_whole_chain(wire: [Bool], max_payload: u16, lock_after: ChainLength) -> Bool {
-  spec listener = Listener { wire, max_payload, lock_after }
+fn locks_only_on_a_whole_chain(
+  wire: [Bool],
+  max_payload: u16,
+  lock_after: ChainLength,
+  skip_up_to: u16,
+) -> Bool {
+  spec listener = Listener { wire, max_payload, lock_after, skip_up_to }
 
   claim if result { ends_chain(wire, max_payload, wire.size, lock_after) }
 
-  var receiver = Receiver.new(max_payload, lock_after), has_just_locked = false
+  var receiver = Receiver.new(max_payload, lock_after, skip_up_to), has_just_locked = false
   for at in 0..wire.size {
     invariant receiver.follows(listener, at)
     invariant if has_just_locked { ends_chain(wire, max_payload, at, lock_after) }
@@ -231,7 +236,7 @@ internal proof fn an_idle_gap_loses_the_lock(
   claim listener.lock(at + 32) is none and listener.frames(at + 32) == listener.frames(at)
 
   a_gap_shifts_the_header(listener.wire, at, gap, is_high, size)
-  if listener.next_lock(at + 32) is some(next) {
+  if listener.next_lock(at + 32, false) is some(next) {
     header.a_gap_only_confuses_large_sizes(size, gap, is_high, next.size)
   }
 

@@ -23,16 +23,18 @@ fn only_the_bits_matter(
   calls: [Call],
   max_payload: u16,
   lock_after: ChainLength,
+  skip_up_to: u16,
 ) -> (Received, Bool) {
   spec wire = bits_in(calls)
-  spec listener = Listener { wire, max_payload, lock_after }
+  spec listener = Listener { wire, max_payload, lock_after, skip_up_to }
 
   claim result.0 == listener.frames(wire.size)
   claim result.1 == (listener.lock(wire.size) is not none)
   claim never panics
   claim terminates
 
-  var receiver = Receiver.new(max_payload, lock_after), received: Received = proof_only([])
+  var receiver = Receiver.new(max_payload, lock_after, skip_up_to)
+  var received: Received = proof_only([])
 
   // `same as` only covers calls on which the plain version returns, so that's run too, on a twin.
   var twin = copy receiver
