@@ -46,6 +46,28 @@ test "it agrees with the model when both settings are at their limits" {
   expect_agreement(edit rng, wire, 65_535, 255, [100_000])
 }
 
+test "it agrees with the model on a rough wire with long frames" (
+  seed: Int,
+  max_payload: SmallPayload,
+  lock_after: ShortChain,
+  skip_up_to: SmallPayload,
+) {
+  var rng = random.new(seed)
+  wire = wires.rough_wire(edit rng, max(max_payload, skip_up_to))
+  expect_agreement(edit rng, wire, max_payload, lock_after, [9, 70, 700, 100_000], skip_up_to)
+}
+
+test "it agrees with the model for any skip_up_to" (
+  seed: Int,
+  max_payload: SmallPayload,
+  skip_up_to: u16,
+) {
+  set_time_limit(120s)
+  var rng = random.new(seed)
+  wire = wires.wire_of_long_frames(edit rng, skip_up_to)
+  expect_agreement(edit rng, wire, max_payload, 1, [wire.size / 8], skip_up_to)
+}
+
 // Gives one receiver the wire a bit at a time. Then, for each limit, gives another the wire in
 // pieces of up to that many bits, each by any of the ways in.
 fn expect_agreement(
@@ -54,13 +76,14 @@ fn expect_agreement(
   max_payload: u16,
   lock_after: ChainLength,
   piece_limits: [Int],
+  skip_up_to: u16 = 0,
 ) {
-  expected = model.receive(wire, max_payload, lock_after)
-  var receiver = Receiver.new(max_payload, lock_after)
+  expected = model.receive(wire, max_payload, lock_after, skip_up_to)
+  var receiver = Receiver.new(max_payload, lock_after, skip_up_to)
   expect_of_piece(edit receiver, edit rng, :push_bit, wire, 0, expected)
 
   for longest in piece_limits {
-    receiver = Receiver.new(max_payload, lock_after)
+    receiver = Receiver.new(max_payload, lock_after, skip_up_to)
     var start = 0
     while start < wire.size {
       way = WayIn.all[rng.below(WayIn.all.size)]

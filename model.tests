@@ -16,24 +16,26 @@ pub data Hearing {
   is_locked_after: List<Bool>,
 }
 
-pub fn receive(wire: [Bool], max_payload: Int, lock_after: Int) -> Hearing {
+pub fn receive(wire: [Bool], max_payload: Int, lock_after: Int, skip_up_to: Int = 0) -> Hearing {
   var is_locked_after = List.filled(wire.size + 1, false)
   var deliveries = List<Delivery>(), chains = Map<Int, Int>(), start = 0, is_locked = false
+  var delivered_before_lock = 0
   while start + 32 <= wire.size {
     window = number(wire[start..start + 32])
     exact = exact_size(window)
     found = if is_locked { exact else mended_size(window) } else { exact }
-    size = found else max_payload + 1
-    if size > max_payload {
+    size = found else Int.max_value()
+    if size > max_payload and size > skip_up_to {
       is_locked = false
       start += 1
       continue
     }
 
+    is_long = size > max_payload
     end = start + 32 + 8 * size
     chain = (chains.get(start) else 0) + 1
     if not is_locked and chain < lock_after {
-      chains[end] = max(chain, chains.get(end) else 0)
+      if not is_long { chains[end] = max(chain, chains.get(end) else 0) }
       start += 1
       continue
     }
@@ -41,8 +43,13 @@ pub fn receive(wire: [Bool], max_payload: Int, lock_after: Int) -> Hearing {
     // The lock lasts at least until the next header's last bit.
     is_locked_after[start + 32..min(end + 32, wire.size + 1)].fill(true)
     if end > wire.size { break }
-    payload = wire[start + 32..end].chunks(8).map(bits => u8(number(bits)))
-    deliveries.push(Delivery { end, payload, is_mended: exact is none, is_first: not is_locked })
+    if not is_locked { delivered_before_lock = deliveries.size }
+    if not is_long {
+      payload = wire[start + 32..end].chunks(8).map(bits => u8(number(bits)))
+      is_first = deliveries.size == delivered_before_lock
+      deliveries.push(Delivery { end, payload, is_mended: exact is none, is_first })
+    }
+
     is_locked = true
     start = end
   }
