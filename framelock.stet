@@ -274,7 +274,7 @@ fn Receiver.judge_header(edit self) {
 fn Receiver.start_payload(edit self, size: u16, is_mended: Bool = false, is_first: Bool = false) {
   @is_mended = is_mended
   @is_first = is_first
-  if size <= @hunter.max_payload {
+  if size <= @payload.capacity() {
     @payload.start(size)
     @phase = :in_payload
   } else {

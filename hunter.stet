@@ -66,8 +66,8 @@ pub fn Hunter.new(max_payload: u16, lock_after: ChainLength, skip_up_to: u16 = 0
 pub fn Hunter.push_bit(edit self, bit: Bool) -> u16? {
   claim @has_hunted(old self, [bit], result)
 
-  @window.slide(bit)
   @pass_over(1)
+  @window.slide(bit)
   @judge_window()
 }
 
