@@ -51,8 +51,7 @@ pub data Frame {
   payload: [u8],
   // Whether a flipped bit in its header was mended.
   is_mended: Bool,
-  // Whether it's the first to be delivered in this lock, so that some before it may have been
-  // missed.
+  // Whether it's the first that this lock has delivered. Some before it may have been missed.
   is_first: Bool,
 }
 
@@ -157,6 +156,7 @@ pub fn Receiver.read(edit self, bytes: [u8], start: Size, end: Size) -> Size {
       :skipping => {
         count = min(end - at, @skip_missing)
         @skip(count)
+        proof skipping_keeps_in_step(before, self, packed.bits(bytes, at, at + count))
         at + count
       }
     }
@@ -189,7 +189,10 @@ pub fn Receiver.push_bit(edit self, bit: Bool) {
       @hunter.pass_over(1)
       @payload.push_bit(bit)
     }
-    :skipping => @skip(1)
+    :skipping => {
+      @skip(1)
+      proof skipping_keeps_in_step(released, self, [bit])
+    }
   }
 
   proof hearing_adds_up(old self, released, self, [], [bit], [])

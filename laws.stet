@@ -6,12 +6,12 @@
 part of framelock
 
 // Whether this many consecutive headers are on the wire, and the last of them ends here. Each is
-// exact, and its payload isn't too long.
-spec fn ends_chain(wire: [Bool], max_payload: u16, end: Int, length: Int) -> Bool {
-  size_at(wire, end) is some(size)
-    and size <= max_payload
+// exact, and its payload fits, except that the last may be long.
+spec fn ends_chain(listener: Listener, end: Int, length: Int) -> Bool {
+  size_at(listener.wire, end) is some(size)
+    and (size <= listener.max_payload or size <= listener.skip_up_to)
     and (length <= 1 or any earlier in 0..end {
-      leads_to(wire, earlier, end) and ends_chain(wire, max_payload, earlier, length - 1)
+      leads_to(listener, earlier, end) and ends_chain(listener, earlier, length - 1)
     })
 }
 
@@ -20,13 +20,15 @@ spec fn ends_hunted_chain(listener: Listener, end: Int, length: Int) -> Bool {
   listener.size_at(end) is not none
     and listener.lock(end - 1) is none
     and (length <= 1 or any earlier in 0..end {
-      leads_to(listener.wire, earlier, end) and ends_hunted_chain(listener, earlier, length - 1)
+      leads_to(listener, earlier, end) and ends_hunted_chain(listener, earlier, length - 1)
     })
 }
 
-// Whether a header ends at the first position, and says that the next will end at the second.
-spec fn leads_to(wire: [Bool], earlier: Int, end: Int) -> Bool {
-  size_at(wire, earlier) is some(size) and earlier + 8 * Int(size) + 32 == end
+// Whether a header that fits ends at the first position, and says that the next ends at the second.
+spec fn leads_to(listener: Listener, earlier: Int, end: Int) -> Bool {
+  size_at(listener.wire, earlier) is some(size)
+    and size <= listener.max_payload
+    and earlier + 8 * Int(size) + 32 == end
 }
 
 // Rules 1 and 2. Whenever a receiver locks, even after losing any number of locks, the bit that it
@@ -40,12 +42,12 @@ fn locks_only_on_a_whole_chain(
 ) -> Bool {
   spec listener = Listener { wire, max_payload, lock_after, skip_up_to }
 
-  claim if result { ends_chain(wire, max_payload, wire.size, lock_after) }
+  claim if result { ends_chain(listener, wire.size, lock_after) }
 
   var receiver = Receiver.new(max_payload, lock_after, skip_up_to), has_just_locked = false
   for at in 0..wire.size {
     invariant receiver.follows(listener, at)
-    invariant if has_just_locked { ends_chain(wire, max_payload, at, lock_after) }
+    invariant if has_just_locked { ends_chain(listener, at, lock_after) }
 
     was_locked = receiver.is_locked()
     receiver.push_bit(wire[at])
@@ -62,9 +64,7 @@ internal proof fn a_hunt_locks_just_at_the_end_of_a_chain(listener: Listener, at
   require listener.lock(at - 1) is none
 
   claim (listener.lock(at) is not none) == ends_hunted_chain(listener, at, listener.lock_after)
-  claim if listener.lock(at) is not none {
-    ends_chain(listener.wire, listener.max_payload, at, listener.lock_after)
-  }
+  claim if listener.lock(at) is not none { ends_chain(listener, at, listener.lock_after) }
 
   if ends_hunted_chain(listener, at, listener.lock_after) {
     a_hunted_chain_is_counted(listener, at, listener.lock_after)
@@ -79,11 +79,9 @@ internal proof fn a_hunt_locks_just_at_the_end_of_a_chain(listener: Listener, at
 
 // Until its first lock there's no such limit, so that lock comes with the wire's first whole chain.
 internal proof fn the_first_whole_chain_locks(listener: Listener, at: Int) {
-  require every earlier in 0..at {
-    not ends_chain(listener.wire, listener.max_payload, earlier, listener.lock_after)
-  }
+  require every earlier in 0..at { not ends_chain(listener, earlier, listener.lock_after) }
 
-  require ends_chain(listener.wire, listener.max_payload, at, listener.lock_after)
+  require ends_chain(listener, at, listener.lock_after)
 
   claim every earlier in 0..at { listener.lock(earlier) is none }
   claim listener.lock(at) is some(lock) and lock.start == at and lock.is_first
@@ -112,8 +110,8 @@ fn crc_16(message: u16) -> u16 {
 // A frame as the sender made it, and the one bit of its header that was flipped on the way, if any.
 internal spec data Sent { payload: List<u8>, flipped: Int? }
 
-spec fn Sent.is_receivable(self, max_payload: u16) -> Bool {
-  @payload.size <= max_payload and 0 <= (@flipped else 0) < 32
+spec fn Sent.is_receivable(self, max_size: u16) -> Bool {
+  @payload.size <= max_size and 0 <= (@flipped else 0) < 32
 }
 
 // What append_frame adds to a wire, with that bit flipped.
@@ -123,41 +121,67 @@ spec fn Sent.bits(self) -> [Bool] {
   range_list(0, 8 * bytes.size).map(at => packed.bit_at(bytes, at) != (@flipped == at))
 }
 
-spec fn Sent.delivery(self) -> Delivery {
+spec fn Sent.delivery(self, is_first: Bool) -> Delivery {
   Delivery {
     payload: packed.bits(@payload, 0, 8 * @payload.size),
     is_mended: @flipped is not none,
-    is_first: false,
+    is_first,
   }
 }
 
+// The frames that fit, in order. Only the first of them can be marked is_first.
+spec fn deliveries(sent: [Sent], max_payload: u16, marks_first: Bool) -> [Delivery] {
+  last = sent.last() else return []
+  earlier = deliveries(sent[..sent.size - 1], max_payload, marks_first)
+  if last.payload.size > max_payload { return earlier }
+  earlier + [last.delivery(is_first: marks_first and earlier.size == 0)]
+}
+
 // Rule 4, for the frame that it locks on. Its payload is the bits that come next, whatever they
-// are.
-internal proof fn the_frame_that_locks_is_delivered(listener: Listener, at: Int, size: u16) {
+// are. If it's long, nothing is delivered, and the mark of is_first is kept for later.
+internal proof fn the_frame_that_locks_is_delivered_if_it_fits(
+  listener: Listener,
+  at: Int,
+  size: u16,
+) {
   spec end = at + 8 * Int(size)
+  spec is_long = size > listener.max_payload
 
   require listener.lock(at - 1) is none, listener.lock(at) is not none
   require size_at(listener.wire, at) == size, end <= listener.wire.size
 
   claim listener.frames(end)
     == listener.frames(at - 1)
-      + [Delivery { payload: listener.wire[at..end], is_mended: false, is_first: true }]
-  claim is_between_frames(listener, end)
+      + if is_long {
+        []
+      } else {
+        [Delivery { payload: listener.wire[at..end], is_mended: false, is_first: true }]
+      }
+
+  claim is_between_frames(listener, end) and stays_locked(listener, at, end)
+  claim has_only_skipped(listener, end) == is_long
 
   a_payload_is_delivered_once(listener, Lock { start: at, size, is_mended: false, is_first: true })
 }
 
-// Rule 4, for the rest. Frames that are sent back to back after that one are delivered once each,
-// in order and with nothing else, even if every header has a flipped bit.
+// Rule 4, for the rest. Frames that are sent back to back after that one keep the lock, even if
+// every header has a flipped bit. Those that fit are delivered once each, in order and with nothing
+// else, however many long ones come between.
 internal proof fn a_locked_listener_gets_every_frame(listener: Listener, at: Int, sent: [Sent]) {
   spec bits = sent.flat_map(frame => frame.bits())
+  spec end = at + bits.size
+  spec due = deliveries(sent, listener.max_payload, has_only_skipped(listener, at))
 
   require is_between_frames(listener, at), carries(listener.wire, at, bits)
-  require every frame in sent { frame.is_receivable(listener.max_payload) }
+  require every frame in sent {
+    frame.is_receivable(max(listener.max_payload, listener.skip_up_to))
+  }
+
   decreases sent.size
 
-  claim listener.frames(at + bits.size) == listener.frames(at) + sent.map(frame => frame.delivery())
-  claim is_between_frames(listener, at + bits.size)
+  claim listener.frames(end) == listener.frames(at) + due
+  claim is_between_frames(listener, end) and stays_locked(listener, at, end)
+  claim has_only_skipped(listener, end) == (has_only_skipped(listener, at) and due.size == 0)
 
   if sent.last() is some(last) {
     spec earlier = sent[..sent.size - 1].flat_map(frame => frame.bits())
@@ -169,6 +193,49 @@ internal proof fn a_locked_listener_gets_every_frame(listener: Listener, at: Int
 // Whether it's locked, and has just heard a frame's last bit.
 spec fn is_between_frames(listener: Listener, at: Int) -> Bool {
   listener.lock(at) is some(lock) and lock.end() == at
+}
+
+spec fn stays_locked(listener: Listener, from: Int, to: Int) -> Bool {
+  every at in from..=to { listener.lock(at) is not none }
+}
+
+// Whether it's locked, and every header of this lock has been long.
+spec fn has_only_skipped(listener: Listener, at: Int) -> Bool {
+  listener.lock(at) is some(lock) and lock.is_first and lock.size > listener.max_payload
+}
+
+// Rule 4, on any wire. No frame that's delivered, nor its header, overlaps one that's skipped.
+internal proof fn no_part_of_a_skipped_frame_is_delivered(
+  listener: Listener,
+  skipped: Lock,
+  at: Int,
+  frame: Delivery,
+) {
+  require listener.lock(skipped.start) == skipped, skipped.size > listener.max_payload
+  require listener.frames_ending_at(at).has(frame)
+
+  claim at <= skipped.start - 32 or skipped.end() <= at - frame.payload.size - 32
+
+  if listener.lock(at) is some(lock) {
+    a_lock_begins_at_its_header(listener, lock, at)
+    locks_never_overlap(listener, lock, skipped)
+    locks_never_overlap(listener, skipped, lock)
+  }
+}
+
+// On any wire, a frame is_first just if no other has been delivered since the listener last hunted.
+internal proof fn the_first_frame_of_each_lock_is_marked(
+  listener: Listener,
+  hunted: Int,
+  at: Int,
+  frame: Delivery,
+) {
+  require hunted < at, listener.lock(hunted) is none, stays_locked(listener, hunted + 1, at)
+  require listener.frames_ending_at(at).has(frame)
+
+  claim frame.is_first == (listener.frames(at - 1).size == listener.frames(hunted).size)
+
+  a_lock_is_first_until_it_delivers(listener, hunted, at)
 }
 
 // No frame is made up, on any wire. Its payload is the bits that have just come, and before those
@@ -190,8 +257,9 @@ internal proof fn every_frame_was_on_the_wire(listener: Listener, at: Int, frame
   }
 
   // Rule 2. Only a listener that was already locked mends a header.
-  claim frame.is_first == (listener.lock(start - 1) is none)
-  claim not (frame.is_first and frame.is_mended)
+  claim if frame.is_mended { listener.lock(start - 1) is not none }
+  claim frame.is_first
+    == (listener.lock(start - 1) is none or has_only_skipped(listener, start - 1))
 
   if listener.lock(at) is some(lock) { a_lock_begins_at_its_header(listener, lock, at) }
 }
@@ -217,7 +285,7 @@ internal proof fn two_flipped_bits_lose_the_lock(
 }
 
 // A gap in which the wire stays high or low loses the lock, unless both the next payload and
-// max_payload are large. Only a gap's first 32 bits count, so this covers longer ones too.
+// one of the settings are large. Only a gap's first 32 bits count, so this covers longer ones too.
 internal proof fn an_idle_gap_loses_the_lock(
   listener: Listener,
   at: Int,
@@ -231,12 +299,12 @@ internal proof fn an_idle_gap_loses_the_lock(
       == if k < gap { is_high } else { packed.bit_at(header_for(size), k - gap) }
   }
 
-  require size < 827 or listener.max_payload < 2388
+  require size < 827 or max(listener.max_payload, listener.skip_up_to) < 2388
 
   claim listener.lock(at + 32) is none and listener.frames(at + 32) == listener.frames(at)
 
   a_gap_shifts_the_header(listener.wire, at, gap, is_high, size)
-  if listener.next_lock(at + 32, false) is some(next) {
+  if listener.next_lock(at + 32, has_only_skipped(listener, at)) is some(next) {
     header.a_gap_only_confuses_large_sizes(size, gap, is_high, next.size)
   }
 

@@ -104,8 +104,23 @@ test "the first frame of a lock that began on a long header can be mended" {
   expect hear(listener(), flipped(wire, [208 + each(0..32)])) == "!~c d"
 }
 
+test "a locked receiver gets every payload that fits when every header has a flipped bit" (
+  seed: Int,
+) {
+  var rng = random.new(seed), wire = frames(["", "", "a long one"])
+  sent = List.filled_by(30, _ => rng.bytes(rng.below(21)))
+  for bytes in sent { wire.extend(flipped(wires.frame(bytes), [rng.below(32)])) }
+
+  var receiver = Receiver.new(max_payload: 5, skip_up_to: 20), heard = List<List<u8>>()
+  receiver.feed(wires.pack(wire), frame => {
+    expect frame.is_mended and frame.is_first == heard.is_empty()
+    heard.push(frame.payload)
+  })
+
+  expect heard == sent.filter(bytes => bytes.size <= 5)
+}
+
 test "a small listener gets 20,000 readings from among frames meant for others" {
-  // The readings that make up the chain are missed, unless one completes it. Either way that's two.
   period = each(2, 20)
   var rng = random.new(1), wire = List<u8>()
   readings = List.filled_by(20_000, _ => rng.bytes(16))
@@ -116,5 +131,5 @@ test "a small listener gets 20,000 readings from among frames meant for others" 
 
   var receiver = Receiver.new(max_payload: 64, skip_up_to: 200), heard = List<List<u8>>()
   receiver.feed(wire, frame => heard.push(frame.payload))
-  expect heard == readings[2..]
+  expect heard == readings[2..]  // The first two come before the lock.
 }

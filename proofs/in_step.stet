@@ -4,6 +4,10 @@ part of framelock
 
 // Whether it has just locked, or kept its lock, on this header.
 spec fn Receiver.has_started(self, size: u16, is_mended: Bool, is_first: Bool) -> Bool {
+  if size > @hunter.max_payload {
+    return @phase is :skipping and @skip_missing == 8 * Int(size) and @is_first == is_first
+  }
+
   @phase is :in_payload
     and @payload.size == size
     and @payload.filled == 0
@@ -91,6 +95,28 @@ proof fn gathering_keeps_in_step(earlier: Receiver, now: Receiver, bits: [Bool])
   }
 }
 
+proof fn skipping_keeps_in_step(earlier: Receiver, now: Receiver, bits: [Bool]) {
+  require earlier.phase is :skipping, 0 < bits.size <= earlier.skip_missing
+  require now.is_first == earlier.is_first, now.hunter.has_passed(earlier.hunter, bits.size)
+  require if bits.size < earlier.skip_missing {
+    now.phase is :skipping and now.skip_missing == earlier.skip_missing - bits.size
+  } else {
+    now.phase is :in_header and now.header_missing == 32
+  }
+
+  claim now.has_heard(earlier, bits)
+
+  prove every listener: Listener {
+    every at in 0..=listener.wire.size { now.has_heard_at(earlier, bits, listener, at) }
+  } by {
+    if earlier.follows(listener, at)
+        and carries(listener.wire, at, bits)
+        and listener.lock(at) is some(lock) {
+      ideal.a_lock_lasts_until_the_next_header(listener, lock, at, at + bits.size)
+    }
+  }
+}
+
 // Whether it has added this number's count bits to its header, and judged that if it's whole.
 spec fn Receiver.has_added(self, earlier: Receiver, number: u32, count: Int) -> Bool {
   if not (0 <= count <= earlier.header_missing and @hunter.has_passed(earlier.hunter, count)) {
@@ -100,11 +126,12 @@ spec fn Receiver.has_added(self, earlier: Receiver, number: u32, count: Int) -> 
   window = u32.wrap(u64(earlier.header_bits) << count) | number
   if count < earlier.header_missing {
     @phase == earlier.phase
+      and @is_first == earlier.is_first
       and @header_bits == window
       and @header_missing == earlier.header_missing - count
   } else if (header.decode(window) else header.mend(window)) is some(size)
-      and size <= earlier.hunter.max_payload {
-    @has_started(size, header.decode(window) is none, false)
+      and size <= earlier.hunter.max_size {
+    @has_started(size, header.decode(window) is none, earlier.is_first)
   } else {
     @phase is :hunting and @hunter.window.bits == window and @hunter.window.missing == 0
   }

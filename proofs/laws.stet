@@ -25,7 +25,7 @@ proof fn a_hunted_chain_is_counted(listener: Listener, end: Int, length: Int) {
 
   if length <= 1 { return }
   prove every earlier in 0..end {
-    if leads_to(listener.wire, earlier, end) and ends_hunted_chain(listener, earlier, length - 1) {
+    if leads_to(listener, earlier, end) and ends_hunted_chain(listener, earlier, length - 1) {
       listener.chain(end - 1, end) + 1 >= length
     }
   } by {
@@ -52,7 +52,7 @@ proof fn a_count_never_falls(listener: Listener, from: Int, to: Int, due: Int) {
 proof fn hunted_chains_are_on_the_wire(listener: Listener, end: Int, length: Int) {
   decreases length
 
-  spec is_on_wire = ends_chain(listener.wire, listener.max_payload, end, length)
+  spec is_on_wire = ends_chain(listener, end, length)
 
   claim if ends_hunted_chain(listener, end, length) { is_on_wire }
   claim if is_on_wire and has_only_hunted(listener, end) {
@@ -61,7 +61,7 @@ proof fn hunted_chains_are_on_the_wire(listener: Listener, end: Int, length: Int
 
   if length <= 1 { return }
   prove every earlier in 0..end {
-    was_on_wire = ends_chain(listener.wire, listener.max_payload, earlier, length - 1)
+    was_on_wire = ends_chain(listener, earlier, length - 1)
     was_hunted = ends_hunted_chain(listener, earlier, length - 1)
     (was_on_wire or not was_hunted)
       and (was_hunted or not (was_on_wire and has_only_hunted(listener, end)))
@@ -75,9 +75,7 @@ spec fn has_only_hunted(listener: Listener, end: Int) -> Bool {
 }
 
 proof fn no_chain_means_no_lock(listener: Listener, end: Int) {
-  require every at in 0..end {
-    not ends_chain(listener.wire, listener.max_payload, at, listener.lock_after)
-  }
+  require every at in 0..end { not ends_chain(listener, at, listener.lock_after) }
 
   decreases end
 
@@ -91,11 +89,41 @@ proof fn no_chain_means_no_lock(listener: Listener, end: Int) {
 proof fn a_payload_is_delivered_once(listener: Listener, lock: Lock) {
   require listener.lock(lock.start) == lock, lock.end() <= listener.wire.size
 
-  claim listener.lock(lock.end()) == lock
+  claim listener.lock(lock.end()) == lock and stays_locked(listener, lock.start, lock.end())
   claim listener.frames(lock.end())
     == listener.frames(lock.start - 1) + listener.frames_ending_at(lock.end())
 
   ideal.a_lock_lasts_until_the_next_header(listener, lock, lock.start, lock.end())
+  prove every at in lock.start..=lock.end() { listener.lock(at) == lock } by {
+    ideal.a_lock_lasts_until_the_next_header(listener, lock, lock.start, at)
+  }
+}
+
+proof fn locks_never_overlap(listener: Listener, early: Lock, late: Lock) {
+  require listener.lock(early.start) == early, listener.lock(late.start) == late
+
+  spec is_inside = early.start <= late.start < early.end() + 32
+
+  claim if is_inside { late == early }
+
+  if is_inside {
+    ideal.a_lock_lasts_until_the_next_header(listener, early, early.start, late.start)
+  }
+}
+
+proof fn a_lock_is_first_until_it_delivers(listener: Listener, hunted: Int, at: Int) {
+  require hunted < at <= listener.wire.size
+  require listener.lock(hunted) is none, stays_locked(listener, hunted + 1, at)
+  decreases at - hunted
+
+  spec delivered = listener.frames(at - 1).size - listener.frames(hunted).size
+
+  claim delivered >= 0
+  claim listener.lock(at) is some(lock)
+    and (delivered == 0)
+      == (lock.is_first and (at <= lock.end() or lock.size > listener.max_payload))
+
+  if at > hunted + 1 { a_lock_is_first_until_it_delivers(listener, hunted, at - 1) }
 }
 
 proof fn a_lock_begins_at_its_header(listener: Listener, lock: Lock, at: Int) {
@@ -125,21 +153,28 @@ proof fn bit_of_a_header(size: u16, flipped: Int?, k: Int) {
 
 proof fn the_next_frame_is_delivered(listener: Listener, at: Int, sent: Sent) {
   require is_between_frames(listener, at), carries(listener.wire, at, sent.bits())
-  require sent.is_receivable(listener.max_payload)
+  require sent.is_receivable(listener.max_size())
 
   spec end = at + sent.bits().size
+  spec is_first = has_only_skipped(listener, at)
+  spec is_long = sent.payload.size > listener.max_payload
 
-  claim listener.frames(end) == listener.frames(at) + [sent.delivery()]
-  claim is_between_frames(listener, end)
+  claim listener.frames(end)
+    == listener.frames(at) + if is_long { [] } else { [sent.delivery(is_first)] }
+  claim is_between_frames(listener, end) and stays_locked(listener, at, end)
+  claim has_only_skipped(listener, end) == (is_first and is_long)
 
   spec size = u16(sent.payload.size)
   a_sent_frame_is_a_header_and_a_payload(listener.wire, at, sent, size)
   if sent.flipped is some(flipped) { header.one_flipped_bit_is_mended(size, 31 - flipped) }
   if listener.lock(at) is some(lock) {
     ideal.a_lock_lasts_until_the_next_header(listener, lock, at, at + 31)
+    prove every later in at..at + 32 { listener.lock(later) == lock } by {
+      ideal.a_lock_lasts_until_the_next_header(listener, lock, at, later)
+    }
   }
 
-  spec next = Lock { start: at + 32, size, is_mended: sent.flipped is not none, is_first: false }
+  spec next = Lock { start: at + 32, size, is_mended: sent.flipped is not none, is_first }
   a_payload_is_delivered_once(listener, next)
 }
 
