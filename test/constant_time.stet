@@ -1,75 +1,167 @@
-// Checks that push_bit takes about as long with the largest buffer and thousands of candidates as
-// it does with a tiny buffer and 17. Work that grew with either would leave every claim true.
+// Checks that a bit takes about as long with the largest buffer, the longest payloads and thousands
+// of candidates as it does with tiny ones, by every way in. Work that grew with any of those would
+// leave every claim true.
 
-import framelock { Receiver, header_for, max_payload_size }
+import framelock { Frame, Receiver, header_for, max_payload_size }
 
 // A payload's bits cost more than a header's, so even a tiny frame has to be mostly payload.
 const tiny_payload = 63
 const wire_size = 140_000  // This holds two of the longest frames.
-const piece_size = 1024
 const rounds = 7
 
-// The real ratios are near 1. Clearing the buffer or the ring for each header goes well over this.
+// The real ratios are near 1 or under. Clearing the buffer for each header goes well over this.
 const max_ratio = 3.0
 
 type Kind = many_candidates | few_candidates | empty_frames | longest_frames | lost_locks
+type WayIn = feed | feed_bits | read | push_bit
 
+// How many bits to give each call. Waste shows most in short calls, but some paths are only taken
+// for a whole byte, a word or a block, and those differ if it isn't aligned.
+fn WayIn.call_sizes(self) -> List<Size> {
+  match self {
+    :feed => [131_072, 400, 88, 8]
+    :feed_bits | :read => [131_075, 403, 83, 19, 8, 1]
+    :push_bit => [1]
+  }
+}
+
+// This stops at the first failure, since the rest could then take an hour.
 fn main() -> u8 {
-  var code: u8 = 0
-  for kind in Kind.all {
-    ratio = slowdown(kind)
-    Console.print("{kind.name}: {ratio.to_fixed(2)} times as long")
-    if not (ratio <= max_ratio) { code = 1 }
+  if not is_steady_for_twenty_frames() { return 1 }
+  for way in WayIn.all {
+    for bits in way.call_sizes() {
+      for kind in Kind.all {
+        var tiny = kind.trial(tiny_payload, way, bits)
+        var largest = kind.trial(max_payload_size, way, bits)
+        name = "{kind.name}, by {way.name} of {bits.with_noun("bit", "bits")}"
+        if not is_steady(name, edit tiny, edit largest) { return 1 }
+      }
+    }
   }
 
-  code
+  0
+}
+
+fn is_steady_for_twenty_frames() -> Bool {
+  long_frames = repeated(frame_of_zeros(max_payload_size), 20 * (4 + max_payload_size))
+  tiny_frames = repeated(frame_of_zeros(tiny_payload), long_frames.size)
+  var tiny = Trial.new(Receiver.new(tiny_payload, lock_after: 1), tiny_frames, :feed, 8)
+  var largest = Trial.new(Receiver.new(lock_after: 1), long_frames, :feed, 8)
+  if not is_steady("20 frames, a byte a call", edit tiny, edit largest) { return false }
+
+  Console.print("{largest.delivered} of them arrived")
+  largest.delivered == 20
 }
 
 // The two take turns, so that a busy machine slows both.
-fn slowdown(kind: Kind) -> F64 {
-  var tiny = Trial.new(kind, tiny_payload), largest = Trial.new(kind, max_payload_size)
+fn is_steady(name: Str, edit tiny: Trial, edit largest: Trial) -> Bool {
   for _ in 0..rounds {
     tiny.run()
     largest.run()
   }
 
-  largest.seconds_per_byte() / tiny.seconds_per_byte()
+  ratio = largest.seconds_per_byte() / tiny.seconds_per_byte()
+  Console.print("{name}: {ratio.to_fixed(2)} times as long")
+  ratio <= max_ratio
 }
 
-// Each piece of the wire keeps its best time, which leaves out any pause for another process.
-type Trial { max_payload: u16, wire: List<u8>, best_seconds: List<F64> }
-
-fn Trial.new(kind: Kind, max_payload: u16) -> Trial {
-  var wire = List<u8>()
-  while wire.size < wire_size { wire.extend(pattern(kind, max_payload)) }
-  best_seconds = List.filled(wire.size.ceil_div(piece_size), F64.infinity())
-  Trial { max_payload, wire, best_seconds }
+fn Kind.trial(self, size: u16, way: WayIn, call_bits: Size) -> Trial {
+  // The longest calls are cut down for the tiny receiver, so work that grows with a call shows too.
+  Trial.new(
+    @receiver(size),
+    repeated(@pattern(size), wire_size),
+    way,
+    min(call_bits, 8 * Int(size)),
+  )
 }
 
-fn pattern(kind: Kind, max_payload: u16) -> List<u8> {
-  zeros = List.filled(max_payload, u8(0))
-  match kind {
+fn Kind.receiver(self, size: u16) -> Receiver { Receiver.new(size, lock_after: 2) }
+
+fn Kind.pattern(self, size: u16) -> List<u8> {
+  match self {
     // Both sizes are odd, so these headers never chain.
-    :many_candidates => concat([header_for(max_payload)])
+    :many_candidates => concat([header_for(size)])
     :few_candidates => concat([header_for(tiny_payload)])
     :empty_frames => concat([header_for(0)])
     // The empty frame has both lock at once, since hunting is slower.
-    :longest_frames => concat([header_for(0), header_for(max_payload), zeros])
+    :longest_frames => concat([header_for(0), frame_of_zeros(size)])
     :lost_locks => concat([header_for(0), header_for(0), "junk"])
   }
 }
 
+fn frame_of_zeros(size: u16) -> List<u8> { concat([header_for(size), List.filled(size, u8(0))]) }
+
+fn repeated(pattern: [u8], min_size: Size) -> List<u8> {
+  var wire = List<u8>()
+  while wire.size < min_size { wire.extend(pattern) }
+  wire
+}
+
+type Trial {
+  new_receiver: Receiver,
+  wire: List<u8>,
+  way: WayIn,
+  call_bits: Size,
+  // Each piece of the wire keeps its best time, which leaves out any pause for another process.
+  best_seconds: List<F64>,
+  // How many frames the last round delivered.
+  delivered: Int = 0,
+}
+
+fn Trial.new(
+  take new_receiver: Receiver,
+  take wire: List<u8>,
+  way: WayIn,
+  call_bits: Size,
+) -> Trial {
+  pieces = (8 * wire.size).ceil_div(piece_bits(call_bits).round_up(call_bits))
+  Trial { new_receiver, wire, way, call_bits, best_seconds: List.filled(pieces, F64.infinity()) }
+}
+
+// A piece has to be long enough for a clock of microseconds, and too short to be paused often.
+fn piece_bits(call_bits: Size) -> Size { min(4096 * call_bits, 131_072) }
+
 fn Trial.run(edit self) {
   // A new receiver does the same work on each round. An old one's best time would be its easiest.
-  var receiver = Receiver.new(@max_payload, lock_after: 2)
-  for start in 0..@wire.size by piece_size {
+  var receiver = copy @new_receiver, delivered = 0, at: Size = 0
+  for edit best in @best_seconds {
+    stop = min(at + piece_bits(@call_bits), 8 * @wire.size)
     began = Clock.monotonic()
-    for byte in @wire[start..].first_items(piece_size) {
-      for place in reverse 0..8 { receiver.push_bit((byte >> place) & 1 == 1) }
+    while at < stop {
+      end = min(at + @call_bits, 8 * @wire.size)
+      bytes = @wire[at / 8..end.ceil_div(8)]
+      @way.call(edit receiver, bytes, at % 8, at % 8 + end - at, _ => { delivered += 1 })
+      at = end
     }
 
-    edit best = @best_seconds[start / piece_size]
     best = min(best, (Clock.monotonic() - began).float_seconds())
+  }
+
+  @delivered = delivered
+}
+
+fn WayIn.call(
+  self,
+  edit receiver: Receiver,
+  bytes: [u8],
+  start: Size,
+  end: Size,
+  on_frame: fn(Frame),
+) {
+  match self {
+    :feed => receiver.feed(bytes, on_frame)
+    :feed_bits => receiver.feed_bits(bytes, start, end, on_frame)
+    :read => {
+      var at = start
+      while at < end {
+        at = receiver.read(bytes, at, end)
+        if receiver.frame() is some(frame) { on_frame(frame) }
+      }
+    }
+    :push_bit => {
+      receiver.push_bit((bytes[0] >> (7 - start)) & 1 == 1)
+      if receiver.frame() is some(frame) { on_frame(frame) }
+    }
   }
 }
 
