@@ -12,7 +12,26 @@ const rounds = 7
 // The real ratios are near 1 or under. Clearing the buffer for each header goes well over this.
 const max_ratio = 3.0
 
-type Kind = many_candidates | few_candidates | empty_frames | longest_frames | lost_locks
+// The kinds of wire, with what each has to bring about if it's to time what it's meant to.
+table Kind                   | ends_locked: Bool | delivers: Bool {
+  silence                    | false             | false
+  sparse_candidates          | false             | false
+  many_candidates            | false             | false
+  few_candidates             | false             | false
+  unchained_long_headers     | false             | false
+  empty_frames               | true              | true
+  tiny_frames                | true              | true
+  longest_frames             | true              | true
+  mended_frames              | true              | true
+  lost_locks                 | false             | true
+  frames_among_candidates    | false             | true
+  skips_of_one_byte          | true              | false
+  skips_with_no_buffer       | true              | true
+  skips_just_over_the_buffer | true              | true
+  skips_among_candidates     | false             | false
+  locks_on_long_headers      | false             | false
+}
+
 type WayIn = feed | feed_bits | read | push_bit
 
 // How many bits to give each call. Waste shows most in short calls, but some paths are only taken
@@ -35,6 +54,10 @@ fn main() -> u8 {
         var largest = kind.trial(max_payload_size, way, bits)
         name = "{kind.name}, by {way.name} of {bits.with_noun("bit", "bits")}"
         if not is_steady(name, edit tiny, edit largest) { return 1 }
+        if not (kind.describes(tiny) and kind.describes(largest)) {
+          Console.print("but that wire didn't do what it's meant to")
+          return 1
+        }
       }
     }
   }
@@ -75,21 +98,51 @@ fn Kind.trial(self, size: u16, way: WayIn, call_bits: Size) -> Trial {
   )
 }
 
-fn Kind.receiver(self, size: u16) -> Receiver { Receiver.new(size, lock_after: 2) }
+fn Kind.describes(self, trial: Trial) -> Bool {
+  trial.ends_locked == @ends_locked and (trial.delivered > 0) == @delivers
+}
 
-fn Kind.pattern(self, size: u16) -> List<u8> {
+fn Kind.receiver(self, size: u16) -> Receiver {
   match self {
-    // Both sizes are odd, so these headers never chain.
-    :many_candidates => concat([header_for(size)])
-    :few_candidates => concat([header_for(tiny_payload)])
-    :empty_frames => concat([header_for(0)])
-    // The empty frame has both lock at once, since hunting is slower.
-    :longest_frames => concat([header_for(0), frame_of_zeros(size)])
-    :lost_locks => concat([header_for(0), header_for(0), "junk"])
+    :skips_of_one_byte | :skips_with_no_buffer | :locks_on_long_headers =>
+      Receiver.new(0, lock_after: 2, skip_up_to: size)
+    :unchained_long_headers | :skips_just_over_the_buffer | :skips_among_candidates =>
+      Receiver.new(size - 2, lock_after: 2, skip_up_to: size)
+    else => Receiver.new(size, lock_after: 2)
   }
 }
 
-fn frame_of_zeros(size: u16) -> List<u8> { concat([header_for(size), List.filled(size, u8(0))]) }
+fn Kind.pattern(self, size: u16) -> List<u8> {
+  match self {
+    :silence => zeros(1)
+    // Both sizes are odd, so these headers never chain.
+    :sparse_candidates => concat([header_for(size), zeros(60)])
+    :many_candidates | :unchained_long_headers => concat([header_for(size)])
+    :few_candidates => concat([header_for(tiny_payload)])
+    :empty_frames => concat([header_for(0)])
+    :tiny_frames => frame_of_zeros(tiny_payload)
+    // The empty frame has both lock at once, since hunting is slower.
+    :longest_frames | :skips_with_no_buffer | :skips_just_over_the_buffer =>
+      concat([header_for(0), frame_of_zeros(size)])
+    :mended_frames => {
+      var headers = repeated(header_for(0), 64)
+      for at in 8..headers.size by 4 { headers[at] ^= 1 }
+      headers
+    }
+    :lost_locks => concat([header_for(0), header_for(0), "junk"])
+    // These candidates are still due for most of the frame, and then the lock is lost.
+    :frames_among_candidates | :skips_among_candidates => {
+      decoys = repeated(header_for(size - 2), size / 4)
+      concat([decoys, header_for(0), frame_of_zeros(size), "junk"])
+    }
+    :skips_of_one_byte => concat([header_for(0), repeated(frame_of_zeros(1), wire_size)])
+    :locks_on_long_headers => concat([header_for(0), frame_of_zeros(1), "junk"])
+  }
+}
+
+fn frame_of_zeros(size: u16) -> List<u8> { concat([header_for(size), zeros(size)]) }
+
+fn zeros(count: Size) -> List<u8> { List.filled(count, u8(0)) }
 
 fn repeated(pattern: [u8], min_size: Size) -> List<u8> {
   var wire = List<u8>()
@@ -104,8 +157,9 @@ type Trial {
   call_bits: Size,
   // Each piece of the wire keeps its best time, which leaves out any pause for another process.
   best_seconds: List<F64>,
-  // How many frames the last round delivered.
+  // How many frames the last round delivered, and how it ended.
   delivered: Int = 0,
+  ends_locked: Bool = false,
 }
 
 fn Trial.new(
@@ -138,6 +192,7 @@ fn Trial.run(edit self) {
   }
 
   @delivered = delivered
+  @ends_locked = receiver.is_locked()
 }
 
 fn WayIn.call(
