@@ -2,7 +2,7 @@
 A Stet package that finds frames in a raw bit stream, with no reserved marker and no escaping. A
 listener may join at any bit. It slides a cyclic check along the wire, follows every header that checks
 out, and locks once enough of them chain together. From then on it delivers payloads from a fixed
-buffer, and mends any header that has one flipped bit.
+buffer, and mends any header that has one flipped bit. It can pass over frames that are too long for that buffer.
 
 ## Using it
 Add it to a project with `stet add PATH/TO/THIS/FOLDER local/framelock`.
@@ -26,7 +26,7 @@ fn main() {
 |-|-|
 | `append_frame(edit wire, payload)` | Adds a frame, or fails if the payload is over 65,535 bytes. |
 | `header_for(size)` | Returns just the four header bytes, with no allocation. |
-| `Receiver.new(max_payload, lock_after)` | Allocates `9 * max_payload + 33` bytes. The defaults are 65,535 and 3, and `lock_after` can be 1 to 255. |
+| `Receiver.new(max_payload, lock_after, skip_up_to)` | Allocates `9 * max_payload + 33` bytes. The defaults are 65,535, 3 and 0. The sizes can be 0 to 65,535, and `lock_after` 1 to 255. |
 | `feed(bytes, on_frame)` | Hears whole bytes, and calls `on_frame` with each frame that they complete. |
 | `feed_bits(bytes, start, end, on_frame)` | Does the same for the bits in `start..end`. Bit 0 is the first byte's highest. |
 | `read(bytes, start, end)` | Hears bits until a frame is complete, and returns where it stopped. Use it if you may need to stop or fail between frames. |
@@ -34,8 +34,12 @@ fn main() {
 | `frame()` | Returns the frame that `read` or `push_bit` just completed, if any. Ask after every call of those. |
 | `is_locked()` | Says whether it's locked or hunting. |
 
-A frame has `payload`, which borrows the receiver's buffer, `is_mended`, and `is_first`, which marks
-the first frame of each lock: some may have been missed before it.
+A frame has `payload`, which borrows the receiver's buffer, `is_mended`, which speaks of its own header, and
+`is_first`, which marks the first frame delivered in each lock: some may have been missed before it.
+
+A frame is *long* if its length is over `max_payload` and at most `skip_up_to`. A locked receiver skips
+long frames and stays locked, with no more memory. So `Receiver.new(max_payload: 64, skip_up_to: 200)` picks
+short readings out from among 200-byte frames that are meant for others.
 
 demo/main.stet shows meters on a noisy wire: `stet build demo/main.stet -o tmp/demo && tmp/demo`.
 
@@ -43,43 +47,51 @@ demo/main.stet shows meters on a noisy wire: `stet build demo/main.stet -o tmp/d
 A frame is a 16-bit length in bytes, that length's CRC-16 (x^16 + x^12 + x^5 + 1), and the payload, all
 highest bit first. The four header bytes are XORed with B6 AB 31 E0, as in GFP (ITU-T G.7041).
 
-- **Send frames back to back.** A header that can't be mended, or whose length is over `max_payload`,
-  loses the lock, and a gap nearly always does. Fill idle time with empty frames, or start each burst with
-  `lock_after - 1` of them, since the first frame delivered is the one that completes the chain.
-- **Set `max_payload` no higher than you need.** At the default, a locked receiver takes noise for its next
-  header about once in 2,000 tries, since it mends. A gap can do the same: two zero bytes before a frame of
-  1,104 bytes read as a header for 47,019. That many bytes are then delivered as one payload, and the real
-  frames in them are lost. At a `max_payload` of 64, noise does this once in 2 million tries.
-- **But let it fit every frame on the wire,** even those meant for others. A longer one breaks the chain,
-  so a listener that never gets `lock_after` short ones in a row hears nothing.
+- **Send frames back to back.** A header that can't be mended, or whose length is over both `max_payload`
+  and `skip_up_to`, loses the lock, and a gap nearly always does. Fill idle time with empty frames, or start
+  each burst with `lock_after - 1` of them, since no frame is delivered before the one that completes the chain.
+- **Set `max_payload` and `skip_up_to` no higher than you need.** The odds of a false header, and the promise
+  about gaps below, go by the larger of the two. At 65,535, a locked receiver takes noise for its next header
+  about once in 2,000 tries, since it mends, and at 64 once in 2 million. A gap can do the same: two zero
+  bytes before a frame of 1,104 bytes read as a header for 47,019. That many bytes are then delivered as one
+  payload, or skipped, and the real frames in them are lost. If they end just at a real header, the lock
+  holds, so no `is_first` marks the loss.
+- **But let one of them cover every frame on the wire,** even those meant for others. A frame that's over
+  both breaks a chain or a lock.
+- **Locking still takes `lock_after - 1` frames in a row that fit `max_payload`.** A long header can complete
+  a chain, but ends one that it doesn't complete, and its payload is then hunted through like any other bits.
+  So with a `lock_after` of 3, a listener never locks if every second frame is long.
 - **Only the header is checked.** Put a checksum in the payload if a wrong one would matter. That also
   catches a header with three or more flipped bits, which can be taken for another length.
-- **A lock can be false.** Noise imitates a header about once in 65,536 bits at the default
-  `max_payload`. Part of a damaged header, with the bits after it, can too. So a `lock_after` of 1 only
+- **A lock can be false.** Noise imitates a header about once in 65,536 bits if either size is set
+  to 65,535. Part of a damaged header, with the bits after it, can too. So a `lock_after` of 1 only
   suits a listener that starts at a frame, on a wire that never costs it the lock. Payloads can imitate
   a whole chain too, as when they hold frames themselves. A locked receiver doesn't hunt, so real
   frames that go by during a false lock are missed.
 
 ## What's proved
-These hold for any wire, any `max_payload` and any `lock_after`.
+These hold for any wire, and any `max_payload`, `lock_after` and `skip_up_to`.
 
 - **Dividing the bits.** Any mix of `push_bit`, `read`, `feed_bits` and `feed`, on pieces of any size,
   gives the same frames and the same `is_locked()`. So the rules below hold for every way in. After `feed`
   or `feed_bits`, `frame()` is none.
 - **Locking.** A receiver locks only at the end of `lock_after` consecutive headers that are exact on the
-  wire and fit `max_payload`, so it never repairs one to get there. Its first lock comes with the last
-  bit of the wire's first such chain.
+  wire, so it never repairs one to get there. They all fit `max_payload`, except that the last may be long.
+  Its first lock comes with the last bit of the wire's first such chain.
 - **False headers.** After that, such a chain ends in a new lock exactly when the receiver was hunting as
   each of its headers ended. No other header can stop it, except by a lock that's held at one of those bits.
-- **Delivery.** The frame that it locks on, and those that fit and are sent back to back after it, each
-  arrive once, whole and in order, even if every later header has a flipped bit.
+- **Delivery.** From the frame that it locks on, it stays locked through frames that are sent back to back
+  and either fit or are long, even if every later header has a flipped bit. Those that fit each arrive once,
+  whole and in order, and nothing else does.
+- **Skipping.** No frame that's delivered overlaps one that's skipped.
+- **Marks.** A frame `is_first` exactly when no other has been delivered since the receiver was last hunting.
 - **Where frames come from.** Each payload is the bits that follow a header for its length. That header is
   exact, or has just one flipped bit if the frame `is_mended`. It may not be one that a sender meant.
 - **Damage.** A header with two flipped bits loses the lock. An undamaged one that's read 1 to 6 bits early
   or late is refused too. A slip of 7 bits or more may not be.
 - **Gaps.** A gap between frames, in which the wire stays high or stays low, loses the lock and delivers
-  nothing in the missing header's place, if the next payload is under 827 bytes or `max_payload` is under
-  2,388. This takes it that the header after the gap is undamaged.
+  nothing in the missing header's place, if the next payload is under 827 bytes, or `max_payload` and
+  `skip_up_to` are both under 2,388. This takes it that the header after the gap is undamaged.
 - **The check.** Every header has the layout, the polynomial and the mask given above. The check that's rolled
   while hunting always equals a long division of the last 32 bits, with the mask taken off.
 - **Safety.** No bits can make the package panic or hang, and none of the four ways in allocates. That
@@ -99,8 +111,9 @@ The proofs stop here:
 - A bit range that's backward or outside its bytes is checked at run time, and panics.
 
 ## What's only tested
-- That `push_bit` takes constant time. On five kinds of wire, its average time with the largest buffer has
-  to be within three times that with a tiny one. A rare slow call would pass.
+- That time per bit is constant by all four ways in, whether hunting, locked or skipping.
+  bench/constant_time.stet tries 16 kinds of wire, in calls from a bit to 16 KB. The average time with sizes
+  of 65,535 has to be within three times that with sizes of 63. A rare slow call would pass.
 - That `Receiver.new` allocates exactly `9 * max_payload + 33` bytes, before the allocator's overhead.
 - That a new project can add the package with no warning of a hang, run the example above, and prove its
   own call of `feed` safe.

@@ -29,6 +29,14 @@ test "two idle bytes and half a header can pass for a header, and swallow the fr
   expect sizes_heard(Receiver.new(), wire) == heard
 }
 
+test "frames that a false long header hides leave no mark, if it ends at a real header" {
+  // The gap makes a header for 47,019 bytes, as above.
+  (filler, heard) = each((45_903, "!1 3 3 3 3"), (45_902, "!1 !3"))
+  hidden = frame_of_zeros(1104) + frames(["22"]) + frame_of_zeros(filler)
+  wire = frames(["a", "b", "c"]) + silence(16) + hidden + repeated(frames(["333"]), 4)
+  expect sizes_heard(Receiver.new(max_payload: 64, skip_up_to: 65_535), wire) == heard
+}
+
 test "seven stray bits can be mended into a header" {
   wire = frames(["a", "b", "c"]) + wires.bits_of(0b110_0001, 7) + repeated(frame_of_zeros(20), 1257)
   expect sizes_heard(Receiver.new(), wire) == "!1 ~30150"
@@ -41,9 +49,14 @@ test "an idle gap can keep the lock from a payload of 827 bytes, and a max_paylo
   expect not keeps_lock(gap: 15, size: 32_303, max_payload: 2387)
 }
 
-fn keeps_lock(gap: Size, size: u16, max_payload: u16) -> Bool {
+test "the limit for an idle gap goes by skip_up_to, if that's the larger" {
+  expect keeps_lock(gap: 15, size: 32_303, max_payload: 64, skip_up_to: 2388)
+  expect not keeps_lock(gap: 15, size: 32_303, max_payload: 64, skip_up_to: 2387)
+}
+
+fn keeps_lock(gap: Size, size: u16, max_payload: u16, skip_up_to: u16 = 0) -> Bool {
   wire = frames(["a", "b", "c"]) + List.filled(gap, true) + wires.header_bits(size)
-  var receiver = Receiver.new(max_payload)
+  var receiver = Receiver.new(max_payload, skip_up_to: skip_up_to)
   receiver.feed_bits(wires.pack(wire), 0, wire.size, _ => {})
   receiver.is_locked()
 }
@@ -70,6 +83,17 @@ test "a listener hears nothing if every third frame is too long for it" {
   wire = repeated(frames(["a", "b", "long"]), 3)
   expect sizes_heard(Receiver.new(max_payload: 3), wire) == ""
   expect sizes_heard(Receiver.new(max_payload: 4), wire) == "!4 1 1 4 1 1 4"
+}
+
+test "skipping doesn't help a listener lock if every second frame is long" {
+  wire = repeated(frames(["a", "long"]), 3)
+  expect sizes_heard(Receiver.new(max_payload: 3, lock_after: 3, skip_up_to: 4), wire) == ""
+  expect sizes_heard(Receiver.new(max_payload: 3, lock_after: 2, skip_up_to: 4), wire) == "!1 1"
+}
+
+test "a long frame that doesn't complete a chain is hunted through" {
+  wire = wires.frame(wires.pack(frames(["w", "x", "y", "z"])))
+  expect sizes_heard(Receiver.new(max_payload: 3, skip_up_to: 20), wire) == "!1 1"
 }
 
 test "a lost bit costs one more frame than a stray one, since its next header ends during the lock" {
