@@ -94,9 +94,7 @@ proof fn a_payload_is_delivered_once(listener: Listener, lock: Lock) {
     == listener.frames(lock.start - 1) + listener.frames_ending_at(lock.end())
 
   ideal.a_lock_lasts_until_the_next_header(listener, lock, lock.start, lock.end())
-  prove every at in lock.start..=lock.end() { listener.lock(at) == lock } by {
-    ideal.a_lock_lasts_until_the_next_header(listener, lock, lock.start, at)
-  }
+  prove every at in lock.start..=lock.end() { listener.lock(at) == lock }
 }
 
 proof fn locks_never_overlap(listener: Listener, early: Lock, late: Lock) {
@@ -169,9 +167,7 @@ proof fn the_next_frame_is_delivered(listener: Listener, at: Int, sent: Sent) {
   if sent.flipped is some(flipped) { header.one_flipped_bit_is_mended(size, 31 - flipped) }
   if listener.lock(at) is some(lock) {
     ideal.a_lock_lasts_until_the_next_header(listener, lock, at, at + 31)
-    prove every later in at..at + 32 { listener.lock(later) == lock } by {
-      ideal.a_lock_lasts_until_the_next_header(listener, lock, at, later)
-    }
+    prove every later in at..at + 32 { listener.lock(later) == lock }
   }
 
   spec next = Lock { start: at + 32, size, is_mended: sent.flipped is not none, is_first }
