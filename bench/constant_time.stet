@@ -72,8 +72,8 @@ fn is_steady_for_twenty_frames() -> Bool {
   var largest = Trial.new(Receiver.new(lock_after: 1), long_frames, :feed, 8)
   if not is_steady("20 frames, a byte a call", edit tiny, edit largest) { return false }
 
-  Console.print("{largest.delivered} of them arrived")
-  largest.delivered == 20
+  Console.print("{largest.delivered.size} of them arrived")
+  largest.delivered == List.filled(20, max_payload_size)
 }
 
 // The two take turns, so that a busy machine slows both.
@@ -99,7 +99,7 @@ fn Kind.trial(self, size: u16, way: WayIn, call_bits: Size) -> Trial {
 }
 
 fn Kind.describes(self, trial: Trial) -> Bool {
-  trial.ends_locked == @ends_locked and (trial.delivered > 0) == @delivers
+  trial.ends_locked == @ends_locked and (trial.delivered.size > 0) == @delivers
 }
 
 fn Kind.receiver(self, size: u16) -> Receiver {
@@ -157,8 +157,8 @@ type Trial {
   call_bits: Size,
   // Each piece of the wire keeps its best time, which leaves out any pause for another process.
   best_seconds: List<F64>,
-  // How many frames the last round delivered, and how it ended.
-  delivered: Int = 0,
+  // The sizes of the payloads that the last round delivered, and how it ended.
+  delivered: List<Int> = [],
   ends_locked: Bool = false,
 }
 
@@ -177,21 +177,27 @@ fn piece_bits(call_bits: Size) -> Size { min(4096 * call_bits, 131_072) }
 
 fn Trial.run(edit self) {
   // A new receiver does the same work on each round. An old one's best time would be its easiest.
-  var receiver = copy @new_receiver, delivered = 0, at: Size = 0
+  var receiver = copy @new_receiver, at: Size = 0
+  @delivered.clear()
   for edit best in @best_seconds {
     stop = min(at + piece_bits(@call_bits), 8 * @wire.size)
     began = Clock.monotonic()
     while at < stop {
       end = min(at + @call_bits, 8 * @wire.size)
       bytes = @wire[at / 8..end.ceil_div(8)]
-      @way.call(edit receiver, bytes, at % 8, at % 8 + end - at, _ => { delivered += 1 })
+      @way.call(
+        edit receiver,
+        bytes,
+        at % 8,
+        at % 8 + end - at,
+        frame => @delivered.push(frame.payload.size),
+      )
       at = end
     }
 
     best = min(best, (Clock.monotonic() - began).float_seconds())
   }
 
-  @delivered = delivered
   @ends_locked = receiver.is_locked()
 }
 
