@@ -7,6 +7,7 @@ part in_step, laws, proofs/in_step, proofs/laws
 must not panic
 must terminate
 
+import ./checksum
 import ./header
 import ./hunter { Hunter }
 import ./ideal { Delivery, Listener, Lock }
@@ -16,6 +17,9 @@ import ./stream { carries, size_at, window_at }
 
 // The most bytes that a header's length can stand for.
 pub const max_payload_size = 65_535
+
+// A checked frame's length counts its check too.
+pub const max_checked_payload_size = max_payload_size - checksum.size
 
 pub data TooLong { size: Size }
 
@@ -41,6 +45,39 @@ pub fn append_frame(edit wire: List<u8>, payload: [u8]) fails TooLong {
   size = u16.of(payload.size) else fail TooLong { size: payload.size }
   wire.extend(header_for(size))
   wire.extend(payload)
+}
+
+pub data TooLongToCheck { size: Size }
+
+TooLongToCheck is Shown {
+  fn text(self) -> Text {
+    limit = max_checked_payload_size
+    "a payload of {@size} bytes is longer than the {limit} that a checked frame can hold"
+  }
+}
+
+// The bytes to send before and after a payload, to make it a checked frame.
+pub data Envelope { header: [u8; 4], check: [u8; 4] }
+
+// Returns a checked frame's header and check, for a sender that has no heap.
+pub fn envelope_for(payload: [u8]) -> Envelope fails TooLongToCheck {
+  claim never allocates
+  claim fails == (payload.size > 65_531)
+
+  length = u16.of(payload.size + checksum.size) else fail TooLongToCheck { size: payload.size }
+  register = checksum.add_bits(checksum.after_header(length), payload, 0, 8 * payload.size)
+  Envelope { header: header_for(length), check: (~register).be_bytes() }
+}
+
+// Adds a frame that ends in a check, for receivers that have checks on.
+pub fn append_checked_frame(edit wire: List<u8>, payload: [u8]) fails TooLongToCheck {
+  claim fails == (payload.size > 65_531)
+  claim if fails { wire == old wire }
+
+  envelope = envelope_for(payload)
+  wire.extend(envelope.header)
+  wire.extend(payload)
+  wire.extend(envelope.check)
 }
 
 // A number of consecutive headers, from 1 to 255.

@@ -34,6 +34,24 @@ pub fn frame(payload: [u8]) -> List<Bool> { header_bits(payload.size) + unpack(p
 
 pub fn frames(payloads: [Str]) -> List<Bool> { payloads.flat_map(payload => frame(payload)) }
 
+// The usual shift register for CRC-32/BZIP2.
+pub fn crc_32(bytes: [u8]) -> Int {
+  var check = 0xffff_ffff
+  for byte in bytes {
+    check ^= Int(byte) << 24
+    for _ in 0..8 {
+      check = if check >= 0x8000_0000 { (check * 2) ^ 0x1_04c1_1db7 } else { check * 2 }
+    }
+  }
+
+  check ^ 0xffff_ffff
+}
+
+pub fn checked_frame(payload: [u8]) -> List<Bool> {
+  start = header_bits(payload.size + 4)
+  start + unpack(payload) + bits_of(crc_32(pack(start) + payload), 32)
+}
+
 pub fn silence(count: Size) -> List<Bool> { List.filled(count, false) }
 
 // Runs of frames, among false headers, frames within frames, noise, flipped bits and lost bits. A
