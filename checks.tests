@@ -1,8 +1,11 @@
 // Frames that end in a check.
 
+import random
 import sim
-import ./framelock { Envelope, TooLongToCheck, append_checked_frame, envelope_for }
-import ./wires { checked_frame }
+import ./framelock {
+  ChainLength, Envelope, Frame, Receiver, TooLongToCheck, append_checked_frame, envelope_for,
+}
+import ./wires { checked_frame, flipped, header_bits }
 
 test "a checked frame is its header, its payload and its check" {
   var wire: List<u8> = [7]
@@ -36,4 +39,137 @@ test "a payload that leaves no room for its check is refused, with that limit" {
     == "a payload of {size} bytes is longer than the 65531 that a checked frame can hold"
   expect wire == [7]
   expect envelope_for(payload) fails TooLongToCheck { size: _ }
+}
+
+fn listener(max_payload: u16 = 3, lock_after: ChainLength = 3, skip_up_to: u16 = 0) -> Receiver {
+  Receiver.new(max_payload, lock_after, skip_up_to, has_checks: true)
+}
+
+// Makes a frame of each word. A "*" after one flips its payload's first bit, and "-" is filler.
+fn send(words: Str) -> List<Bool> {
+  words.words().list().flat_map(word => {
+    if word == "-" { return header_bits(0) }
+    payload = word.strip_suffix("*") else return checked_frame(word)
+    flipped(checked_frame(payload), [32])
+  })
+}
+
+data Hearing {
+  payloads: Text,
+  failures: u32,
+  // The bits with which it gained or lost a lock, counting from 1.
+  lock_changes: List<Int>,
+}
+
+// What's heard has to be the same a bit at a time as all at once.
+fn hear(receiver: Receiver, wire: [Bool]) -> Hearing {
+  var slow = copy receiver, by_bits = List<Text>(), lock_changes = List<Int>()
+  for at, bit in wire {
+    was_locked = slow.is_locked()
+    slow.push_bit(bit)
+    if slow.frame() is some(frame) { by_bits.push(marked(frame)) }
+    if slow.is_locked() != was_locked { lock_changes.push(at + 1) }
+  }
+
+  var fast = copy receiver, at_once = List<Text>()
+  fast.feed_bits(wires.pack(wire), 0, wire.size, frame => at_once.push(marked(frame)))
+  expect at_once == by_bits
+  expect fast.failure_count() == slow.failure_count() and fast.is_locked() == slow.is_locked()
+  Hearing { payloads: by_bits.join(" "), failures: slow.failure_count(), lock_changes }
+}
+
+fn heard(payloads: Str, failures: u32, lock_changes: [Int]) -> Hearing {
+  Hearing { payloads, failures, lock_changes }
+}
+
+fn marked(frame: Frame) -> Text {
+  first = if frame.is_first { "!" } else { "" }
+  mended = if frame.is_mended { "~" } else { "" }
+  failure = if frame.follows_failure { "?" } else { "" }
+  "{first}{mended}{failure}{frame.payload.utf8_lossy()}"
+}
+
+test "max_payload counts the payload alone" {
+  wire = checked_frame("12 kWh")
+  expect hear(listener(max_payload: 6, lock_after: 1), wire) == heard("!12 kWh", 0, [32])
+  expect hear(listener(max_payload: 5, lock_after: 1), wire) == heard("", 0, [])
+}
+
+test "with checks off, a check is delivered as part of its payload" {
+  bytes = wires.pack(checked_frame("12 kWh"))
+  var receiver = Receiver.new(max_payload: 10, lock_after: 1), payloads = List<List<u8>>()
+  receiver.feed(bytes, frame => payloads.push(frame.payload))
+  expect payloads == [bytes[4..]]
+}
+
+test "a flipped bit fails a frame in its payload or its check, and is mended in its header" {
+  wire = send("a b c d e")
+  expect hear(listener(), flipped(wire, [248 + each(0..40)])) == heard("!c ?e", 1, [176])
+  expect hear(listener(), flipped(wire, [216 + each(0..32)])) == heard("!c ~d e", 0, [176])
+}
+
+test "a frame fails with its last bit" {
+  wire = send("a b c*")
+  expect hear(listener(), wire[..wire.size - 1]).failures == 0
+  expect hear(listener(), wire).failures == 1
+}
+
+test "a failed frame doesn't use up is_first" {
+  expect hear(listener(), send("a b c* d e* f")) == heard("!?d ?f", 2, [176])
+}
+
+test "filler is neither delivered nor failed, and counts toward a chain" {
+  wire = send("- -") + checked_frame("") + send("-") + wires.frame("xy") + send("abc")
+  expect hear(listener(), wire) == heard("! ?abc", 1, [96])
+  expect hear(listener(), send("- - - - a")) == heard("!a", 0, [96])
+}
+
+test "lengths of 1 to 3 fail, and count toward a chain" {
+  wire = wires.frames(["x", "xy", each("x", "xy", "xyz")]) + checked_frame("")
+  expect hear(listener(max_payload: 0), wire) == heard("!?", 1, [120])
+}
+
+test "a long frame is skipped unchecked, and skip_up_to counts its payload alone" {
+  expect hear(listener(skip_up_to: 4), send("a b c d* long* - e")) == heard("!c ?e", 1, [176])
+  expect hear(listener(skip_up_to: 4), send("a b c 12345 e")) == heard("!c", 0, [176, 248])
+}
+
+test "the longest payload is delivered whole by every way in" {
+  payload = List.filled(65_531, u8(0))
+  wire = concat([[0x49, 0x54, 0x2c, 0xef], payload, [0x40, 0xe2, 0xa6, 0x63]])
+  var receiver = Receiver.new(lock_after: 1, has_checks: true), payloads = List<List<u8>>()
+  match each("feed", "feed_bits", "read", "push_bit") {
+    "feed" => receiver.feed(wire, frame => payloads.push(frame.payload))
+    "feed_bits" => receiver.feed_bits(wire, 0, 8 * wire.size, frame => payloads.push(frame.payload))
+    "read" => expect receiver.read(wire, 0, 8 * wire.size) == 8 * wire.size
+    else => for bit in wires.unpack(wire) { receiver.push_bit(bit) }
+  }
+
+  if receiver.frame() is some(frame) { payloads.push(frame.payload) }
+  expect payloads == [payload]
+}
+
+test "checks take 36 more bytes at most" (max_payload: u16, skip_up_to: u16) {
+  allocated = sim.bytes_allocated(() => { _ = listener(max_payload, 3, skip_up_to) })
+  expect allocated == min(9 * Int(max_payload) + 69, 589_848)
+}
+
+test "of 20,000 readings with one bit in 10,000 flipped, none is delivered wrong" {
+  var rng = random.new(1), wire = List<u8>()
+  readings = List.filled_by(20_000, _ => rng.bytes(16))
+  for reading in readings { append_checked_frame(edit wire, reading) }
+
+  // Each frame is 24 bytes long. The first two come before the lock.
+  var damaged = Set<Int>()
+  for _ in 0..8 * wire.size / 10_000 {
+    at = rng.below(wire.size)
+    wire[at] ^= u8(1) << rng.below(8)
+    if at % 24 >= 4 { damaged.add(at / 24) }
+  }
+
+  var receiver = listener(max_payload: 64), payloads = List<List<u8>>()
+  receiver.feed(wire, frame => payloads.push(frame.payload))
+  intact = List.filled_by(20_000, i => i).filter(i => i >= 2 and not damaged.has(i))
+  expect payloads == intact.map(i => readings[i])
+  expect receiver.failure_count() == damaged.size and damaged.size > 250
 }

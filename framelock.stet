@@ -8,6 +8,7 @@ must not panic
 must terminate
 
 import ./checksum
+import ./failures { Failures }
 import ./header
 import ./hunter { Hunter }
 import ./ideal { Delivery, Listener, Lock }
@@ -84,17 +85,21 @@ pub fn append_checked_frame(edit wire: List<u8>, payload: [u8]) fails TooLongToC
 pub type ChainLength = hunter.ChainLength
 
 pub data Frame {
-  // This borrows the receiver's buffer. No check covers it.
+  // This borrows the receiver's buffer. With checks off, no check covers it.
   payload: [u8],
   // Whether a flipped bit in its header was mended.
   is_mended: Bool,
   // Whether it's the first that this lock has delivered. Some before it may have been missed.
   is_first: Bool,
+  // Whether some frame has failed its check since the last delivery, even in an earlier lock.
+  follows_failure: Bool = false,
 }
 
 type HeaderBits = Int where 1 <= it <= header.width
 type SkippedBits = Size where it >= 1
-type Phase = hunting | in_header | in_payload | skipping
+
+// With checks on, a frame is gathered while :checking, and is only :in_payload once it has passed.
+type Phase = hunting | in_header | in_payload | skipping | checking
 
 pub type Receiver {
   phase: Phase = :hunting,
@@ -108,16 +113,24 @@ pub type Receiver {
   is_mended: Bool = false,
   // This stays set from the start of a lock until its first frame is released.
   is_first: Bool = false,
+  follows_failure: Bool = false,
+  has_checks: Bool,
+  // The checksum's register, while :checking. It keeps up with the bits, so no frame's last bit has
+  // more to do than any other's.
+  register: u32 = 0,
+  failures: Failures,
 }
   claim @payload.capacity() == @hunter.max_payload
 
 // Makes a receiver for payloads of up to max_payload bytes, which locks once lock_after consecutive
 // headers have checked out. It passes over longer payloads of up to skip_up_to bytes, and keeps its
-// lock. All its memory is allocated here: 9 * max_payload + 33 bytes.
+// lock. With has_checks, it expects checked frames, and only delivers those whose checks are right.
+// All its memory is allocated here: 9 * max_payload + 33 bytes, and up to 36 more with checks.
 pub fn Receiver.new(
   max_payload: u16 = max_payload_size,
   lock_after: ChainLength = 3,
   skip_up_to: u16 = 0,
+  has_checks: Bool = false,
 ) -> Receiver {
   claim not result.is_locked()
   claim every listener: Listener {
@@ -128,13 +141,21 @@ pub fn Receiver.new(
     }
   }
 
+  // To the hunter and the buffer, a check is just more payload.
+  check_size: u16 = if has_checks { checksum.size } else { 0 }
+  capacity = max_payload.saturating_add(check_size)
   Receiver {
-    hunter: Hunter.new(max_payload, lock_after, skip_up_to),
-    payload: Payload.new(max_payload),
+    hunter: Hunter.new(capacity, lock_after, skip_up_to.saturating_add(check_size)),
+    payload: Payload.new(capacity),
+    has_checks,
+    failures: Failures.new(),
   }
 }
 
 pub fn Receiver.is_locked(self) -> Bool { @phase is not :hunting }
+
+// Returns how many frames have failed their checks since it was made, up to 4,294,967,295.
+pub fn Receiver.failure_count(self) -> u32 { @failures.count }
 
 // Hears some bytes, each highest bit first, and calls on_frame with each frame that they complete.
 pub fn Receiver.feed(edit self, bytes: [u8], on_frame: fn(Frame)) {
@@ -163,7 +184,12 @@ pub fn Receiver.feed_bits(edit self, bytes: [u8], start: Size, end: Size, on_fra
 // Returns the frame that `read` or `push_bit` has just completed, if there is one.
 pub fn Receiver.frame(self) -> Frame? {
   if not @has_frame() { return none }
-  Frame { payload: @payload.bytes(), is_mended: @is_mended, is_first: @is_first }
+  Frame {
+    payload: @payload.bytes(),
+    is_mended: @is_mended,
+    is_first: @is_first,
+    follows_failure: @follows_failure,
+  }
 }
 
 // Hears the bits in start..end, but stops early if it completes a frame. Returns the first bit that
@@ -196,6 +222,7 @@ pub fn Receiver.read(edit self, bytes: [u8], start: Size, end: Size) -> Size {
         proof skipping_keeps_in_step(before, self, packed.bits(bytes, at, at + count))
         at + count
       }
+      :checking => @read_checked(bytes, at, end)
     }
 
     proof reads_add_up(old self, before, self, bytes, start, turn, at, [])
@@ -229,6 +256,12 @@ pub fn Receiver.push_bit(edit self, bit: Bool) {
     :skipping => {
       @skip(1)
       proof skipping_keeps_in_step(released, self, [bit])
+    }
+    :checking => {
+      @hunter.pass_over(1)
+      @payload.push_bit(bit)
+      @register = checksum.add_bit(@register, bit)
+      if @payload.missing() == 0 { @judge_check() }
     }
   }
 
@@ -276,6 +309,30 @@ fn Receiver.read_payload(edit self, bytes: [u8], start: Size, end: Size) -> Size
   start + count
 }
 
+fn Receiver.read_checked(edit self, bytes: [u8], start: Size, end: Size) -> Size {
+  require start < end <= 8 * bytes.size
+  require @phase is :checking
+
+  count = min(end - start, @payload.missing())
+  @hunter.pass_over(count)
+  @payload.push_bits(bytes, start, count)
+  @register = checksum.add_bits(@register, bytes, start, start + count)
+  if @payload.missing() == 0 { @judge_check() }
+  start + count
+}
+
+fn Receiver.judge_check(edit self) {
+  if @payload.size >= checksum.size and @register == checksum.residue {
+    @payload.drop_last(checksum.size)
+    @follows_failure = @failures.is_recent
+    @failures.note_delivery()
+    @phase = :in_payload
+  } else {
+    @failures.note_failure()
+    @start_header()
+  }
+}
+
 fn Receiver.skip(edit self, count: Size) {
   require count <= @skip_missing
 
@@ -314,12 +371,18 @@ fn Receiver.judge_header(edit self) {
 fn Receiver.start_payload(edit self, size: u16, is_mended: Bool = false, is_first: Bool = false) {
   @is_mended = is_mended
   @is_first = is_first
-  if size <= @payload.capacity() {
-    @payload.start(size)
-    @phase = :in_payload
-  } else {
+  if size > @payload.capacity() {
     @skip_missing = 8 * Int(size)
     @phase = :skipping
+  } else if not @has_checks {
+    @payload.start(size)
+    @phase = :in_payload
+  } else if size > 0 {
+    @payload.start(size)
+    @register = checksum.after_header(size)
+    @phase = :checking
+  } else {
+    @start_header()  // It's filler.
   }
 }
 

@@ -45,7 +45,7 @@ internal spec fn Receiver.follows(self, listener: Listener, at: Int) -> Bool {
   lock =
     listener.lock(at) else return @phase is :hunting and @hunter.window.is_at(listener.wire, at)
   match @phase {
-    :hunting => false
+    :hunting | :checking => false
     :in_header => at + @header_missing == lock.end() + 32
       and agree(@header_bits, window_at(listener.wire, at), @header_missing)
       and @is_first == (lock.is_first and lock.size > listener.max_payload)

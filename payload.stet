@@ -78,6 +78,14 @@ pub fn Payload.push_bits(edit self, bytes: [u8], start: Size, count: Size) {
   }
 }
 
+// Takes some bytes off the end of a payload that's complete.
+pub fn Payload.drop_last(edit self, count: u16) {
+  require @missing() == 0, count <= @size
+
+  @size -= count
+  @filled = 8 * Int(@size)
+}
+
 fn Payload.shift_in(edit self, bits: u32, count: Size) {
   require 1 <= count <= @missing(), @filled % 8 + count <= 8
   proved require u64(bits) >> count == 0

@@ -3,7 +3,7 @@
 import random
 import sim
 import ./framelock { ChainLength, Frame, Receiver }
-import ./wires { frames }
+import ./wires { flipped, frames }
 
 fn listener(skip_up_to: u16 = 4, lock_after: ChainLength = 3) -> Receiver {
   Receiver.new(3, lock_after, skip_up_to)
@@ -40,11 +40,6 @@ fn lock_changes(take receiver: Receiver, wire: [Bool]) -> List<Int> {
   }
 
   changes
-}
-
-fn flipped(take wire: List<Bool>, flips: [Int]) -> List<Bool> {
-  for at in flips { wire[at] = not wire[at] }
-  wire
 }
 
 test "a long header can complete a chain, and later ones keep the lock" {

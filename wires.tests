@@ -52,6 +52,11 @@ pub fn checked_frame(payload: [u8]) -> List<Bool> {
   start + unpack(payload) + bits_of(crc_32(pack(start) + payload), 32)
 }
 
+pub fn flipped(take wire: List<Bool>, flips: [Int]) -> List<Bool> {
+  for at in flips { wire[at] = not wire[at] }
+  wire
+}
+
 pub fn silence(count: Size) -> List<Bool> { List.filled(count, false) }
 
 // Runs of frames, among false headers, frames within frames, noise, flipped bits and lost bits. A
