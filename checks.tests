@@ -41,8 +41,13 @@ test "a payload that leaves no room for its check is refused, with that limit" {
   expect envelope_for(payload) fails TooLongToCheck { size: _ }
 }
 
-fn listener(max_payload: u16 = 3, lock_after: ChainLength = 3, skip_up_to: u16 = 0) -> Receiver {
-  Receiver.new(max_payload, lock_after, skip_up_to, has_checks: true)
+fn listener(
+  max_payload: u16 = 3,
+  lock_after: ChainLength = 3,
+  skip_up_to: u16 = 0,
+  unlock_after: u8 = 2,
+) -> Receiver {
+  Receiver.new(max_payload, lock_after, skip_up_to, has_checks: true, unlock_after: unlock_after)
 }
 
 // Makes a frame of each word. A "*" after one flips its payload's first bit, and "-" is filler.
@@ -167,9 +172,67 @@ test "of 20,000 readings with one bit in 10,000 flipped, none is delivered wrong
     if at % 24 >= 4 { damaged.add(at / 24) }
   }
 
-  var receiver = listener(max_payload: 64), payloads = List<List<u8>>()
+  var receiver = Receiver.new(max_payload: 64, has_checks: true), payloads = List<List<u8>>()
   receiver.feed(wire, frame => payloads.push(frame.payload))
   intact = List.filled_by(20_000, i => i).filter(i => i >= 2 and not damaged.has(i))
   expect payloads == intact.map(i => readings[i])
   expect receiver.failure_count() == damaged.size and damaged.size > 250
+}
+
+test "the header after a run of failures is refused, and doesn't count toward the next chain" {
+  wire = send("a b c d* e* f g h i j")
+  expect hear(listener(), wire) == heard("!c !?i j", 2, [176, 392, 608])
+  expect hear(listener(unlock_after: each(0, 3)), wire) == heard("!c ?f g h i j", 2, [176])
+}
+
+test "it's refused even if it's filler, long or mendable" {
+  next = each(send("-"), send("long"), flipped(send("f"), [7]))
+  wire = send("a b c d* e*") + next
+  expect hear(listener(skip_up_to: 4), wire) == heard("!c", 2, [176, 392])
+}
+
+test "filler and skipped frames neither add to a run nor restart it" {
+  wire = send("a b c d* long - e* f g h i")
+  expect hear(listener(skip_up_to: 4), wire) == heard("!c !?i", 2, [176, 520, 736])
+}
+
+test "a new lock restarts the run, however the last one ended" {
+  expect hear(listener(), send("a b c* d* e f g h* i")) == heard("!?i", 3, [176, 320, 536])
+
+  wire = send("a b c*") + wires.silence(32) + send("d e f* g")
+  expect hear(listener(), wire) == heard("!?g", 2, [176, 248, 424])
+}
+
+test "it gives up after 8 failures by default" {
+  (count, payloads) = each((7, "!?a"), (8, ""))
+  wire = send("x* ".repeat(count) + "a")
+  expect hear(Receiver.new(lock_after: 1, has_checks: true), wire).payloads == payloads
+}
+
+test "an unlock_after of 255 is counted in full, and one of 0 is never reached" {
+  (unlock_after, count, payloads) = each((255, 254, "!?a"), (255, 255, ""), (0, 600, "!?a"))
+  wire = send("x* ".repeat(count) + "a")
+  expect hear(listener(lock_after: 1, unlock_after: u8(unlock_after)), wire).payloads == payloads
+}
+
+test "giving up ends a false lock on payloads that begin like their own header" {
+  decoy: List<u8> = [0xb6, 0xa2, 0xa0, 0xc9]
+  wire = "abcdefghijkl".bytes.flat_map(letter => checked_frame(decoy + [letter]))
+
+  start = decoy.utf8_lossy()
+  hearing = hear(listener(max_payload: 5), wire[1..])
+  expect hearing.payloads.replace(start, "…") == "!?…h …i …j …k …l"
+  expect hearing.failures == 2
+  expect hear(listener(max_payload: 5, unlock_after: 0), wire[1..]) == heard("", 9, [271])
+}
+
+test "a late listener gets 20,000 such readings, apart from the first few" {
+  var rng = random.new(1), wire = List<u8>()
+  readings = List.filled_by(20_000, _ => concat([framelock.header_for(20), rng.bytes(12)]))
+  for reading in readings { append_checked_frame(edit wire, reading) }
+
+  // It locks falsely in reading 2, gives up in reading 10, and counts 11, 12 and 13.
+  var receiver = Receiver.new(max_payload: 64, has_checks: true), payloads = List<List<u8>>()
+  receiver.feed_bits(wire, 1, 8 * wire.size, frame => payloads.push(frame.payload))
+  expect payloads == readings[13..] and receiver.failure_count() == 8
 }

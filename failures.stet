@@ -5,13 +5,25 @@ pub type Failures {
   pub readonly count: u32 = 0,
   // Whether there's been one since the last delivery.
   pub readonly is_recent: Bool = false,
+  // How many there have been in a row in this lock, counting no higher than unlock_after.
+  pub readonly run: u8 = 0,
+  pub readonly unlock_after: u8,
 }
 
-pub fn Failures.new() -> Failures { Failures {} }
+pub fn Failures.new(unlock_after: u8) -> Failures { Failures { unlock_after } }
+
+// Whether the run is so long that the lock has to be given up.
+pub fn Failures.are_too_many(self) -> Bool { 0 < @unlock_after <= @run }
 
 pub fn Failures.note_failure(edit self) {
   @count = @count.saturating_add(1)
   @is_recent = true
+  if @run < @unlock_after { @run += 1 }
 }
 
-pub fn Failures.note_delivery(edit self) { @is_recent = false }
+pub fn Failures.note_delivery(edit self) {
+  @is_recent = false
+  @run = 0
+}
+
+pub fn Failures.note_lost_lock(edit self) { @run = 0 }

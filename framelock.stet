@@ -125,12 +125,14 @@ pub type Receiver {
 // Makes a receiver for payloads of up to max_payload bytes, which locks once lock_after consecutive
 // headers have checked out. It passes over longer payloads of up to skip_up_to bytes, and keeps its
 // lock. With has_checks, it expects checked frames, and only delivers those whose checks are right.
+// It then gives up a lock once unlock_after frames in a row have failed, or never if that's 0.
 // All its memory is allocated here: 9 * max_payload + 33 bytes, and up to 36 more with checks.
 pub fn Receiver.new(
   max_payload: u16 = max_payload_size,
   lock_after: ChainLength = 3,
   skip_up_to: u16 = 0,
   has_checks: Bool = false,
+  unlock_after: u8 = 8,
 ) -> Receiver {
   claim not result.is_locked()
   claim every listener: Listener {
@@ -148,7 +150,7 @@ pub fn Receiver.new(
     hunter: Hunter.new(capacity, lock_after, skip_up_to.saturating_add(check_size)),
     payload: Payload.new(capacity),
     has_checks,
-    failures: Failures.new(),
+    failures: Failures.new(unlock_after),
   }
 }
 
@@ -354,16 +356,20 @@ fn Receiver.add_to_header(edit self, bits: u32, count: Size) {
 fn Receiver.judge_header(edit self) {
   spec found = header.decode(old @header_bits) else header.mend(old @header_bits)
 
-  claim @is_locked() == (found is some(size) and size <= @hunter.max_size)
+  claim @is_locked()
+    == (found is some(size) and size <= @hunter.max_size and not (old @failures).are_too_many())
   claim if @is_locked() and found is some(size) {
     if size <= @hunter.max_payload { @payload.size == size } else { @skip_missing == 8 * Int(size) }
   }
 
   exact = header.decode(@header_bits)
-  if (exact else header.mend(@header_bits)) is some(size) and size <= @hunter.max_size {
+  if (exact else header.mend(@header_bits)) is some(size)
+      and size <= @hunter.max_size
+      and not @failures.are_too_many() {
     @start_payload(size, is_mended: exact is none, is_first: @is_first)
   } else {
     @hunter.resume(@header_bits)
+    @failures.note_lost_lock()
     @phase = :hunting
   }
 }
