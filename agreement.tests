@@ -8,6 +8,7 @@ import ./wires
 // Chains meet and locks are lost most often when these are small.
 type SmallPayload = u16 where it <= 80
 type ShortChain = u8 where 1 <= it <= 4
+type ShortRun = u8 where it <= 4
 
 type WayIn = push_bit | read | feed_bits | feed
 
@@ -68,6 +69,39 @@ test "it agrees with the model for any skip_up_to" (
   expect_agreement(edit rng, wire, max_payload, 1, [wire.size / 8], skip_up_to)
 }
 
+test "it agrees with the model on a rough wire with checks" (
+  seed: Int,
+  max_payload: SmallPayload,
+  lock_after: ShortChain,
+  skip_up_to: SmallPayload,
+  unlock_after: ShortRun,
+) {
+  set_time_limit(120s)
+  var rng = random.new(seed)
+  wire = wires.rough_checked_wire(edit rng, max(max_payload, skip_up_to))
+  expect_agreement(
+    edit rng,
+    wire,
+    max_payload,
+    lock_after,
+    [9, 70, 100_000],
+    skip_up_to,
+    true,
+    unlock_after,
+  )
+}
+
+test "it agrees with the model where a check takes the sizes to their limit" {
+  var rng = random.new(1)
+  (max_payload, skip_up_to, sizes) =
+    each((65_535, 0, [65_531, 1]), (65_531, 0, [65_531, 1]), (65_530, 65_535, [1]), (65_530, 0, []))
+  longest = wires.checked_frame(rng.bytes(65_531))
+  wire = wires.header_bits(0) + longest + wires.flipped(longest, [40]) + wires.checked_frame("z")
+  expected = model.receive(wire, max_payload, 2, skip_up_to, true)
+  expect expected.deliveries.map(frame => frame.payload.size) == sizes
+  expect_agreement(edit rng, wire, u16(max_payload), 2, [100_000], u16(skip_up_to), true)
+}
+
 // Gives one receiver the wire a bit at a time. Then, for each limit, gives another the wire in
 // pieces of up to that many bits, each by any of the ways in.
 fn expect_agreement(
@@ -77,13 +111,15 @@ fn expect_agreement(
   lock_after: ChainLength,
   piece_limits: [Int],
   skip_up_to: u16 = 0,
+  has_checks: Bool = false,
+  unlock_after: u8 = 8,
 ) {
-  expected = model.receive(wire, max_payload, lock_after, skip_up_to)
-  var receiver = Receiver.new(max_payload, lock_after, skip_up_to)
+  expected = model.receive(wire, max_payload, lock_after, skip_up_to, has_checks, unlock_after)
+  var receiver = Receiver.new(max_payload, lock_after, skip_up_to, has_checks, unlock_after)
   expect_of_piece(edit receiver, edit rng, :push_bit, wire, 0, expected)
 
   for longest in piece_limits {
-    receiver = Receiver.new(max_payload, lock_after, skip_up_to)
+    receiver = Receiver.new(max_payload, lock_after, skip_up_to, has_checks, unlock_after)
     var start = 0
     while start < wire.size {
       way = WayIn.all[rng.below(WayIn.all.size)]
@@ -112,13 +148,13 @@ fn expect_of_piece(
   match way {
     :push_bit => for i, bit in piece {
       receiver.push_bit(bit)
-      expect receiver.is_locked() == expected.is_locked_after[start + i + 1]
+      expect_state(receiver, start + i + 1, expected)
       if receiver.frame() is some(frame) { heard.push(delivery(frame, start + i + 1)) }
     }
     :read => while at < stop {
       at = receiver.read(bytes, at, stop)
       reached = end - (stop - at)
-      expect receiver.is_locked() == expected.is_locked_after[reached]
+      expect_state(receiver, reached, expected)
       if receiver.frame() is some(frame) { heard.push(delivery(frame, reached)) }
     }
     :feed_bits => receiver.feed_bits(bytes, at, stop, frame => heard.push(delivery(frame, end)))
@@ -132,9 +168,20 @@ fn expect_of_piece(
   }
 
   expect heard == due
-  expect receiver.is_locked() == expected.is_locked_after[end]
+  expect_state(receiver, end, expected)
+}
+
+fn expect_state(receiver: Receiver, heard: Int, expected: Hearing) {
+  expect receiver.is_locked() == expected.is_locked_after[heard]
+  expect receiver.failure_count() == expected.failures.partition_point(end => end <= heard)
 }
 
 fn delivery(frame: Frame, end: Int) -> Delivery {
-  Delivery { end, payload: frame.payload, is_mended: frame.is_mended, is_first: frame.is_first }
+  Delivery {
+    end,
+    payload: frame.payload,
+    is_mended: frame.is_mended,
+    is_first: frame.is_first,
+    follows_failure: frame.follows_failure,
+  }
 }

@@ -1,6 +1,6 @@
 // A plain receiver that sees the whole wire at once. It shares no code with the package.
 
-import ./wires { header_value }
+import ./wires { crc_32, header_bits, header_value, pack }
 
 pub data Delivery {
   // How many bits of the wire had come when the frame was complete.
@@ -8,30 +8,42 @@ pub data Delivery {
   payload: List<u8>,
   is_mended: Bool,
   is_first: Bool,
+  follows_failure: Bool,
 }
 
 pub data Hearing {
   deliveries: List<Delivery>,
   // Whether it's locked after each number of bits, from none of the wire to all of it.
   is_locked_after: List<Bool>,
+  // How many bits of the wire had come when each frame failed.
+  failures: List<Int>,
 }
 
-pub fn receive(wire: [Bool], max_payload: Int, lock_after: Int, skip_up_to: Int = 0) -> Hearing {
+pub fn receive(
+  wire: [Bool],
+  max_payload: Int,
+  lock_after: Int,
+  skip_up_to: Int = 0,
+  has_checks: Bool = false,
+  unlock_after: Int = 8,
+) -> Hearing {
+  check_size = if has_checks { 4 } else { 0 }
   var is_locked_after = List.filled(wire.size + 1, false)
   var deliveries = List<Delivery>(), chains = Map<Int, Int>(), start = 0, is_locked = false
-  var delivered_before_lock = 0
+  var delivered_before_lock = 0, failures = List<Int>(), run = 0
   while start + 32 <= wire.size {
     window = number(wire[start..start + 32])
     exact = exact_size(window)
     found = if is_locked { exact else mended_size(window) } else { exact }
     size = found else Int.max_value()
-    if size > max_payload and size > skip_up_to {
+    is_long = size > max_payload + check_size
+    gives_up = is_locked and unlock_after != 0 and run == unlock_after
+    if gives_up or (is_long and size > skip_up_to + check_size) {
       is_locked = false
       start += 1
       continue
     }
 
-    is_long = size > max_payload
     end = start + 32 + 8 * size
     chain = (chains.get(start) else 0) + 1
     if not is_locked and chain < lock_after {
@@ -43,18 +55,41 @@ pub fn receive(wire: [Bool], max_payload: Int, lock_after: Int, skip_up_to: Int 
     // The lock lasts at least until the next header's last bit.
     is_locked_after[start + 32..min(end + 32, wire.size + 1)].fill(true)
     if end > wire.size { break }
-    if not is_locked { delivered_before_lock = deliveries.size }
-    if not is_long {
-      payload = wire[start + 32..end].chunks(8).map(bits => u8(number(bits)))
-      is_first = deliveries.size == delivered_before_lock
-      deliveries.push(Delivery { end, payload, is_mended: exact is none, is_first })
+    if not is_locked {
+      delivered_before_lock = deliveries.size
+      run = 0
+    }
+
+    is_filler = has_checks and size == 0
+    if not is_long and not is_filler {
+      bytes = wire[start + 32..end].chunks(8).map(bits => u8(number(bits)))
+      if has_checks and not ends_in_its_check(bytes) {
+        failures.push(end)
+        run += 1
+      } else {
+        deliveries.push(Delivery {
+          end,
+          payload: bytes[..size - check_size],
+          is_mended: exact is none,
+          is_first: deliveries.size == delivered_before_lock,
+          follows_failure: (failures.last() else 0) > (deliveries.last()?.end else 0),
+        })
+
+        run = 0
+      }
     }
 
     is_locked = true
     start = end
   }
 
-  Hearing { deliveries, is_locked_after }
+  Hearing { deliveries, is_locked_after, failures }
+}
+
+fn ends_in_its_check(bytes: [u8]) -> Bool {
+  if bytes.size < 4 { return false }
+  expected = crc_32(pack(header_bits(bytes.size)) + bytes[..bytes.size - 4])
+  number(wires.unpack(bytes[bytes.size - 4..])) == expected
 }
 
 fn number(bits: [Bool]) -> Int {

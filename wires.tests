@@ -90,6 +90,31 @@ pub fn rough_wire(edit rng: Rng, max_payload: Int) -> List<Bool> {
   wire
 }
 
+// Runs of checked frames that are whole or damaged, among filler, frames with no check, payloads
+// that begin with their own header, and rough stretches. A few payloads are a byte too long.
+pub fn rough_checked_wire(edit rng: Rng, max_payload: Int) -> List<Bool> {
+  var wire = List<Bool>()
+  for _ in 0..20 {
+    size = rng.below(if rng.chance(0.3) { max_payload + 2 } else { min(max_payload, 6) + 1 })
+    kind = rng.below(14)
+    for _ in 0..=rng.below(5) {
+      sent = checked_frame(rng.bytes(size))
+      wire.extend(match kind {
+        0 => header_bits(0)
+        1 => frame(rng.bytes(rng.below(6)))
+        2 => checked_frame(pack(header_bits(size + 4) + unpack(rng.bytes(size)))[..size])
+        3 => rough_wire(edit rng, 8).first_items(rng.below(200))
+        4 => flipped(sent, [rng.below(32)])
+        5 | 6 => flipped(sent, [32 + rng.below(sent.size - 32)])
+        7 => flipped(sent, [rng.below(32), rng.below(sent.size)])
+        else => sent
+      })
+    }
+  }
+
+  wire
+}
+
 // Undamaged runs that are about long enough to lock on, with a rough stretch after each.
 pub fn wire_of_runs(edit rng: Rng, max_payload: Int, lock_after: Int) -> List<Bool> {
   var wire = List<Bool>()
