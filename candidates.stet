@@ -61,8 +61,13 @@ pub fn Candidates.advance(edit self, count: Size) {
   // Once the ring is empty, it doesn't matter how much further it turns.
   turn = min(count, @reach)
   end = @now + turn
-  @chains[@now..min(end, @chains.size)].fill(0)
-  if end > @chains.size { @chains[..end - @chains.size].fill(0) }
+  if count == 1 {
+    @chains[@now] = 0  // This saves push_bit a call, and the registers that it would spill.
+  } else {
+    @chains[@now..min(end, @chains.size)].fill(0)
+    if end > @chains.size { @chains[..end - @chains.size].fill(0) }
+  }
+
   @now = slot(@now, turn, @chains.size)
   @reach -= turn
 }

@@ -7,6 +7,7 @@ part in_step, laws, proofs/in_step, proofs/laws
 must not panic
 must terminate
 
+import hint
 import ./checksum
 import ./failures { Failures }
 import ./header
@@ -251,19 +252,17 @@ pub fn Receiver.push_bit(edit self, bit: Bool) {
       @add_to_header(u32(bit), 1)
       proof a_header_keeps_in_step(released, self, [bit], u32(bit))
     }
-    :in_payload => {
+    :in_payload | :checking => {
       @hunter.pass_over(1)
       @payload.push_bit(bit)
+      if @phase is :checking {
+        @register = checksum.add_bit(@register, bit)
+        if @payload.missing() == 0 { @judge_check() }
+      }
     }
     :skipping => {
       @skip(1)
       proof skipping_keeps_in_step(released, self, [bit])
-    }
-    :checking => {
-      @hunter.pass_over(1)
-      @payload.push_bit(bit)
-      @register = checksum.add_bit(@register, bit)
-      if @payload.missing() == 0 { @judge_check() }
     }
   }
 
@@ -315,6 +314,7 @@ fn Receiver.read_checked(edit self, bytes: [u8], start: Size, end: Size) -> Size
   require start < end <= 8 * bytes.size
   require @phase is :checking
 
+  hint.no_inline()  // Inlined, this would slow `read` down even with checks off.
   count = min(end - start, @payload.missing())
   @hunter.pass_over(count)
   @payload.push_bits(bytes, start, count)

@@ -53,8 +53,9 @@ pub fn Payload.push_bit(edit self, bit: Bool) {
   @shift_in(u32(bit), 1)
 }
 
-// Adds count bits, starting at this bit of the bytes.
-pub fn Payload.push_bits(edit self, bytes: [u8], start: Size, count: Size) {
+// Adds count bits, starting at this bit of the bytes. Unless it's inlined, Receiver.read loses its
+// copy for AVX2.
+pub inline fn Payload.push_bits(edit self, bytes: [u8], start: Size, count: Size) {
   require count <= @missing(), start + count <= 8 * bytes.size
 
   spec offset = start - old @filled
