@@ -30,6 +30,10 @@ table Kind                   | ends_locked: Bool | delivers: Bool {
   skips_just_over_the_buffer | true              | true
   skips_among_candidates     | false             | false
   locks_on_long_headers      | false             | false
+  passed_checks              | true              | true
+  failed_checks              | true              | false
+  short_checked_frames       | true              | true
+  given_up_locks             | false             | false
 }
 
 type WayIn = feed | feed_bits | read | push_bit
@@ -48,6 +52,11 @@ fn WayIn.call_sizes(self) -> List<Size> {
 fn main() -> u8 {
   if not is_steady_for_twenty_frames() { return 1 }
   for way in WayIn.all {
+    if not (is_steady_at_the_end(way, is_damaged: false)
+        and is_steady_at_the_end(way, is_damaged: true)) {
+      return 1
+    }
+
     for bits in way.call_sizes() {
       for kind in Kind.all {
         var tiny = kind.trial(tiny_payload, way, bits)
@@ -74,6 +83,48 @@ fn is_steady_for_twenty_frames() -> Bool {
 
   Console.print("{largest.delivered.size} of them arrived")
   largest.delivered == List.filled(20, max_payload_size)
+}
+
+// An average would hide one slow call in each frame, such as a check of the whole payload at its
+// last bit. So this times just the calls around the end of the longest frame, against some in its
+// middle.
+fn is_steady_at_the_end(way: WayIn, is_damaged: Bool) -> Bool {
+  frame = checked_frame_of_zeros(max_payload_size, is_damaged)
+  wire = repeated(frame, (rounds + 1) * frame.size)
+  call_bits = if way is :feed { 8 } else { 1 }
+
+  // One receiver's calls would be too quick for the clock.
+  var receivers = List.filled(64, Receiver.new(lock_after: 1, has_checks: true, unlock_after: 0))
+  var best = [F64.infinity(); 2], at: Size = 0, delivered = List<Int>()
+  for half in 1..=2 * rounds {
+    start = half * 4 * frame.size / 8 * 8 - 32 * call_bits
+    for edit receiver in receivers {
+      receiver.feed_bits(wire, at, start, _ => {})
+    }
+
+    at = start + 64 * call_bits
+    began = Clock.monotonic()
+    for edit receiver in receivers {
+      for bit in start..at by call_bits {
+        way.call(
+          edit receiver,
+          wire[bit / 8..][..1],
+          bit % 8,
+          bit % 8 + call_bits,
+          ended => delivered.push(ended.payload.size),
+        )
+      }
+    }
+
+    best[half % 2] = min(best[half % 2], (Clock.monotonic() - began).float_seconds())
+  }
+
+  ratio = best[0] / best[1]
+  kind = if is_damaged { "failed" } else { "passed" }
+  Console.print("the end of a {kind} frame, by {way.name}: {ratio.to_fixed(2)} times as long")
+  ratio <= max_ratio
+    and delivered.size == (if is_damaged { 0 } else { rounds * receivers.size })
+    and receivers[0].failure_count() == if is_damaged { rounds } else { 0 }
 }
 
 // The two take turns, so that a busy machine slows both.
@@ -108,6 +159,9 @@ fn Kind.receiver(self, size: u16) -> Receiver {
       Receiver.new(0, lock_after: 2, skip_up_to: size)
     :unchained_long_headers | :skips_just_over_the_buffer | :skips_among_candidates =>
       Receiver.new(size - 2, lock_after: 2, skip_up_to: size)
+    :passed_checks | :failed_checks | :short_checked_frames =>
+      Receiver.new(size - 4, lock_after: 1, has_checks: true, unlock_after: 0)
+    :given_up_locks => Receiver.new(size - 4, lock_after: 2, has_checks: true, unlock_after: 1)
     else => Receiver.new(size, lock_after: 2)
   }
 }
@@ -137,7 +191,20 @@ fn Kind.pattern(self, size: u16) -> List<u8> {
     }
     :skips_of_one_byte => concat([header_for(0), repeated(frame_of_zeros(1), wire_size)])
     :locks_on_long_headers => concat([header_for(0), frame_of_zeros(1), "junk"])
+    :passed_checks => checked_frame_of_zeros(size, is_damaged: false)
+    :failed_checks => checked_frame_of_zeros(size, is_damaged: true)
+    :short_checked_frames =>
+      concat([header_for(0), frame_of_zeros(1), checked_frame_of_zeros(4, is_damaged: false)])
+    :given_up_locks => concat([header_for(0), frame_of_zeros(1), header_for(0)])
   }
+}
+
+// The length counts the check.
+fn checked_frame_of_zeros(length: u16, is_damaged: Bool) -> List<u8> {
+  var frame = List<u8>()
+  framelock.append_checked_frame(edit frame, zeros(length - 4)) catch _ { panic("any length fits") }
+  if is_damaged { frame[4] ^= 1 }
+  frame
 }
 
 fn frame_of_zeros(size: u16) -> List<u8> { concat([header_for(size), zeros(size)]) }

@@ -21,17 +21,34 @@ fn main() {
   time("16-byte payloads", () => count_in_pieces(short_frames, 4096))
   time("16-byte payloads, a byte a call", () => count_in_pieces(short_frames, 1))
   time("16-byte payloads, a bit a call", () => count_by_bits(short_frames))
+
+  short_checked = repeated_frames(rng.bytes(16), has_checks: true)
+  long_checked = repeated_frames(rng.bytes(framelock.max_checked_payload_size), has_checks: true)
+  time("65,531 bytes, checked", () => count_in_pieces(long_checked, 4096, has_checks: true))
+  time("16 bytes, checked", () => count_in_pieces(short_checked, 4096, has_checks: true))
+  time(
+    "16 bytes, checked, a byte a call",
+    () => count_in_pieces(short_checked, 1, has_checks: true),
+  )
+  time("16 bytes, checked, a bit a call", () => count_by_bits(short_checked, has_checks: true))
 }
 
 // The frames start three bits into a byte, so that no payload can simply be copied.
-fn repeated_frames(payload: [u8]) -> List<u8> {
+fn repeated_frames(payload: [u8], has_checks: Bool = false) -> List<u8> {
   var wire: List<u8> = [0]
-  while wire.size <= wire_size { framelock.append_frame(edit wire, payload) }
+  while wire.size <= wire_size {
+    if has_checks {
+      framelock.append_checked_frame(edit wire, payload)
+    } else {
+      framelock.append_frame(edit wire, payload)
+    }
+  }
+
   List.filled_by(wire_size, i => (wire[i] <<% 5) | (wire[i + 1] >> 3))
 }
 
-fn count_in_pieces(wire: [u8], piece_size: Size) -> Int {
-  var receiver = Receiver.new(), count = 0
+fn count_in_pieces(wire: [u8], piece_size: Size, has_checks: Bool = false) -> Int {
+  var receiver = Receiver.new(has_checks: has_checks), count = 0
   for piece in wire.chunks(piece_size) {
     receiver.feed(piece, _ => { count += 1 })
   }
@@ -39,8 +56,8 @@ fn count_in_pieces(wire: [u8], piece_size: Size) -> Int {
   count
 }
 
-fn count_by_bits(wire: [u8]) -> Int {
-  var receiver = Receiver.new(), count = 0
+fn count_by_bits(wire: [u8], has_checks: Bool = false) -> Int {
+  var receiver = Receiver.new(has_checks: has_checks), count = 0
   for byte in wire {
     for place in reverse 0..8 {
       receiver.push_bit((byte >> place) & 1 == 1)
