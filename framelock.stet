@@ -61,13 +61,27 @@ TooLongToCheck is Shown {
 // The bytes to send before and after a payload, to make it a checked frame.
 pub data Envelope { header: [u8; 4], check: [u8; 4] }
 
+// The CRC-32/BZIP2 of a checked frame's header and payload.
+spec fn check_for(payload: [u8]) -> u32 {
+  require payload.size <= 65_531
+
+  checksum.check_of(u16(payload.size + 4), packed.bits(payload, 0, 8 * payload.size))
+}
+
 // Returns a checked frame's header and check, for a sender that has no heap.
 pub fn envelope_for(payload: [u8]) -> Envelope fails TooLongToCheck {
   claim never allocates
   claim fails == (payload.size > 65_531)
+  claim if succeeds { result.header == header_for(u16(payload.size + 4)) }
+  claim if succeeds { result.check == check_for(payload).be_bytes() }
 
   length = u16.of(payload.size + checksum.size) else fail TooLongToCheck { size: payload.size }
   register = checksum.add_bits(checksum.after_header(length), payload, 0, 8 * payload.size)
+  proof checksum.dividing_adds_up(
+    0xffff_ffff,
+    checksum.bits_of(header.encode(length)),
+    packed.bits(payload, 0, 8 * payload.size),
+  )
   Envelope { header: header_for(length), check: (~register).be_bytes() }
 }
 
@@ -75,6 +89,9 @@ pub fn envelope_for(payload: [u8]) -> Envelope fails TooLongToCheck {
 pub fn append_checked_frame(edit wire: List<u8>, payload: [u8]) fails TooLongToCheck {
   claim fails == (payload.size > 65_531)
   claim if fails { wire == old wire }
+  claim if succeeds {
+    wire == old wire + header_for(u16(payload.size + 4)) + payload + check_for(payload).be_bytes()
+  }
 
   envelope = envelope_for(payload)
   wire.extend(envelope.header)

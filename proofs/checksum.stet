@@ -1,0 +1,97 @@
+// Why the table gives what the shift register does, and the residue shows that a check is right.
+
+part of checksum
+
+// A register after some zeros.
+spec fn shifted(register: u32, count: Int) -> u32 {
+  if count <= 0 { register } else { step(shifted(register, count - 1), false) }
+}
+
+pub proof fn dividing_adds_up(register: u32, early: [Bool], late: [Bool]) {
+  decreases late.size
+
+  claim divide(register, early + late) == divide(divide(register, early), late)
+
+  if late.size > 0 { dividing_adds_up(register, early, late[..late.size - 1]) }
+}
+
+pub proof fn bytes_of_a_word(word: u32) {
+  claim packed.bits(word.be_bytes(), 0, 32) == bits_of(word)
+
+  prove every k in 0..32 { packed.bit_at(word.be_bytes(), k) == has_bit(word, 31 - k) }
+}
+
+proof fn one_more_bit(register: u32, bytes: [u8], start: Int, at: Int) {
+  require start <= at
+
+  claim divide(register, packed.bits(bytes, start, at + 1))
+    == step(divide(register, packed.bits(bytes, start, at)), packed.bit_at(bytes, at))
+
+  prove packed.bits(bytes, start, at + 1)[..at - start] == packed.bits(bytes, start, at)
+}
+
+// Taking a word's highest bits is like adding them to the register and then taking zeros.
+proof fn a_word_can_be_added_first(register: u32, word: u32, bits: [Bool]) {
+  require bits.size <= 32, every k in 0..bits.size { bits[k] == has_bit(word, 31 - k) }
+  decreases bits.size
+
+  claim divide(register, bits)
+    == shifted(register ^ word, bits.size) ^ u32.wrap(u64(word) << bits.size)
+
+  if bits.size > 0 {
+    a_word_can_be_added_first(register, word, bits[..bits.size - 1])
+    one_bit_of_a_word(shifted(register ^ word, bits.size - 1), word, bits.size - 1)
+  }
+}
+
+proof fn one_bit_of_a_word(register: u32, word: u32, done: Int) {
+  require 0 <= done < 32
+
+  claim step(register ^ u32.wrap(u64(word) << done), has_bit(word, 31 - done))
+    == step(register, false) ^ u32.wrap(u64(word) << (done + 1)) by bits
+}
+
+const is_table_right: Bool = has_every_term(byte_terms)
+
+fn has_every_term(terms: [u32]) -> Bool {
+  claim if result {
+    terms.size == 256 and every byte in 0..256 { terms[byte] == shift_byte(u32.wrap(byte) <<% 24) }
+  }
+
+  if terms.size != 256 { return false }
+  for byte in 0..256 {
+    if terms[byte] != shift_byte(u32.wrap(byte) <<% 24) { return false }
+  }
+
+  true
+}
+
+proof fn a_byte_is_eight_steps(register: u32, bytes: [u8], start: Int, at: Int) {
+  require 0 <= start <= at, at % 8 == 0, at + 8 <= 8 * bytes.size
+
+  spec before = divide(register, packed.bits(bytes, start, at))
+  spec byte = bytes[at / 8]
+
+  claim divide(register, packed.bits(bytes, start, at + 8))
+    == (before <<% 8) ^ byte_terms[(before >> 24) ^ u32(byte)]
+
+  packed.runs_of_bits_join(bytes, start, at, at + 8)
+  dividing_adds_up(register, packed.bits(bytes, start, at), packed.bits(bytes, at, at + 8))
+  a_word_can_be_added_first(before, u32(byte) <<% 24, packed.bits(bytes, at, at + 8))
+  the_table_shifts_a_byte(before, byte)
+}
+
+proof fn the_table_shifts_a_byte(register: u32, byte: u8) {
+  spec word = u32(byte) <<% 24
+  spec top = (register >> 24) ^ u32(byte)
+
+  claim shifted(register ^ word, 8) ^ u32.wrap(u64(word) << 8) == (register <<% 8) ^ byte_terms[top]
+
+  prove is_table_right
+  prove byte_terms[top] == shift_byte(top <<% 24)
+  prove shifted(register ^ word, 8) == shift_byte(register ^ word) by {
+    unfold shifted(register ^ word, 8) 9
+  }
+
+  prove shift_byte(register ^ word) == (register <<% 8) ^ shift_byte(top <<% 24) by bits
+}
