@@ -10,6 +10,10 @@ pub type Failures {
   pub readonly unlock_after: u8,
 }
 
+pub spec fn Failures.has(self, unlock_after: Int, count: Int, is_recent: Bool, run: Int) -> Bool {
+  @unlock_after == unlock_after and @count == count and @is_recent == is_recent and @run == run
+}
+
 pub fn Failures.new(unlock_after: u8) -> Failures { Failures { unlock_after } }
 
 // Whether the run is so long that the lock has to be given up.

@@ -116,7 +116,7 @@ pub data Frame {
 type HeaderBits = Int where 1 <= it <= header.width
 type SkippedBits = Size where it >= 1
 
-// With checks on, a frame is gathered while :checking, and is only :in_payload once it has passed.
+// With checks on, a frame is gathered while :checking, and is only left :in_payload if it passes.
 type Phase = hunting | in_header | in_payload | skipping | checking
 
 pub type Receiver {
@@ -139,6 +139,7 @@ pub type Receiver {
   failures: Failures,
 }
   claim @payload.capacity() == @hunter.max_payload
+  claim @phase is not :checking or @payload.missing() > 0
 
 // Makes a receiver for payloads of up to max_payload bytes, which locks once lock_after consecutive
 // headers have checked out. It passes over longer payloads of up to skip_up_to bytes, and keeps its
@@ -156,7 +157,9 @@ pub fn Receiver.new(
   claim every listener: Listener {
     if listener.max_payload == max_payload
         and listener.lock_after == lock_after
-        and listener.skip_up_to == skip_up_to {
+        and listener.skip_up_to == skip_up_to
+        and listener.has_checks == has_checks
+        and listener.unlock_after == unlock_after {
       result.follows(listener, 0)
     }
   }
@@ -273,8 +276,14 @@ pub fn Receiver.push_bit(edit self, bit: Bool) {
       @hunter.pass_over(1)
       @payload.push_bit(bit)
       if @phase is :checking {
+        spec gathered = @payload
         @register = checksum.add_bit(@register, bit)
-        if @payload.missing() == 0 { @judge_check() }
+        if @payload.missing() == 0 {
+          @phase = :in_payload
+          @judge_check()
+        }
+
+        proof checking_keeps_in_step(released, self, [bit], gathered)
       }
     }
     :skipping => {
@@ -331,21 +340,32 @@ fn Receiver.read_checked(edit self, bytes: [u8], start: Size, end: Size) -> Size
   require start < end <= 8 * bytes.size
   require @phase is :checking
 
+  claim start < result <= end
+  claim @has_heard(old self, packed.bits(bytes, start, result))
+
   hint.no_inline()  // Inlined, this would slow `read` down even with checks off.
   count = min(end - start, @payload.missing())
   @hunter.pass_over(count)
   @payload.push_bits(bytes, start, count)
   @register = checksum.add_bits(@register, bytes, start, start + count)
-  if @payload.missing() == 0 { @judge_check() }
+  spec gathered = @payload
+  if @payload.missing() == 0 {
+    @phase = :in_payload
+    @judge_check()
+  }
+
+  proof checking_keeps_in_step(old self, self, packed.bits(bytes, start, start + count), gathered)
   start + count
 }
 
+// Takes the check off a frame that's complete, or drops the frame if it fails.
 fn Receiver.judge_check(edit self) {
+  require @has_frame()
+
   if @payload.size >= checksum.size and @register == checksum.residue {
     @payload.drop_last(checksum.size)
     @follows_failure = @failures.is_recent
     @failures.note_delivery()
-    @phase = :in_payload
   } else {
     @failures.note_failure()
     @start_header()
@@ -375,7 +395,7 @@ fn Receiver.judge_header(edit self) {
 
   claim @is_locked()
     == (found is some(size) and size <= @hunter.max_size and not (old @failures).are_too_many())
-  claim if @is_locked() and found is some(size) {
+  claim if @is_locked() and found is some(size) and (size > 0 or not @has_checks) {
     if size <= @hunter.max_payload { @payload.size == size } else { @skip_missing == 8 * Int(size) }
   }
 

@@ -1,4 +1,5 @@
-// The search for a chain of headers, each of which starts where the payload before it ends.
+// The search for a chain of headers, each of which starts where the payload before it ends. Here
+// a payload is all that a header's size counts, so it includes any check.
 
 part proofs/hunter
 
@@ -27,7 +28,7 @@ pub type Hunter {
 // Whether it has the chains that the listener had after `heard` bits, in a ring that has turned to
 // `now`.
 pub spec fn Hunter.has_chains(self, listener: Listener, heard: Int, now: Int) -> Bool {
-  @max_payload == listener.max_payload
+  @max_payload == listener.max_fit()
     and @max_size == listener.max_size()
     and @lock_after == listener.lock_after
     and every ahead in 0..=@candidates.max_ahead() {

@@ -36,28 +36,62 @@ internal spec fn Frame.in_bits(self) -> Delivery {
     payload: packed.bits(@payload, 0, 8 * @payload.size),
     is_mended: @is_mended,
     is_first: @is_first,
+    follows_failure: @follows_failure,
   }
 }
 
 // Whether its state stands for the listener's after this many bits.
 internal spec fn Receiver.follows(self, listener: Listener, at: Int) -> Bool {
   if not (0 <= at <= listener.wire.size and @hunter.has_chains(listener, at, at)) { return false }
-  lock =
-    listener.lock(at) else return @phase is :hunting and @hunter.window.is_at(listener.wire, at)
+  if not @has_tally(listener, at) { return false }
+  lock = listener.lock(at)
+    else return @phase is :hunting and @hunter.window.is_at(listener.wire, at) and @has_run(0)
   match @phase {
-    :hunting | :checking => false
+    :hunting => false
     :in_header => at + @header_missing == lock.end() + 32
       and agree(@header_bits, window_at(listener.wire, at), @header_missing)
-      and @is_first == (lock.is_first and lock.size > listener.max_payload)
-    :in_payload => at == lock.start + @payload.filled
-      and @payload.size == lock.size
-      and @is_mended == lock.is_mended
-      and @is_first == lock.is_first
-      and every k in 0..@payload.filled { @payload.bit_at(k) == listener.wire[lock.start + k] }
+      and @is_first == listener.is_first_after(lock)
+      and @has_run(listener.run_after(lock))
+    :in_payload => listener.fate(lock) is :delivered
+      and at == lock.start + @payload.filled + 8 * listener.check_size()
+      and @payload.size == lock.size - listener.check_size()
+      and (@has_frame() or not @has_checks)
+      and @has_gathered(listener, lock)
+      and @follows_failure == listener.tally(lock.end() - 1).is_recent
+      and @has_run(0)
     :skipping => at + @skip_missing == lock.end()
-      and lock.size > listener.max_payload
+      and lock.size > listener.max_fit()
       and @is_first == lock.is_first
+      and @has_run(lock.run)
+    :checking => @has_checks
+      and at == lock.start + @payload.filled
+      and @payload.size == lock.size
+      and @has_gathered(listener, lock)
+      and @register
+        == checksum.divide(checksum.header_register(lock.size), listener.wire[lock.start..at])
+      and @has_run(lock.run)
   }
+}
+
+// Whether it has the listener's settings for checks, and its record of failures.
+spec fn Receiver.has_tally(self, listener: Listener, at: Int) -> Bool {
+  @has_checks == listener.has_checks
+    and @failures.unlock_after == listener.unlock_after
+    and @failure_count() == min(listener.tally(at).count, 4_294_967_295)
+    and @failures.is_recent == listener.tally(at).is_recent
+    and (@has_checks or not @follows_failure)
+}
+
+spec fn Receiver.has_run(self, run: Int) -> Bool {
+  @failures.run == min(run, @failures.unlock_after)
+}
+
+// Whether it has this frame's marks, and its bits so far.
+spec fn Receiver.has_gathered(self, listener: Listener, lock: Lock) -> Bool {
+  0 <= lock.start <= listener.wire.size - @payload.filled
+    and @is_mended == lock.is_mended
+    and @is_first == lock.is_first
+    and every k in 0..@payload.filled { @payload.bit_at(k) == listener.wire[lock.start + k] }
 }
 
 // Whether two windows are the same, apart from their highest few bits.

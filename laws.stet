@@ -9,7 +9,7 @@ part of framelock
 // exact, and its payload fits, except that the last may be long.
 spec fn ends_chain(listener: Listener, end: Int, length: Int) -> Bool {
   size_at(listener.wire, end) is some(size)
-    and (size <= listener.max_payload or size <= listener.skip_up_to)
+    and size - listener.check_size() <= max(listener.max_payload, listener.skip_up_to)
     and (length <= 1 or any earlier in 0..end {
       leads_to(listener, earlier, end) and ends_chain(listener, earlier, length - 1)
     })
@@ -27,7 +27,7 @@ spec fn ends_hunted_chain(listener: Listener, end: Int, length: Int) -> Bool {
 // Whether a header that fits ends at the first position, and says that the next ends at the second.
 spec fn leads_to(listener: Listener, earlier: Int, end: Int) -> Bool {
   size_at(listener.wire, earlier) is some(size)
-    and size <= listener.max_payload
+    and size - listener.check_size() <= listener.max_payload
     and earlier + 8 * Int(size) + 32 == end
 }
 
@@ -39,12 +39,15 @@ fn locks_only_on_a_whole_chain(
   max_payload: u16,
   lock_after: ChainLength,
   skip_up_to: u16,
+  has_checks: Bool,
+  unlock_after: u8,
 ) -> Bool {
-  spec listener = Listener { wire, max_payload, lock_after, skip_up_to }
+  spec listener = Listener { wire, max_payload, lock_after, skip_up_to, has_checks, unlock_after }
 
   claim if result { ends_chain(listener, wire.size, lock_after) }
 
-  var receiver = Receiver.new(max_payload, lock_after, skip_up_to), has_just_locked = false
+  var receiver = Receiver.new(max_payload, lock_after, skip_up_to, has_checks, unlock_after)
+  var has_just_locked = false
   for at in 0..wire.size {
     invariant receiver.follows(listener, at)
     invariant if has_just_locked { ends_chain(listener, at, lock_after) }
@@ -126,6 +129,7 @@ spec fn Sent.delivery(self, is_first: Bool) -> Delivery {
     payload: packed.bits(@payload, 0, 8 * @payload.size),
     is_mended: @flipped is not none,
     is_first,
+    follows_failure: false,
   }
 }
 
@@ -137,8 +141,9 @@ spec fn deliveries(sent: [Sent], max_payload: u16, marks_first: Bool) -> [Delive
   earlier + [last.delivery(is_first: marks_first and earlier.size == 0)]
 }
 
-// Rule 4, for the frame that it locks on. Its payload is the bits that come next, whatever they
-// are. If it's long, nothing is delivered, and the mark of is_first is kept for later.
+// Rule 4 with checks off, for the frame that it locks on. Its payload is the bits that come next,
+// whatever they are. If it's long, nothing is delivered, and the mark of is_first is kept for
+// later.
 internal proof fn the_frame_that_locks_is_delivered_if_it_fits(
   listener: Listener,
   at: Int,
@@ -147,7 +152,7 @@ internal proof fn the_frame_that_locks_is_delivered_if_it_fits(
   spec end = at + 8 * Int(size)
   spec is_long = size > listener.max_payload
 
-  require listener.lock(at - 1) is none, listener.lock(at) is not none
+  require not listener.has_checks, listener.lock(at - 1) is none, listener.lock(at) is not none
   require size_at(listener.wire, at) == size, end <= listener.wire.size
 
   claim listener.frames(end)
@@ -155,24 +160,37 @@ internal proof fn the_frame_that_locks_is_delivered_if_it_fits(
       + if is_long {
         []
       } else {
-        [Delivery { payload: listener.wire[at..end], is_mended: false, is_first: true }]
+        [
+          Delivery {
+            payload: listener.wire[at..end],
+            is_mended: false,
+            is_first: true,
+            follows_failure: false,
+          },
+        ]
       }
 
   claim is_between_frames(listener, end) and stays_locked(listener, at, end)
-  claim has_only_skipped(listener, end) == is_long
+  claim has_delivered_none(listener, end) == is_long
 
-  a_payload_is_delivered_once(listener, Lock { start: at, size, is_mended: false, is_first: true })
+  a_payload_is_delivered_once(listener, Lock {
+    start: at,
+    size,
+    is_mended: false,
+    is_first: true,
+    run: 0,
+  })
 }
 
-// Rule 4, for the rest. Frames that are sent back to back after that one keep the lock, even if
-// every header has a flipped bit. Those that fit are delivered once each, in order and with nothing
-// else, however many long ones come between.
+// Rule 4 with checks off, for the rest. Frames that are sent back to back after that one keep the
+// lock, even if every header has a flipped bit. Those that fit are delivered once each, in order
+// and with nothing else, however many long ones come between.
 internal proof fn a_locked_listener_gets_every_frame(listener: Listener, at: Int, sent: [Sent]) {
   spec bits = sent.flat_map(frame => frame.bits())
   spec end = at + bits.size
-  spec due = deliveries(sent, listener.max_payload, has_only_skipped(listener, at))
+  spec due = deliveries(sent, listener.max_payload, has_delivered_none(listener, at))
 
-  require is_between_frames(listener, at), carries(listener.wire, at, bits)
+  require not listener.has_checks, is_between_frames(listener, at), carries(listener.wire, at, bits)
   require every frame in sent {
     frame.is_receivable(max(listener.max_payload, listener.skip_up_to))
   }
@@ -181,7 +199,7 @@ internal proof fn a_locked_listener_gets_every_frame(listener: Listener, at: Int
 
   claim listener.frames(end) == listener.frames(at) + due
   claim is_between_frames(listener, end) and stays_locked(listener, at, end)
-  claim has_only_skipped(listener, end) == (has_only_skipped(listener, at) and due.size == 0)
+  claim has_delivered_none(listener, end) == (has_delivered_none(listener, at) and due.size == 0)
 
   if sent.last() is some(last) {
     spec earlier = sent[..sent.size - 1].flat_map(frame => frame.bits())
@@ -199,22 +217,25 @@ spec fn stays_locked(listener: Listener, from: Int, to: Int) -> Bool {
   every at in from..=to { listener.lock(at) is not none }
 }
 
-// Whether it's locked, and every header of this lock has been long.
-spec fn has_only_skipped(listener: Listener, at: Int) -> Bool {
-  listener.lock(at) is some(lock) and lock.is_first and lock.size > listener.max_payload
+// Whether it's locked, and this lock delivers nothing up to the end of the frame that it's on.
+spec fn has_delivered_none(listener: Listener, at: Int) -> Bool {
+  listener.lock(at) is some(lock) and listener.is_first_after(lock)
 }
 
-// Rule 4, on any wire. No frame that's delivered, nor its header, overlaps one that's skipped.
+// Rule 4, on any wire. No frame that's delivered, nor its header or check, overlaps one that's
+// skipped.
 internal proof fn no_part_of_a_skipped_frame_is_delivered(
   listener: Listener,
   skipped: Lock,
   at: Int,
   frame: Delivery,
 ) {
-  require listener.lock(skipped.start) == skipped, skipped.size > listener.max_payload
+  require listener.lock(skipped.start) == skipped,
+    skipped.size - listener.check_size() > listener.max_payload
   require listener.frames_ending_at(at).has(frame)
 
-  claim at <= skipped.start - 32 or skipped.end() <= at - frame.payload.size - 32
+  claim at <= skipped.start - 32
+    or skipped.end() <= at - 8 * listener.check_size() - frame.payload.size - 32
 
   if listener.lock(at) is some(lock) {
     a_lock_begins_at_its_header(listener, lock, at)
@@ -238,17 +259,22 @@ internal proof fn the_first_frame_of_each_lock_is_marked(
   a_lock_is_first_until_it_delivers(listener, hunted, at)
 }
 
-// No frame is made up, on any wire. Its payload is the bits that have just come, and before those
-// is the header for that size, with one flipped bit if the frame says so and otherwise none.
+// No frame is made up, on any wire. Its payload and any check are the bits that have just come.
+// Before those is the header for that size, with one flipped bit if the frame says so and otherwise
+// none. Rule 9 is that the check is right for the payload and the header as it was mended.
 internal proof fn every_frame_was_on_the_wire(listener: Listener, at: Int, frame: Delivery) {
   require listener.frames_ending_at(at).has(frame)
 
-  spec start = at - frame.payload.size
+  spec stop = at - 8 * listener.check_size()
+  spec start = stop - frame.payload.size
   spec heard = window_at(listener.wire, start)
 
-  claim 32 <= start <= at <= listener.wire.size and frame.payload == listener.wire[start..at]
+  claim 32 <= start <= stop <= at <= listener.wire.size
+    and frame.payload == listener.wire[start..stop]
   claim any size: u16 {
-    frame.payload.size == 8 * Int(size)
+    at - start == 8 * Int(size)
+      and (not listener.has_checks
+        or listener.wire[stop..at] == checksum.bits_of(checksum.check_of(size, frame.payload)))
       and if frame.is_mended {
         header.is_one_flip_from(heard, header.encode(size))
       } else {
@@ -259,7 +285,7 @@ internal proof fn every_frame_was_on_the_wire(listener: Listener, at: Int, frame
   // Rule 2. Only a listener that was already locked mends a header.
   claim if frame.is_mended { listener.lock(start - 1) is not none }
   claim frame.is_first
-    == (listener.lock(start - 1) is none or has_only_skipped(listener, start - 1))
+    == (listener.lock(start - 1) is none or has_delivered_none(listener, start - 1))
 
   if listener.lock(at) is some(lock) { a_lock_begins_at_its_header(listener, lock, at) }
 }
@@ -286,6 +312,7 @@ internal proof fn two_flipped_bits_lose_the_lock(
 
 // A gap in which the wire stays high or low loses the lock, unless both the next payload and
 // one of the settings are large. Only a gap's first 32 bits count, so this covers longer ones too.
+// The size is the header's, which counts any check.
 internal proof fn an_idle_gap_loses_the_lock(
   listener: Listener,
   at: Int,
@@ -299,12 +326,13 @@ internal proof fn an_idle_gap_loses_the_lock(
       == if k < gap { is_high } else { packed.bit_at(header_for(size), k - gap) }
   }
 
-  require size < 827 or max(listener.max_payload, listener.skip_up_to) < 2388
+  require size < 827
+    or max(listener.max_payload, listener.skip_up_to) + listener.check_size() < 2388
 
   claim listener.lock(at + 32) is none and listener.frames(at + 32) == listener.frames(at)
 
   a_gap_shifts_the_header(listener.wire, at, gap, is_high, size)
-  if listener.next_lock(at + 32, has_only_skipped(listener, at)) is some(next) {
+  if listener.lock(at) is some(last) and listener.next_lock(at + 32, last) is some(next) {
     header.a_gap_only_confuses_large_sizes(size, gap, is_high, next.size)
   }
 

@@ -83,6 +83,9 @@ pub inline fn Payload.push_bits(edit self, bytes: [u8], start: Size, count: Size
 pub fn Payload.drop_last(edit self, count: u16) {
   require @missing() == 0, count <= @size
 
+  claim @size == old @size - count and @missing() == 0
+  claim every at in 0..@filled { @bit_at(at) == (old self).bit_at(at) }
+
   @size -= count
   @filled = 8 * Int(@size)
 }

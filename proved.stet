@@ -17,23 +17,27 @@ type Call = push_bit(Bool) | read(Piece) | feed_bits(Piece) | feed(List<u8>)
 type Received = ProofOnly<List<Delivery>>
 
 // Rule 3. However the bits are divided, and whichever way each piece goes in, the caller gets the
-// ideal listener's frames, and the receiver is locked just when that is. So the laws about the
-// listener hold for every way in. This returns the frames, and whether it ends up locked.
+// ideal listener's frames, marks and count of failures, and the receiver is locked just when that
+// is. So the laws about the listener hold for every way in. This returns the frames, whether it
+// ends up locked, and the count.
 fn only_the_bits_matter(
   calls: [Call],
   max_payload: u16,
   lock_after: ChainLength,
   skip_up_to: u16,
-) -> (Received, Bool) {
+  has_checks: Bool,
+  unlock_after: u8,
+) -> (Received, Bool, u32) {
   spec wire = bits_in(calls)
-  spec listener = Listener { wire, max_payload, lock_after, skip_up_to }
+  spec listener = Listener { wire, max_payload, lock_after, skip_up_to, has_checks, unlock_after }
 
   claim result.0 == listener.frames(wire.size)
   claim result.1 == (listener.lock(wire.size) is not none)
+  claim result.2 == min(listener.tally(wire.size).count, 4_294_967_295)
   claim never panics
   claim terminates
 
-  var receiver = Receiver.new(max_payload, lock_after, skip_up_to)
+  var receiver = Receiver.new(max_payload, lock_after, skip_up_to, has_checks, unlock_after)
   var received: Received = proof_only([])
 
   // `same as` only covers calls on which the plain version returns, so that's run too, on a twin.
@@ -50,7 +54,7 @@ fn only_the_bits_matter(
     received = proof_only(received + more)
   }
 
-  (received, receiver.is_locked())
+  (received, receiver.is_locked(), receiver.failure_count())
 }
 
 spec fn bits_in(calls: [Call]) -> [Bool] { calls.flat_map(call => call.bits()) }

@@ -95,3 +95,82 @@ proof fn the_table_shifts_a_byte(register: u32, byte: u8) {
 
   prove shift_byte(register ^ word) == (register <<% 8) ^ shift_byte(top <<% 24) by bits
 }
+
+// No two registers are ever shifted into the same one.
+proof fn shifting_loses_nothing(a: u32, b: u32, count: Int) {
+  decreases count
+
+  claim (shifted(a, count) == shifted(b, count)) == (a == b)
+
+  if count > 0 {
+    shifting_loses_nothing(a, b, count - 1)
+    a_step_loses_nothing(shifted(a, count - 1), shifted(b, count - 1), false)
+  }
+}
+
+proof fn a_step_loses_nothing(a: u32, b: u32, bit: Bool) {
+  claim (step(a, bit) == step(b, bit)) == (a == b) by bits
+}
+
+proof fn a_window_holds_the_last_bits(bits: [Bool], end: Int, back: Int) {
+  require 0 <= back < 32, back < end <= bits.size
+  decreases back
+
+  claim has_bit(stream.window_at(bits, end), back) == bits[end - 1 - back]
+
+  if back > 0 { a_window_holds_the_last_bits(bits, end - 1, back - 1) }
+}
+
+proof fn any_32_bits_are_a_word(bits: [Bool]) {
+  require bits.size == 32
+
+  claim bits == bits_of(stream.window_at(bits, 32))
+
+  prove every k in 0..32 { bits[k] == has_bit(stream.window_at(bits, 32), 31 - k) } by {
+    a_window_holds_the_last_bits(bits, 32, 31 - k)
+  }
+}
+
+// From one register, different runs of 32 bits lead to different registers.
+proof fn a_word_shows_in_the_register(register: u32, a: [Bool], b: [Bool]) {
+  require a.size == 32, b.size == 32
+
+  claim (divide(register, a) == divide(register, b)) == (a == b)
+
+  spec first = stream.window_at(a, 32)
+  spec second = stream.window_at(b, 32)
+  any_32_bits_are_a_word(a)
+  any_32_bits_are_a_word(b)
+  a_whole_word_can_be_added_first(register, first)
+  a_whole_word_can_be_added_first(register, second)
+  shifting_loses_nothing(register ^ first, register ^ second, 32)
+}
+
+proof fn a_whole_word_can_be_added_first(register: u32, word: u32) {
+  claim divide(register, bits_of(word)) == shifted(register ^ word, 32)
+
+  a_word_can_be_added_first(register, word, bits_of(word))
+}
+
+proof fn a_right_check_leaves_the_residue(register: u32) {
+  claim divide(register, bits_of(~register)) == residue
+
+  a_whole_word_can_be_added_first(register, ~register)
+  prove register ^ ~register == 0xffff_ffff by bits
+  prove shifted(0xffff_ffff, 32) == residue by { unfold shifted(0xffff_ffff, 32) 33 }
+}
+
+pub proof fn the_residue_shows_a_right_check(length: u16, bits: [Bool]) {
+  claim is_intact(length, bits)
+    == (bits.size >= 32 and divide(header_register(length), bits) == residue)
+
+  if bits.size < 32 { return }
+  spec payload = bits[..bits.size - 32]
+  spec check = bits[bits.size - 32..]
+  spec register = divide(header_register(length), payload)
+  prove bits == payload + check
+  dividing_adds_up(0xffff_ffff, bits_of(header.encode(length)), payload)
+  dividing_adds_up(header_register(length), payload, check)
+  a_right_check_leaves_the_residue(register)
+  a_word_shows_in_the_register(register, check, bits_of(~register))
+}

@@ -8,11 +8,26 @@ spec fn Receiver.has_started(self, size: u16, is_mended: Bool, is_first: Bool) -
     return @phase is :skipping and @skip_missing == 8 * Int(size) and @is_first == is_first
   }
 
-  @phase is :in_payload
+  if @has_checks and size == 0 {
+    return @phase is :in_header and @header_missing == 32 and @is_first == is_first
+  }
+
+  (if @has_checks {
+    @phase is :checking and @register == checksum.header_register(size)
+  } else {
+    @phase is :in_payload
+  })
     and @payload.size == size
     and @payload.filled == 0
     and @is_mended == is_mended
     and @is_first == is_first
+}
+
+// Whether no frame has been judged since the earlier state, and no lock has been lost.
+spec fn Receiver.has_same_failures(self, earlier: Receiver) -> Bool {
+  @has_checks == earlier.has_checks
+    and @follows_failure == earlier.follows_failure
+    and @failures == earlier.failures
 }
 
 // has_heard, for one listener and one position.
@@ -64,6 +79,7 @@ internal proof fn reads_add_up(
 
 proof fn hunting_keeps_in_step(earlier: Receiver, now: Receiver, bits: [Bool], found: u16?) {
   require earlier.phase is :hunting, now.hunter.has_hunted(earlier.hunter, bits, found)
+  require now.has_same_failures(earlier)
   require if found is some(size) {
     now.has_started(size, false, true)
   } else {
@@ -74,7 +90,7 @@ proof fn hunting_keeps_in_step(earlier: Receiver, now: Receiver, bits: [Bool], f
 }
 
 proof fn gathering_keeps_in_step(earlier: Receiver, now: Receiver, bits: [Bool]) {
-  require earlier.phase is :in_payload, now.phase is :in_payload
+  require earlier.phase is :in_payload, now.phase is :in_payload, now.has_same_failures(earlier)
   require now.is_mended == earlier.is_mended, now.is_first == earlier.is_first
   require now.hunter.has_passed(earlier.hunter, bits.size)
   require bits.size > 0, now.payload.extends(earlier.payload, bits.size)
@@ -95,8 +111,67 @@ proof fn gathering_keeps_in_step(earlier: Receiver, now: Receiver, bits: [Bool])
   }
 }
 
+// Whether it has made of a frame's gathered bits what judge_check does, or is waiting for more.
+spec fn Receiver.has_judged(self, earlier: Receiver, gathered: Payload) -> Bool {
+  if gathered.missing() > 0 {
+    return @phase is :checking and identical(@payload, gathered) and @has_same_failures(earlier)
+  }
+
+  before = earlier.failures
+  if gathered.size >= 4 and @register == checksum.residue {
+    @has_frame()
+      and @payload.size == gathered.size - 4
+      and (every k in 0..@payload.filled { @payload.bit_at(k) == gathered.bit_at(k) })
+      and @follows_failure == before.is_recent
+      and @failures.has(before.unlock_after, before.count, false, 0)
+  } else {
+    run = if before.run < before.unlock_after { before.run + 1 } else { before.run }
+    @phase is :in_header
+      and @header_missing == 32
+      and @failures.has(before.unlock_after, min(before.count + 1, 4_294_967_295), true, run)
+  }
+}
+
+proof fn checking_keeps_in_step(earlier: Receiver, now: Receiver, bits: [Bool], gathered: Payload) {
+  require earlier.phase is :checking, now.has_checks == earlier.has_checks
+  require now.is_mended == earlier.is_mended, now.is_first == earlier.is_first
+  require now.hunter.has_passed(earlier.hunter, bits.size)
+  require bits.size > 0, gathered.extends(earlier.payload, bits.size), gathered.missing() >= 0
+  require every k in earlier.payload.filled..gathered.filled {
+    gathered.bit_at(k) == bits[k - earlier.payload.filled]
+  }
+
+  require now.register == checksum.divide(earlier.register, bits), now.has_judged(earlier, gathered)
+
+  claim now.has_heard(earlier, bits)
+
+  prove every listener: Listener {
+    every at in 0..=listener.wire.size { now.has_heard_at(earlier, bits, listener, at) }
+  } by {
+    if earlier.follows(listener, at)
+        and carries(listener.wire, at, bits)
+        and listener.lock(at) is some(lock) {
+      spec end = at + bits.size
+      spec heard = listener.wire[lock.start..end]
+      ideal.a_lock_lasts_until_the_next_header(listener, lock, at, end)
+      ideal.a_lock_lasts_until_the_next_header(listener, lock, at, end - 1)
+      prove heard == listener.wire[lock.start..at] + bits
+      checksum.dividing_adds_up(
+        checksum.header_register(lock.size),
+        listener.wire[lock.start..at],
+        bits,
+      )
+      checksum.the_residue_shows_a_right_check(lock.size, heard)
+      prove every k in 0..gathered.filled { gathered.bit_at(k) == listener.wire[lock.start + k] }
+      prove now.follows(listener, end)
+    }
+  }
+}
+
 proof fn skipping_keeps_in_step(earlier: Receiver, now: Receiver, bits: [Bool]) {
-  require earlier.phase is :skipping, 0 < bits.size <= earlier.skip_missing
+  require earlier.phase is :skipping,
+    0 < bits.size <= earlier.skip_missing,
+    now.has_same_failures(earlier)
   require now.is_first == earlier.is_first, now.hunter.has_passed(earlier.hunter, bits.size)
   require if bits.size < earlier.skip_missing {
     now.phase is :skipping and now.skip_missing == earlier.skip_missing - bits.size
@@ -126,14 +201,27 @@ spec fn Receiver.has_added(self, earlier: Receiver, number: u32, count: Int) -> 
   window = u32.wrap(u64(earlier.header_bits) << count) | number
   if count < earlier.header_missing {
     @phase == earlier.phase
+      and @has_same_failures(earlier)
       and @is_first == earlier.is_first
       and @header_bits == window
       and @header_missing == earlier.header_missing - count
   } else if (header.decode(window) else header.mend(window)) is some(size)
-      and size <= earlier.hunter.max_size {
+      and size <= earlier.hunter.max_size
+      and not earlier.failures.are_too_many() {
     @has_started(size, header.decode(window) is none, earlier.is_first)
+      and @has_same_failures(earlier)
   } else {
-    @phase is :hunting and @hunter.window.bits == window and @hunter.window.missing == 0
+    @phase is :hunting
+      and @hunter.window.bits == window
+      and @hunter.window.missing == 0
+      and @has_checks == earlier.has_checks
+      and @follows_failure == earlier.follows_failure
+      and @failures.has(
+        earlier.failures.unlock_after,
+        earlier.failures.count,
+        earlier.failures.is_recent,
+        0,
+      )
   }
 }
 

@@ -92,6 +92,11 @@ proof fn a_payload_is_delivered_once(listener: Listener, lock: Lock) {
   claim listener.lock(lock.end()) == lock and stays_locked(listener, lock.start, lock.end())
   claim listener.frames(lock.end())
     == listener.frames(lock.start - 1) + listener.frames_ending_at(lock.end())
+  claim listener.tally(lock.end() - 1) == listener.tally(lock.start - 1)
+
+  if lock.size > 0 {
+    ideal.a_lock_lasts_until_the_next_header(listener, lock, lock.start, lock.end() - 1)
+  }
 
   ideal.a_lock_lasts_until_the_next_header(listener, lock, lock.start, lock.end())
   prove every at in lock.start..=lock.end() { listener.lock(at) == lock }
@@ -119,7 +124,7 @@ proof fn a_lock_is_first_until_it_delivers(listener: Listener, hunted: Int, at: 
   claim delivered >= 0
   claim listener.lock(at) is some(lock)
     and (delivered == 0)
-      == (lock.is_first and (at <= lock.end() or lock.size > listener.max_payload))
+      == (lock.is_first and (at <= lock.end() or listener.fate(lock) is not :delivered))
 
   if at > hunted + 1 { a_lock_is_first_until_it_delivers(listener, hunted, at - 1) }
 }
@@ -151,26 +156,45 @@ proof fn bit_of_a_header(size: u16, flipped: Int?, k: Int) {
 
 proof fn the_next_frame_is_delivered(listener: Listener, at: Int, sent: Sent) {
   require is_between_frames(listener, at), carries(listener.wire, at, sent.bits())
-  require sent.is_receivable(listener.max_size())
+  require not listener.has_checks, sent.is_receivable(listener.max_size())
 
   spec end = at + sent.bits().size
-  spec is_first = has_only_skipped(listener, at)
+  spec is_first = has_delivered_none(listener, at)
   spec is_long = sent.payload.size > listener.max_payload
 
   claim listener.frames(end)
     == listener.frames(at) + if is_long { [] } else { [sent.delivery(is_first)] }
   claim is_between_frames(listener, end) and stays_locked(listener, at, end)
-  claim has_only_skipped(listener, end) == (is_first and is_long)
+  claim has_delivered_none(listener, end) == (is_first and is_long)
 
+  if listener.lock(at) is some(last) { the_next_frame_keeps_the_lock(listener, last, sent) }
+}
+
+proof fn the_next_frame_keeps_the_lock(listener: Listener, last: Lock, sent: Sent) {
+  spec at = last.end()
+
+  require listener.lock(at) == last, not listener.gives_up(listener.run_after(last))
+  require carries(listener.wire, at, sent.bits()), sent.is_receivable(listener.max_size())
+
+  spec end = at + sent.bits().size
   spec size = u16(sent.payload.size)
-  a_sent_frame_is_a_header_and_a_payload(listener.wire, at, sent, size)
-  if sent.flipped is some(flipped) { header.one_flipped_bit_is_mended(size, 31 - flipped) }
-  if listener.lock(at) is some(lock) {
-    ideal.a_lock_lasts_until_the_next_header(listener, lock, at, at + 31)
-    prove every later in at..at + 32 { listener.lock(later) == lock }
+  spec next = Lock {
+    start: at + 32,
+    size,
+    is_mended: sent.flipped is not none,
+    is_first: listener.is_first_after(last),
+    run: listener.run_after(last),
   }
 
-  spec next = Lock { start: at + 32, size, is_mended: sent.flipped is not none, is_first }
+  claim next.end() == end and listener.lock(end) == next and stays_locked(listener, at, end)
+  claim listener.wire[at + 32..end] == packed.bits(sent.payload, 0, 8 * sent.payload.size)
+  claim listener.frames(end) == listener.frames(at) + listener.frames_ending_at(end)
+  claim listener.tally(end - 1) == listener.tally(at)
+
+  a_sent_frame_is_a_header_and_a_payload(listener.wire, at, sent, size)
+  if sent.flipped is some(flipped) { header.one_flipped_bit_is_mended(size, 31 - flipped) }
+  ideal.a_lock_lasts_until_the_next_header(listener, last, at, at + 31)
+  prove every later in at..at + 32 { listener.lock(later) == last }
   a_payload_is_delivered_once(listener, next)
 }
 
