@@ -2,7 +2,7 @@
 
 pub module
 
-part in_step, laws, proofs/in_step, proofs/laws
+part check_laws, in_step, laws, proofs/check_laws, proofs/in_step, proofs/laws
 
 must not panic
 must terminate
@@ -12,7 +12,7 @@ import ./checksum
 import ./failures { Failures }
 import ./header
 import ./hunter { Hunter }
-import ./ideal { Delivery, Listener, Lock }
+import ./ideal { Delivery, Fate, Listener, Lock }
 import ./packed
 import ./payload { Payload }
 import ./stream { carries, size_at, window_at }

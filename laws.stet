@@ -111,6 +111,7 @@ fn crc_16(message: u16) -> u16 {
 }
 
 // A frame as the sender made it, and the one bit of its header that was flipped on the way, if any.
+// Its payload is all that follows the header, so that includes any check.
 internal spec data Sent { payload: List<u8>, flipped: Int? }
 
 spec fn Sent.is_receivable(self, max_size: u16) -> Bool {
