@@ -153,3 +153,31 @@ internal proof fn a_frame_after_a_failure_is_marked(
 
   a_failure_is_recent_until_a_delivery(listener, since, at - 1)
 }
+
+// Rule 10. Behind a header that was read rightly, a frame fails if its first and last flipped bits
+// are the only ones, or are within 32 consecutive bits, whatever is flipped between them.
+internal proof fn small_damage_fails_the_frame(
+  listener: Listener,
+  lock: Lock,
+  payload: [u8],
+  first: Int,
+  last: Int,
+) {
+  require listener.has_checks, listener.lock(lock.start) == lock, lock.end() <= listener.wire.size
+  require payload.size <= listener.max_payload, lock.size == payload.size + 4
+
+  spec sent = packed.bits(with_check(payload), 0, 8 * Int(lock.size))
+  spec heard = listener.wire[lock.start..lock.end()]
+
+  require checksum.has_small_damage(sent, heard, first, last)
+
+  claim listener.frames(lock.end()) == listener.frames(lock.start - 1)
+  claim listener.tally(lock.end()).count == listener.tally(lock.start - 1).count + 1
+
+  a_payload_is_delivered_once(listener, lock)
+  prove with_check(payload)[..payload.size] == payload
+  intact_bytes_have_intact_bits(with_check(payload))
+  checksum.the_residue_shows_a_right_check(lock.size, sent)
+  checksum.the_residue_shows_a_right_check(lock.size, heard)
+  checksum.small_damage_shows(checksum.header_register(lock.size), sent, heard, first, last)
+}

@@ -236,3 +236,20 @@ test "a late listener gets 20,000 such readings, apart from the first few" {
   receiver.feed_bits(wire, 1, 8 * wire.size, frame => payloads.push(frame.payload))
   expect payloads == readings[13..] and receiver.failure_count() == 8
 }
+
+test "two flipped bits fail a frame, and so does any damage within 32 bits" (
+  seed: Int,
+  payload: List<u8>,
+) {
+  var rng = random.new(seed)
+  wire = checked_frame(payload)
+  first = 32 + rng.below(wire.size - 32)
+  second = 32 + rng.below(wire.size - 32)
+  burst = List
+    .filled_by(min(32, wire.size - first), i => first + i)
+    .filter(at => at == first or rng.chance(0.5))
+  for flips in [burst, Set.of([first, second]).keys()] {
+    expect hear(listener(u16(payload.size), lock_after: 1), flipped(wire, flips))
+      == heard("", 1, [32])
+  }
+}

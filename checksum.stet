@@ -2,7 +2,7 @@
 //
 // A register holds the remainder of the bits so far, so it can take them as they come.
 
-part proofs/checksum
+part proofs/checksum, proofs/damage
 
 import ./header
 import ./packed
@@ -50,6 +50,21 @@ pub spec fn is_intact(length: u16, bits: [Bool]) -> Bool {
   opaque
 
   bits.size >= 32 and bits[bits.size - 32..] == bits_of(check_of(length, bits[..bits.size - 32]))
+}
+
+// Whether these are the first and last bits that were flipped, and either they're the only ones or
+// they're within 32 consecutive bits. For a single flipped bit they're the same.
+pub spec fn has_small_damage(sent: [Bool], heard: [Bool], first: Int, last: Int) -> Bool {
+  heard.size == sent.size
+    and 0 <= first <= last < sent.size
+    and heard[first] != sent[first]
+    and heard[last] != sent[last]
+    and every at in 0..sent.size {
+      heard[at] == sent[at]
+        or at == first
+        or at == last
+        or (first < at < last and last - first < 32)
+    }
 }
 
 pub spec fn header_register(length: u16) -> u32 {

@@ -51,21 +51,6 @@ proof fn one_bit_of_a_word(register: u32, word: u32, done: Int) {
     == step(register, false) ^ u32.wrap(u64(word) << (done + 1)) by bits
 }
 
-const is_table_right: Bool = has_every_term(byte_terms)
-
-fn has_every_term(terms: [u32]) -> Bool {
-  claim if result {
-    terms.size == 256 and every byte in 0..256 { terms[byte] == shift_byte(u32.wrap(byte) <<% 24) }
-  }
-
-  if terms.size != 256 { return false }
-  for byte in 0..256 {
-    if terms[byte] != shift_byte(u32.wrap(byte) <<% 24) { return false }
-  }
-
-  true
-}
-
 proof fn a_byte_is_eight_steps(register: u32, bytes: [u8], start: Int, at: Int) {
   require 0 <= start <= at, at % 8 == 0, at + 8 <= 8 * bytes.size
 
@@ -87,7 +72,6 @@ proof fn the_table_shifts_a_byte(register: u32, byte: u8) {
 
   claim shifted(register ^ word, 8) ^ u32.wrap(u64(word) << 8) == (register <<% 8) ^ byte_terms[top]
 
-  prove is_table_right
   prove byte_terms[top] == shift_byte(top <<% 24)
   prove shifted(register ^ word, 8) == shift_byte(register ^ word) by {
     unfold shifted(register ^ word, 8) 9
