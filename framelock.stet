@@ -7,6 +7,7 @@ part check_laws, in_step, laws, proofs/check_laws, proofs/in_step, proofs/laws
 must not panic
 must terminate
 
+import cost
 import hint
 import ./checksum
 import ./failures { Failures }
@@ -258,6 +259,7 @@ pub fn Receiver.read(edit self, bytes: [u8], start: Size, end: Size) -> Size {
 pub fn Receiver.push_bit(edit self, bit: Bool) {
   claim never allocates
   claim terminates
+  claim cost.steps() <= 100  // Rule 8, even for the bit that ends the longest frame.
   claim @has_heard(old self, [bit])
 
   @release_frame()
