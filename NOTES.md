@@ -36,15 +36,8 @@ None.
 - Where two chains predict the same header, the longer one counts.
 - Other candidates are kept during a lock, but don't grow. If the lock is lost before one's next header
   is due, it carries on from the length that it had.
-
-With checks on:
-- A check is the CRC-32/BZIP2 of the header and the payload, and the header's length counts it. A payload
-  over 65,531 bytes is refused. `max_payload` and `skip_up_to` count the payload alone.
-- A frame that fits is delivered without its check, or else fails with its last bit. A mended header is
-  checked as mended. Long frames are skipped unchecked.
-- Length 0 is filler, which is neither delivered nor failed, and lengths 1 to 3 fail. All count toward a chain.
-- After `unlock_after` failures in a row within one lock, the next header is refused like a bad one, so it
-  doesn't count toward the next chain. Only a delivery or a new lock restarts the run. With 0, it never gives up.
-- A failed frame doesn't use up `is_first`. `follows_failure` marks the first delivery after any failure,
-  even one in an earlier lock.
-- The count of failures covers the receiver's whole life, false locks included, and stops at 4,294,967,295.
+- A header that's refused after `unlock_after` failures is treated like a bad one, so it doesn't count toward
+  the next chain.
+- A failed frame doesn't use up `is_first`.
+- The count of failures includes the false frames of a false lock.
+- With checks off, `unlock_after` does nothing, no frame `follows_failure`, and the count stays at 0.

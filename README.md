@@ -3,6 +3,7 @@ A Stet package that finds frames in a raw bit stream, with no reserved marker an
 listener may join at any bit. It slides a cyclic check along the wire, follows every header that checks
 out, and locks once enough of them chain together. From then on it delivers payloads from a fixed
 buffer, and mends any header that has one flipped bit. It can pass over frames that are too long for that buffer.
+It can also check each payload, and give up a lock whose payloads keep failing.
 
 ## Using it
 Add it to a project with `stet add PATH/TO/THIS/FOLDER local/framelock`.
@@ -26,43 +27,95 @@ fn main() {
 |-|-|
 | `append_frame(edit wire, payload)` | Adds a frame, or fails if the payload is over 65,535 bytes. |
 | `header_for(size)` | Returns just the four header bytes, with no allocation. |
-| `Receiver.new(max_payload, lock_after, skip_up_to)` | Allocates `9 * max_payload + 33` bytes. The defaults are 65,535, 3 and 0. The sizes can be 0 to 65,535, and `lock_after` 1 to 255. |
+| `append_checked_frame(edit wire, payload)` | Adds a frame that ends in a check, or fails if the payload is over 65,531 bytes. |
+| `envelope_for(payload)` | Returns just a checked frame's `header` and `check`, with no allocation, or fails in the same way. |
+| `Receiver.new(max_payload, lock_after, skip_up_to, has_checks, unlock_after)` | Allocates `9 * max_payload + 33` bytes, or at most `9 * max_payload + 69` with checks. The defaults are 65,535, 3, 0, false and 8. The sizes can be 0 to 65,535, `lock_after` 1 to 255, and `unlock_after` 0 to 255. |
 | `feed(bytes, on_frame)` | Hears whole bytes, and calls `on_frame` with each frame that they complete. |
 | `feed_bits(bytes, start, end, on_frame)` | Does the same for the bits in `start..end`. Bit 0 is the first byte's highest. |
 | `read(bytes, start, end)` | Hears bits until a frame is complete, and returns where it stopped. Use it if you may need to stop or fail between frames. |
 | `push_bit(bit)` | Hears one bit, in constant time. |
 | `frame()` | Returns the frame that `read` or `push_bit` just completed, if any. Ask after every call of those. |
 | `is_locked()` | Says whether it's locked or hunting. |
+| `failure_count()` | Says how many frames have failed their checks since the receiver was made. It stops at 4,294,967,295. |
 
 A frame has `payload`, which borrows the receiver's buffer, `is_mended`, which speaks of its own header, and
-`is_first`, which marks the first frame delivered in each lock: some may have been missed before it.
+`is_first`, which marks the first frame delivered in each lock: some may have been missed before it. With
+checks on, `follows_failure` says that some frame has failed since the last delivery, or since the start if there
+was none, even in an earlier lock.
 
-A frame is *long* if its length is over `max_payload` and at most `skip_up_to`. A locked receiver skips
+A frame is *long* if its payload is over `max_payload` and at most `skip_up_to`. A locked receiver skips
 long frames and stays locked, with no more memory. So `Receiver.new(max_payload: 64, skip_up_to: 200)` picks
 short readings out from among 200-byte frames that are meant for others.
 
 demo/main.stet shows meters on a noisy wire: `stet build demo/main.stet -o tmp/demo && tmp/demo`.
 
+## Checking payloads
+Where a wrong payload would matter, send checked frames, and make the receiver with `has_checks: true`. Both
+ends have to agree, since nothing in a header says that its frame is checked.
+
+```stet
+import local/framelock { Receiver }
+
+fn main() {
+  var wire = List<u8>()
+  for reading in ["12 kWh", "40 kWh", "31 kWh", "17 kWh", "9 kWh"] {
+    framelock.append_checked_frame(edit wire, reading)
+  }
+
+  wire[46] ^= 8  // Noise turns 17 kWh into 97 kWh.
+
+  // This prints 31 kWh, then 9 kWh (after a failure), and then 1 failed.
+  var receiver = Receiver.new(max_payload: 64, has_checks: true)
+  receiver.feed(wire, frame => {
+    note = if frame.follows_failure { " (after a failure)" } else { "" }
+    Console.print("{frame.payload.utf8_lossy()}{note}")
+  })
+
+  Console.print("{receiver.failure_count()} failed")
+}
+```
+
+- **Delivery.** A frame that fits is delivered, without its check, only if the check is right. Otherwise it
+  *fails*, with its last bit. A mended header is checked as mended, and payloads and checks are never mended.
+- **Sizes.** `max_payload` and `skip_up_to` count the payload alone, so a header may give four more. Long frames
+  are skipped unchecked.
+- **Filler.** A header of length 0, which is `header_for(0)`, is neither delivered nor failed. Lengths 1 to 3
+  fail, and 4 is an empty payload with its check. All of them count toward a chain.
+- **Giving up.** Once `unlock_after` frames in a row have failed within one lock, the next header is refused,
+  whatever it is, so that another chain gets ahead. Only a delivery or a new lock restarts the run. With 0,
+  failures never cost the lock.
+
+Checks have their limits:
+- **Giving up a true lock costs good frames.** The refused frame is lost, and so are the `lock_after - 1` that it
+  takes to lock again, or more if a false chain gets there first. Those aren't counted as failures.
+- **Checks can't end every false lock.** One on long frames fails nothing, since they're skipped unchecked. One on
+  checked frames that are nested in payloads passes, and delivers them.
+- **Random damage passes about once in 2^32.** And anyone can forge a check, since it has no secret.
+
 ## On the wire
 A frame is a 16-bit length in bytes, that length's CRC-16 (x^16 + x^12 + x^5 + 1), and the payload, all
 highest bit first. The four header bytes are XORed with B6 AB 31 E0, as in GFP (ITU-T G.7041).
 
-- **Send frames back to back.** A header that can't be mended, or whose length is over both `max_payload`
+A checked frame ends in four more bytes, which its length counts. They're the CRC-32/BZIP2 of the four header
+bytes as sent and then the payload, highest byte first. So "12 kWh" is B6 A1 90 AA 31 32 20 6B 57 68 21 76 85 E4.
+
+- **Send frames back to back.** A header that can't be mended, or whose payload is over both `max_payload`
   and `skip_up_to`, loses the lock, and a gap nearly always does. Fill idle time with empty frames, or start
   each burst with `lock_after - 1` of them, since no frame is delivered before the one that completes the chain.
+  With checks on, use filler.
 - **Set `max_payload` and `skip_up_to` no higher than you need.** The odds of a false header, and the promise
   about gaps below, go by the larger of the two. At 65,535, a locked receiver takes noise for its next header
   about once in 2,000 tries, since it mends, and at 64 once in 2 million. A gap can do the same: two zero
   bytes before a frame of 1,104 bytes read as a header for 47,019. That many bytes are then delivered as one
-  payload, or skipped, and the real frames in them are lost. If they end just at a real header, the lock
+  payload, failed or skipped, and the real frames in them are lost. If they end just at a real header, the lock
   holds, so no `is_first` marks the loss.
 - **But let one of them cover every frame on the wire,** even those meant for others. A frame that's over
   both breaks a chain or a lock.
 - **Locking still takes `lock_after - 1` frames in a row that fit `max_payload`.** A long header can complete
   a chain, but ends one that it doesn't complete, and its payload is then hunted through like any other bits.
   So with a `lock_after` of 3, a listener never locks if every second frame is long.
-- **Only the header is checked.** Put a checksum in the payload if a wrong one would matter. That also
-  catches a header with three or more flipped bits, which can be taken for another length.
+- **With checks off, only the header is checked.** A damaged payload is delivered as it was heard, and a
+  header with three or more flipped bits can be taken for another length.
 - **A lock can be false.** Noise imitates a header about once in 65,536 bits if either size is set
   to 65,535. Part of a damaged header, with the bits after it, can too. So a `lock_after` of 1 only
   suits a listener that starts at a frame, on a wire that never costs it the lock. Payloads can imitate
@@ -70,11 +123,11 @@ highest bit first. The four header bytes are XORed with B6 AB 31 E0, as in GFP (
   frames that go by during a false lock are missed.
 
 ## What's proved
-These hold for any wire, and any `max_payload`, `lock_after` and `skip_up_to`.
+These hold for any wire, and any settings.
 
 - **Dividing the bits.** Any mix of `push_bit`, `read`, `feed_bits` and `feed`, on pieces of any size,
-  gives the same frames and the same `is_locked()`. So the rules below hold for every way in. After `feed`
-  or `feed_bits`, `frame()` is none.
+  gives the same frames and marks, and the same `is_locked()` and `failure_count()`. So the rules below hold
+  for every way in. After `feed` or `feed_bits`, `frame()` is none.
 - **Locking.** A receiver locks only at the end of `lock_after` consecutive headers that are exact on the
   wire, so it never repairs one to get there. They all fit `max_payload`, except that the last may be long.
   Its first lock comes with the last bit of the wire's first such chain.
@@ -82,25 +135,37 @@ These hold for any wire, and any `max_payload`, `lock_after` and `skip_up_to`.
   each of its headers ended. No other header can stop it, except by a lock that's held at one of those bits.
 - **Delivery.** From the frame that it locks on, it stays locked through frames that are sent back to back
   and either fit or are long, even if every later header has a flipped bit. Those that fit each arrive once,
-  whole and in order, and nothing else does.
+  whole and in order, and nothing else does. With checks on, that lasts until `unlock_after` have failed in a
+  row, and just the intact ones arrive. Each other one that fits, apart from filler, adds one to the count.
+- **Checks.** With checks on, every payload that's delivered was followed on the wire by the right check for it
+  and its header, as mended. Behind a header that was read rightly, a frame that fits always fails if its payload
+  and check have one or two flipped bits, or any damage that lies within 32 consecutive bits.
+- **Giving up.** Once `unlock_after` frames have failed since it last hunted or delivered, the lock is lost with
+  the last bit of the next header. Before that, or if `unlock_after` is 0, a good header keeps it.
 - **Skipping.** No frame that's delivered overlaps one that's skipped.
 - **Marks.** A frame `is_first` exactly when no other has been delivered since the receiver was last hunting.
-- **Where frames come from.** Each payload is the bits that follow a header for its length. That header is
-  exact, or has just one flipped bit if the frame `is_mended`. It may not be one that a sender meant.
+  It `follows_failure` exactly when some frame has failed since the delivery before it, or since the start.
+- **Where frames come from.** Each payload is the bits that follow a header for its length, plus any check. That
+  header is exact, or has just one flipped bit if the frame `is_mended`. It may not be one that a sender meant.
 - **Damage.** A header with two flipped bits loses the lock. An undamaged one that's read 1 to 6 bits early
   or late is refused too. A slip of 7 bits or more may not be.
 - **Gaps.** A gap between frames, in which the wire stays high or stays low, loses the lock and delivers
   nothing in the missing header's place, if the next payload is under 827 bytes, or `max_payload` and
-  `skip_up_to` are both under 2,388. This takes it that the header after the gap is undamaged.
-- **The check.** Every header has the layout, the polynomial and the mask given above. The check that's rolled
+  `skip_up_to` are both under 2,388. With checks on, those sizes are 823 and 2,384. This takes it that the
+  header after the gap is undamaged.
+- **The header's check.** Every header has the layout, the polynomial and the mask given above. The check that's rolled
   while hunting always equals a long division of the last 32 bits, with the mask taken off.
 - **Safety.** No bits can make the package panic or hang, and none of the four ways in allocates. That
   leaves out whatever `on_frame` does.
 - **Sending.** `append_frame` adds exactly a header and the payload, or changes nothing if it's too long.
+  `append_checked_frame` does the same with a check after them. That's the CRC-32 that a plain shift register
+  gives, and `envelope_for` returns the same header and check without allocating.
+- **Work for one bit.** No call of `push_bit` takes more than 100 steps, even the one that ends the longest frame.
+  A step is about one turn of a loop, or 16 bytes copied.
 
 To read the claims, start with ideal.stet, which defines an ideal listener. proved.stet shows that any
-series of calls does what that does, and laws.stet has the rules that it keeps. The lemmas in proofs/
-can be skipped.
+series of calls does what that does, and laws.stet and check_laws.stet have the rules that it keeps. The lemmas
+in proofs/ can be skipped.
 
 The proofs stop here:
 - They take it that you ask for `frame()` after every `read` and `push_bit`. The next call drops a frame
@@ -111,22 +176,26 @@ The proofs stop here:
 - A bit range that's backward or outside its bytes is checked at run time, and panics.
 
 ## What's only tested
-- That time per bit is constant by all four ways in, whether hunting, locked or skipping.
-  bench/constant_time.stet tries 16 kinds of wire, in calls from a bit to 16 KB. The average time with sizes
-  of 65,535 has to be within three times that with sizes of 63. A rare slow call would pass.
-- That `Receiver.new` allocates exactly `9 * max_payload + 33` bytes, before the allocator's overhead.
-- That a new project can add the package with no warning of a hang, run the example above, and prove its
+- That time per bit is constant by all four ways in, whether hunting, locked, skipping or checking.
+  bench/constant_time.stet tries 20 kinds of wire, in calls from a bit to 16 KB. The average time with sizes
+  of 65,535 has to be within three times that with sizes of 63. So do the calls that end the longest checked
+  frame, against those in its middle. A rare slow call of `read`, `feed` or `feed_bits` elsewhere would pass.
+- That `Receiver.new` allocates exactly `9 * max_payload + 33` bytes, or up to 36 more with checks, before the
+  allocator's overhead.
+- That a new project can add the package with no warning of a hang, run the examples above, and prove its
   own call of `feed` safe.
 
-The tests also compare all four ways in, and `is_locked()`, with a plain model that shares no code with
-the package or its proofs. They use damaged wires cut at random, and settings up to both limits.
+The tests also compare all four ways in, `is_locked()` and `failure_count()` with a plain model that shares
+no code with the package or its proofs. They use damaged wires cut at random, and settings up to both limits.
 
 ## Speed
 These are rough figures from bench/main.stet, on one core of a shared x86-64 machine with AVX2.
 
 | Gbit/s | 4 KB a call | A byte a call | A bit a call |
 |-|-:|-:|-:|
-| Hunting in noise | 5 | 0.18 | 0.13 |
+| Hunting in noise | 5 | 0.18 | 0.17 |
 | Hunting in nothing but false headers | 0.8 | | |
 | Locked, 16-byte payloads | 5 | 0.36 | 0.3 |
 | Locked, 65,535-byte payloads | 30 | | |
+| Checked, 16-byte payloads | 1.5 | 0.3 | 0.2 |
+| Checked, 65,531-byte payloads | 2 | | |

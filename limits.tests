@@ -2,7 +2,7 @@
 // README.md or NOTES.md warns of each.
 
 import ./framelock { Receiver }
-import ./wires { frames, silence }
+import ./wires { checked_frame, flipped, frames, silence }
 
 // Lists the payloads' sizes, with "!" before the first of a lock, and "~" before a mended one.
 fn sizes_heard(take receiver: Receiver, wire: [Bool]) -> Text {
@@ -54,9 +54,21 @@ test "the limit for an idle gap goes by skip_up_to, if that's the larger" {
   expect not keeps_lock(gap: 15, size: 32_303, max_payload: 64, skip_up_to: 2387)
 }
 
-fn keeps_lock(gap: Size, size: u16, max_payload: u16, skip_up_to: u16 = 0) -> Bool {
+test "with checks, the limits for an idle gap are 823 and 2,384" {
+  expect keeps_lock(gap: 13, size: 823 + 4, max_payload: 65_535, has_checks: true)
+  expect keeps_lock(gap: 15, size: 32_303, max_payload: 2384, has_checks: true)
+  expect not keeps_lock(gap: 15, size: 32_303, max_payload: 2383, has_checks: true)
+}
+
+fn keeps_lock(
+  gap: Size,
+  size: u16,
+  max_payload: u16,
+  skip_up_to: u16 = 0,
+  has_checks: Bool = false,
+) -> Bool {
   wire = frames(["a", "b", "c"]) + List.filled(gap, true) + wires.header_bits(size)
-  var receiver = Receiver.new(max_payload, skip_up_to: skip_up_to)
+  var receiver = Receiver.new(max_payload, skip_up_to: skip_up_to, has_checks: has_checks)
   receiver.feed_bits(wires.pack(wire), 0, wire.size, _ => {})
   receiver.is_locked()
 }
@@ -101,4 +113,33 @@ test "a lost bit costs one more frame than a stray one, since its next header en
   after = frames(["22", "333", "4444", "55555"])
   expect sizes_heard(Receiver.new(), before + silence(1) + after) == "!1 !4 5"
   expect sizes_heard(Receiver.new(), before[..before.size - 1] + after) == "!1 !5"
+}
+
+test "giving up a true lock costs lock_after good frames" {
+  lock_after: u8 = each(1, 2, 3)
+  damaged = repeated(flipped(checked_frame("x"), [32]), 8)
+  good = ["1", "22", "333", "4444"].flat_map(payload => checked_frame(payload))
+  wire = repeated(wires.header_bits(0), 3) + damaged + good
+  heard = sizes_heard(Receiver.new(lock_after: lock_after, has_checks: true), wire)
+  expect heard == ["!2 3 4", "!3 4", "!4"][lock_after - 1]
+}
+
+test "checks can't end a false lock on long frames" {
+  // Each payload is a header that reaches the same place two frames later.
+  wire = repeated(checked_frame(framelock.header_for(20)), 100)
+  var receiver = Receiver.new(4, lock_after: 1, skip_up_to: 16, has_checks: true), count = 0
+  receiver.feed_bits(wires.pack(wire), 1, wire.size, _ => { count += 1 })
+  expect receiver.is_locked() and count == 0 and receiver.failure_count() == 0
+}
+
+test "checked frames inside a payload pass for real ones" {
+  wire = checked_frame(wires.pack(repeated(checked_frame("x"), 5)))
+  expect sizes_heard(Receiver.new(has_checks: true), wire[1..]) == "!1 1 1"
+}
+
+test "damage that spans 33 bits can pass" {
+  polynomial = wires.bits_of(0x1_04c1_1db7, 33)
+  flips = List.filled_by(33, at => 32 + at).filter(at => polynomial[at - 32])
+  wire = flipped(checked_frame("12 kWh"), flips)
+  expect sizes_heard(Receiver.new(lock_after: 1, has_checks: true), wire) == "!6"
 }

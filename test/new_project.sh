@@ -13,8 +13,14 @@ added=$(stet add "$package" local/framelock) || { echo "$added"; exit 1; }
 if echo "$added" | grep 'may not terminate'; then exit 1; fi
 
 rm -f src/main.tests
-sed -n '/^```stet$/,/^```$/p' "$package/README.md" | grep -v '^```' > src/main.stet
-test "$(stet run src/main.stet)" = "$(printf '31 kWh\n9 kWh')"
+run_example() {
+  awk -v wanted="$1" '/^```$/ { inside = 0 } inside; /^```stet$/ { inside = ++seen == wanted }' \
+    "$package/README.md" > src/main.stet
+  stet run src/main.stet
+}
+
+test "$(run_example 1)" = "$(printf '31 kWh\n9 kWh')"
+test "$(run_example 2)" = "$(printf '31 kWh\n9 kWh (after a failure)\n1 failed')"
 
 cat >> src/main.stet <<'END'
 
