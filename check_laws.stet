@@ -53,11 +53,7 @@ internal proof fn a_frame_is_delivered_just_if_it_is_intact(
   claim is_between_frames(listener, lock.end()) and stays_locked(listener, lock.start, lock.end())
 
   a_payload_is_delivered_once(listener, lock)
-  prove listener.wire[lock.start..lock.end()] == packed.bits(bytes, 0, 8 * bytes.size)
-  if bytes.size >= 4 {
-    intact_bytes_have_intact_bits(bytes)
-    prove listener.wire[lock.start..lock.end() - 32] == packed.bits(bytes, 0, 8 * bytes.size - 32)
-  }
+  if bytes.size >= 4 { intact_bytes_have_intact_bits(bytes) }
 }
 
 // How many have failed in a row after these frames, if this many had before them.
@@ -131,9 +127,7 @@ internal proof fn a_run_of_failures_loses_the_lock(listener: Listener, since: In
 
   a_run_counts_failures(listener, since, at)
   if listener.lock(at) is some(lock) {
-    prove every later in at..at + 32 { listener.lock(later) == lock } by {
-      ideal.a_lock_lasts_until_the_next_header(listener, lock, at, later)
-    }
+    prove every later in at..at + 32 { listener.lock(later) == lock }
   }
 }
 
@@ -175,7 +169,6 @@ internal proof fn small_damage_fails_the_frame(
   claim listener.tally(lock.end()).count == listener.tally(lock.start - 1).count + 1
 
   a_payload_is_delivered_once(listener, lock)
-  prove with_check(payload)[..payload.size] == payload
   intact_bytes_have_intact_bits(with_check(payload))
   checksum.the_residue_shows_a_right_check(lock.size, sent)
   checksum.the_residue_shows_a_right_check(lock.size, heard)

@@ -102,7 +102,6 @@ pub fn add_bits(register: u32, bytes: [u8], start: Size, end: Size) -> u32 {
       sum = (sum <<% 8) ^ byte_terms[(sum >> 24) ^ u32(byte)]
       at += 8
     } else {
-      proof one_more_bit(register, bytes, start, at)
       sum = add_bit(sum, (byte >> (7 - at % 8)) & 1 == 1)
       at += 1
     }

@@ -18,8 +18,6 @@ proof fn intact_bytes_have_intact_bits(bytes: [u8]) {
   if packed.bits(check, 0, 32) == packed.bits(due, 0, 32) {
     the_same_bits_mean_the_same_bytes(check, due)
   }
-
-  prove (bytes == with_check(payload)) == (check == due)
 }
 
 proof fn the_next_frame_is_checked(listener: Listener, last: Lock, sent: Sent) {

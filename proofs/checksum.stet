@@ -17,17 +17,6 @@ pub proof fn dividing_adds_up(register: u32, early: [Bool], late: [Bool]) {
 
 pub proof fn bytes_of_a_word(word: u32) {
   claim packed.bits(word.be_bytes(), 0, 32) == bits_of(word)
-
-  prove every k in 0..32 { packed.bit_at(word.be_bytes(), k) == has_bit(word, 31 - k) }
-}
-
-proof fn one_more_bit(register: u32, bytes: [u8], start: Int, at: Int) {
-  require start <= at
-
-  claim divide(register, packed.bits(bytes, start, at + 1))
-    == step(divide(register, packed.bits(bytes, start, at)), packed.bit_at(bytes, at))
-
-  prove packed.bits(bytes, start, at + 1)[..at - start] == packed.bits(bytes, start, at)
 }
 
 // Taking a word's highest bits is like adding them to the register and then taking zeros.
@@ -73,9 +62,7 @@ proof fn the_table_shifts_a_byte(register: u32, byte: u8) {
   claim shifted(register ^ word, 8) ^ u32.wrap(u64(word) << 8) == (register <<% 8) ^ byte_terms[top]
 
   prove byte_terms[top] == shift_byte(top <<% 24)
-  prove shifted(register ^ word, 8) == shift_byte(register ^ word) by {
-    unfold shifted(register ^ word, 8) 9
-  }
+  prove shifted(register ^ word, 8) == shift_byte(register ^ word)
 
   prove shift_byte(register ^ word) == (register <<% 8) ^ shift_byte(top <<% 24) by bits
 }
@@ -96,23 +83,10 @@ proof fn a_step_loses_nothing(a: u32, b: u32, bit: Bool) {
   claim (step(a, bit) == step(b, bit)) == (a == b) by bits
 }
 
-proof fn a_window_holds_the_last_bits(bits: [Bool], end: Int, back: Int) {
-  require 0 <= back < 32, back < end <= bits.size
-  decreases back
-
-  claim has_bit(stream.window_at(bits, end), back) == bits[end - 1 - back]
-
-  if back > 0 { a_window_holds_the_last_bits(bits, end - 1, back - 1) }
-}
-
 proof fn any_32_bits_are_a_word(bits: [Bool]) {
   require bits.size == 32
 
   claim bits == bits_of(stream.window_at(bits, 32))
-
-  prove every k in 0..32 { bits[k] == has_bit(stream.window_at(bits, 32), 31 - k) } by {
-    a_window_holds_the_last_bits(bits, 32, 31 - k)
-  }
 }
 
 // From one register, different runs of 32 bits lead to different registers.
@@ -124,7 +98,6 @@ proof fn a_word_shows_in_the_register(register: u32, a: [Bool], b: [Bool]) {
   spec first = stream.window_at(a, 32)
   spec second = stream.window_at(b, 32)
   any_32_bits_are_a_word(a)
-  any_32_bits_are_a_word(b)
   a_whole_word_can_be_added_first(register, first)
   a_whole_word_can_be_added_first(register, second)
   shifting_loses_nothing(register ^ first, register ^ second, 32)
@@ -140,8 +113,9 @@ proof fn a_right_check_leaves_the_residue(register: u32) {
   claim divide(register, bits_of(~register)) == residue
 
   a_whole_word_can_be_added_first(register, ~register)
-  prove register ^ ~register == 0xffff_ffff by bits
-  prove shifted(0xffff_ffff, 32) == residue by { unfold shifted(0xffff_ffff, 32) 33 }
+
+  // A register and its check add up to all ones, so this is where the residue comes from.
+  prove shifted(0xffff_ffff, 32) == residue
 }
 
 pub proof fn the_residue_shows_a_right_check(length: u16, bits: [Bool]) {
@@ -152,9 +126,7 @@ pub proof fn the_residue_shows_a_right_check(length: u16, bits: [Bool]) {
   spec payload = bits[..bits.size - 32]
   spec check = bits[bits.size - 32..]
   spec register = divide(header_register(length), payload)
-  prove bits == payload + check
   dividing_adds_up(0xffff_ffff, bits_of(header.encode(length)), payload)
-  dividing_adds_up(header_register(length), payload, check)
   a_right_check_leaves_the_residue(register)
   a_word_shows_in_the_register(register, check, bits_of(~register))
 }

@@ -17,7 +17,6 @@ fn try_distances(limit: Size) -> SafeDistance {
   var register = polynomial
   for done in 0..limit {
     invariant register == shifted(polynomial, done)
-    invariant every count in 0..done { shifted(polynomial, count) != 0x8000_0000 }
 
     if register == 0x8000_0000 { return SafeDistance { bits: done } }
     register = add_bit(register, false)
@@ -63,7 +62,6 @@ proof fn equal_bits_shift_the_difference(register: u32, a: [Bool], b: [Bool], fr
   if to > from {
     equal_bits_shift_the_difference(register, a, b, from, to - 1)
     a_difference_steps(register, a, b, to - 1)
-    a_step_loses_nothing(difference(register, a, b, to - 1), 0, false)
   }
 }
 
@@ -75,15 +73,10 @@ proof fn a_damaged_word_shows(register: u32, a: [Bool], b: [Bool], start: Int) {
 
   claim difference(register, a, b, end) != 0
 
-  prove a[..end] == a[..start] + a[start..end] and b[..end] == a[..start] + b[start..end]
   dividing_adds_up(register, a[..start], a[start..end])
-  dividing_adds_up(register, a[..start], b[start..end])
   a_word_shows_in_the_register(divide(register, a[..start]), a[start..end], b[start..end])
   prove divide(register, a[..end]) != divide(register, b[..end])
-  only_equal_words_cancel(divide(register, a[..end]), divide(register, b[..end]))
 }
-
-proof fn only_equal_words_cancel(a: u32, b: u32) { claim (a ^ b == 0) == (a == b) by bits }
 
 pub proof fn small_damage_shows(register: u32, sent: [Bool], heard: [Bool], first: Int, last: Int) {
   require 32 <= sent.size <= longest_frame_bits, has_small_damage(sent, heard, first, last)
@@ -92,23 +85,23 @@ pub proof fn small_damage_shows(register: u32, sent: [Bool], heard: [Bool], firs
 
   if last - first < 32 {
     spec start = min(first, sent.size - 32)
-    prove sent[start..start + 32][first - start] != heard[start..start + 32][first - start]
     a_damaged_word_shows(register, sent, heard, start)
     equal_bits_shift_the_difference(register, sent, heard, start + 32, sent.size)
   } else {
-    equal_bits_shift_the_difference(register, sent, heard, 0, first)
     a_difference_steps(register, sent, heard, first)
+
+    // The first flip leaves the polynomial.
     prove difference(register, sent, heard, first + 1) == polynomial
     equal_bits_shift_the_difference(register, sent, heard, first + 1, last)
     a_frame_is_too_short_to_cancel(safe_distance, last - first - 1)
+
+    // This is the only difference that the second could cancel.
     prove difference(register, sent, heard, last) != 0x8000_0000
     a_difference_steps(register, sent, heard, last)
-    a_step_loses_nothing(difference(register, sent, heard, last), 0x8000_0000, true)
     equal_bits_shift_the_difference(register, sent, heard, last + 1, sent.size)
   }
 
   // Without these, the search takes many times as long.
   prove difference(register, sent, heard, sent.size) != 0
   prove sent[..sent.size] == sent and heard[..sent.size] == heard
-  only_equal_words_cancel(divide(register, sent), divide(register, heard))
 }

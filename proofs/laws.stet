@@ -98,7 +98,6 @@ proof fn a_payload_is_delivered_once(listener: Listener, lock: Lock) {
     ideal.a_lock_lasts_until_the_next_header(listener, lock, lock.start, lock.end() - 1)
   }
 
-  ideal.a_lock_lasts_until_the_next_header(listener, lock, lock.start, lock.end())
   prove every at in lock.start..=lock.end() { listener.lock(at) == lock }
 }
 
