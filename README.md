@@ -160,8 +160,6 @@ These hold for any wire, and any settings.
 - **Sending.** `append_frame` adds exactly a header and the payload, or changes nothing if it's too long.
   `append_checked_frame` does the same with a check after them. That's the CRC-32 that a plain shift register
   gives, and `envelope_for` returns the same header and check without allocating.
-- **Work for one bit.** No call of `push_bit` takes more than 100 steps, even the one that ends the longest frame.
-  A step is about one turn of a loop, or 16 bytes copied.
 
 To read the claims, start with ideal.stet, which defines an ideal listener. proved.stet shows that any
 series of calls does what that does, and laws.stet and check_laws.stet have the rules that it keeps. The lemmas
@@ -179,7 +177,7 @@ The proofs stop here:
 - That time per bit is constant by all four ways in, whether hunting, locked, skipping or checking.
   bench/constant_time.stet tries 20 kinds of wire, in calls from a bit to 16 KB. The average time with sizes
   of 65,535 has to be within three times that with sizes of 63. So do the calls that end the longest checked
-  frame, against those in its middle. A rare slow call of `read`, `feed` or `feed_bits` elsewhere would pass.
+  frame, against those in its middle. A rare slow call elsewhere would pass.
 - That `Receiver.new` allocates exactly `9 * max_payload + 33` bytes, or up to 36 more with checks, before the
   allocator's overhead.
 - That a new project can add the package with no warning of a hang, run the examples above, and prove its

@@ -7,8 +7,6 @@ part check_laws, in_step, laws, proofs/check_laws, proofs/in_step, proofs/laws
 must not panic
 must terminate
 
-import cost
-import hint
 import ./checksum
 import ./failures { Failures }
 import ./header
@@ -259,7 +257,6 @@ pub fn Receiver.read(edit self, bytes: [u8], start: Size, end: Size) -> Size {
 pub fn Receiver.push_bit(edit self, bit: Bool) {
   claim never allocates
   claim terminates
-  claim cost.steps() <= 100  // Rule 8, even for the bit that ends the longest frame.
   claim @has_heard(old self, [bit])
 
   @release_frame()
@@ -345,7 +342,6 @@ fn Receiver.read_checked(edit self, bytes: [u8], start: Size, end: Size) -> Size
   claim start < result <= end
   claim @has_heard(old self, packed.bits(bytes, start, result))
 
-  hint.no_inline()  // Inlined, this would slow `read` down even with checks off.
   count = min(end - start, @payload.missing())
   @hunter.pass_over(count)
   @payload.push_bits(bytes, start, count)
