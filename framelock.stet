@@ -271,23 +271,25 @@ pub fn Receiver.push_bit(edit self, bit: Bool) {
       @add_to_header(u32(bit), 1)
       proof a_header_keeps_in_step(released, self, [bit], u32(bit))
     }
-    :in_payload | :checking => {
+    :in_payload => {
       @hunter.pass_over(1)
       @payload.push_bit(bit)
-      if @phase is :checking {
-        spec gathered = @payload
-        @register = checksum.add_bit(@register, bit)
-        if @payload.missing() == 0 {
-          @phase = :in_payload
-          @judge_check()
-        }
-
-        proof checking_keeps_in_step(released, self, [bit], gathered)
-      }
     }
     :skipping => {
       @skip(1)
       proof skipping_keeps_in_step(released, self, [bit])
+    }
+    :checking => {
+      @hunter.pass_over(1)
+      @payload.push_bit(bit)
+      @register = checksum.add_bit(@register, bit)
+      spec gathered = @payload
+      if @payload.missing() == 0 {
+        @phase = :in_payload
+        @judge_check()
+      }
+
+      proof checking_keeps_in_step(released, self, [bit], gathered)
     }
   }
 
