@@ -6,7 +6,8 @@ None.
 ## Rules that must always hold
 1. With any `skip_up_to`, my receiver locks only after the number of exact consecutive headers that I chose.
 2. It never repairs a header while it's still hunting.
-3. I get the same frames, marks, count of failures and lock however I divide the bits among calls.
+3. I get the same frames, marks, count of failures and lock however I divide the bits among calls, as long as
+   any breaks come after the same bits.
 4. While it's locked, I get every intact frame that fits, once and in order, however many long frames
    come between, even if each header has a flipped bit. No part of a frame that it skips is delivered.
    A frame is *long* if its payload is over `max_payload` and at most `skip_up_to`.
@@ -18,10 +19,13 @@ None.
 7. Nothing on the wire can crash it, hang it, or make it use more memory than it started with. That's
    `9 * max_payload + 33` bytes, or at most `9 * max_payload + 69` with checks on, whatever `skip_up_to` is.
 8. Time per bit doesn't grow with the buffer, the payload or the candidates, by any way in, whether it's
-   hunting, locked or skipping. That goes even for the one bit that ends the longest frame.
+   hunting, locked or skipping. That goes even for the one bit that ends the longest frame, and however
+   often I mark a break.
 9. With checks on, every payload that's delivered had the right check on the wire.
 10. With checks on, and behind a header that was read rightly, one or two flipped bits in the payload and
     check always fail the frame. So does any damage within 32 consecutive bits of them.
+11. No payload that I get joins bits from both sides of a break. A *break* is where I've said that bits were lost.
+12. A break allocates nothing, and never changes the count of failures.
 
 ## Other rules
 - A frame is delivered by the call that brings its last bit. With checks off, empty frames are delivered too.
@@ -35,7 +39,9 @@ None.
   lock lasts until the payload changes, or until it's given up because its checks fail.
 - Where two chains predict the same header, the longer one counts.
 - Other candidates are kept during a lock, but don't grow. If the lock is lost before one's next header
-  is due, it carries on from the length that it had.
+  is due, and not by a break, it carries on from the length that it had.
+- A break ends every chain, and no header is made of bits from both sides of it. So the next lock takes
+  `lock_after` whole headers after the break, even if it was hunting already.
 - A header that's refused after `unlock_after` failures is treated like a bad one, so it doesn't count toward
   the next chain.
 - A failed frame doesn't use up `is_first`.
