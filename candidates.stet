@@ -72,6 +72,9 @@ pub fn Candidates.advance(edit self, count: Size) {
   @reach -= turn
 }
 
+// Forgets every chain.
+pub fn Candidates.clear(edit self) { @advance(@reach) }
+
 fn slot(now: Size, ahead: Size, size: Size) -> Int {
   if now + ahead < size { now + ahead } else { now + ahead - size }
 }

@@ -296,6 +296,20 @@ pub fn Receiver.push_bit(edit self, bit: Bool) {
   proof hearing_adds_up(old self, released, self, [], [bit], [])
 }
 
+// Marks a break: some bits were lost after the last one that it heard. It drops any frame that's
+// part heard, which doesn't count as a failure, and hunts afresh from the next bit. It keeps its
+// settings and its record of failures.
+pub fn Receiver.mark_break(edit self) {
+  claim never allocates
+  claim terminates
+  claim not @is_locked() and @frame() is none
+  claim @failure_count() == (old self).failure_count()
+
+  @hunter.restart()
+  @failures.note_lost_lock()
+  @phase = :hunting
+}
+
 fn Receiver.hunt(edit self, bytes: [u8], start: Size, end: Size) -> Size {
   require start < end <= 8 * bytes.size
   require @phase is :hunting

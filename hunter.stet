@@ -135,6 +135,12 @@ pub spec fn Hunter.has_passed(self, earlier: Hunter, count: Int) -> Bool {
 // Takes the search up again from the last 32 bits that went by.
 pub fn Hunter.resume(edit self, last_bits: u32) { @window = Window.holding(last_bits) }
 
+// Forgets every bit so far, so that no header or chain can reach back to them.
+pub fn Hunter.restart(edit self) {
+  @window = Window.empty()
+  @candidates.clear()
+}
+
 fn Hunter.judge_window(edit self) -> u16? {
   spec chain = Int((old @candidates).chain_at(0)) + 1
 

@@ -1,0 +1,206 @@
+// Breaks, where the caller says that bits were lost.
+
+import codec
+import random
+import sim
+import ./framelock { Frame, Receiver, append_checked_frame, append_frame }
+import ./wires { checked_frame, flipped, frames, header_bits }
+
+type WayIn = push_bit | read | feed_bits | feed
+
+// A receiver, and all that it has delivered by one way in.
+type Trial { receiver: Receiver, way: WayIn, heard: List<Text> = [] }
+
+// The test runs once for each way in.
+fn trial(take receiver: Receiver = Receiver.new(max_payload: 3)) -> Trial {
+  Trial { receiver, way: each(WayIn.all) }
+}
+
+fn Trial.hear(edit self, wire: [Bool]) {
+  bytes = wires.pack(wire)
+  match @way {
+    :push_bit => for bit in wire {
+      @receiver.push_bit(bit)
+      if @receiver.frame() is some(frame) { @heard.push(marked(frame)) }
+    }
+    :read => {
+      var at = 0
+      while at < wire.size {
+        at = @receiver.read(bytes, at, wire.size)
+        if @receiver.frame() is some(frame) { @heard.push(marked(frame)) }
+      }
+    }
+    :feed_bits => @receiver.feed_bits(bytes, 0, wire.size, frame => @heard.push(marked(frame)))
+    :feed => {
+      whole = wire.size / 8
+      @receiver.feed(bytes[..whole], frame => @heard.push(marked(frame)))
+      @receiver.feed_bits(bytes, 8 * whole, wire.size, frame => @heard.push(marked(frame)))
+    }
+  }
+}
+
+fn Trial.mark_break(edit self) {
+  count = @receiver.failure_count()
+  @receiver.mark_break()
+  expect not @receiver.is_locked() and @receiver.frame() is none
+  expect @receiver.failure_count() == count
+}
+
+fn Trial.payloads(self) -> Text { @heard.join(" ") }
+
+fn marked(frame: Frame) -> Text {
+  first = if frame.is_first { "!" } else { "" }
+  failure = if frame.follows_failure { "?" } else { "" }
+  text = frame.payload.utf8() else return "{first}{failure}{codec.hex(frame.payload)}"
+  "{first}{failure}{text}"
+}
+
+// Makes a checked frame of each word. A "*" after one flips its payload's first bit.
+fn checked(words: Str) -> List<Bool> {
+  words.words().list().flat_map(word => {
+    payload = word.strip_suffix("*") else return checked_frame(word)
+    flipped(checked_frame(payload), [32])
+  })
+}
+
+fn without_last(count: Size, wire: [Bool]) -> List<Bool> { wire[..wire.size - count] }
+
+test "a break drops the frame that's being gathered, and it takes a whole chain to lock again" {
+  before = without_last(16, frames(["a", "b", "c", "dog"]))
+  after = frames(["e", "f", "g", "h"])
+  var told = trial()
+  var untold = copy told
+  told.hear(before)
+  told.mark_break()
+  told.hear(after[..111])
+  expect not told.receiver.is_locked()
+  told.hear(after[111..112])
+  expect told.receiver.is_locked()
+  told.hear(after[112..])
+  expect told.payloads() == "!c !g h"
+
+  untold.hear(before + after)
+  expect untold.payloads() == "!c 64b6aa !h"
+}
+
+test "a break between two frames loses the lock" {
+  var run = trial()
+  run.hear(frames(["a", "b", "c", "d"]))
+  run.mark_break()
+  run.hear(frames(["e", "f", "g"]))
+  expect run.payloads() == "!c d !g"
+}
+
+test "a frame can be asked for just before a break, and not after it" {
+  wire = frames(["a", "b", "c", "d"])
+  var run = trial()
+  run.hear(without_last(1, wire))
+  run.receiver.push_bit(wire[wire.size - 1])
+  expect run.receiver.frame()?.payload == "d".bytes
+  run.receiver.mark_break()
+  expect run.receiver.frame() is none
+}
+
+test "a frame that's being checked doesn't fail at a break, and an earlier failure is kept" {
+  var run = trial(Receiver.new(max_payload: 3, has_checks: true))
+  run.hear(without_last(1, checked("a b c* d")))
+  expect run.receiver.failure_count() == 1
+  run.mark_break()
+  run.hear(checked("e f g"))
+  expect run.payloads() == "!?g" and run.receiver.failure_count() == 1
+}
+
+test "a break doesn't set follows_failure, wherever it falls in a frame" {
+  var run = trial(Receiver.new(max_payload: 3, has_checks: true))
+  run.hear(without_last(each(1..=72), checked("a b c d")))
+  run.mark_break()
+  run.hear(checked("e f g"))
+  expect run.payloads() == "!c !g" and run.receiver.failure_count() == 0
+}
+
+test "the lock after a break starts a new run of failures" {
+  var run = trial(Receiver.new(max_payload: 3, has_checks: true, unlock_after: 2))
+  run.hear(checked("a b c d*"))
+  run.mark_break()
+  run.hear(checked("e f g* h"))
+  expect run.payloads() == "!c !?h"
+  expect run.receiver.is_locked() and run.receiver.failure_count() == 2
+}
+
+test "a break ends the skipping of a long frame" {
+  before = frames(["a", "b", "c"]) + header_bits(200) + wires.silence(80)
+  after = frames(["d", "e", "f"])
+  var told = trial(Receiver.new(max_payload: 3, skip_up_to: 200))
+  var untold = copy told
+  told.hear(before)
+  told.mark_break()
+  told.hear(after)
+  expect told.payloads() == "!c !f"
+
+  untold.hear(before + after)
+  expect untold.payloads() == "!c"
+}
+
+test "a break before any bit, or straight after another, changes nothing" {
+  var run = trial()
+  run.mark_break()
+  run.hear(frames(["a", "b", "c"]))
+  run.mark_break()
+  run.mark_break()
+  run.hear(frames(["d", "e", "f"]))
+  expect run.payloads() == "!c !f"
+}
+
+test "no chain or header reaches across a break, even if no bits were lost" {
+  wire = frames(["a", "b", "c", "d", "e", "f"])
+  at = each(1..=111)
+  var run = trial()
+  run.hear(wire[..at])
+  run.mark_break()
+  run.hear(wire[at..])
+  expect run.payloads() == ["!d e f", "!e f", "!f"][(at - 1) / 40]
+}
+
+test "a break ends a chain that was kept during a false lock" {
+  // The outer header's chain is due at "a", and the lock is on "y".
+  var run = trial(Receiver.new(max_payload: 20, lock_after: 2))
+  run.hear(header_bits(10) + frames(["x", "y"]))
+  run.mark_break()
+  run.hear(frames(["a", "b"]))
+  expect run.payloads() == "!y !b"
+}
+
+test "a break allocates nothing" {
+  var receiver = Receiver.new()
+  wire = without_last(each(1, 9, 41, 121), frames(["a", "b", "c", "d"]))
+  receiver.feed_bits(wires.pack(wire), 0, wire.size, _ => {})
+  expect sim.bytes_allocated(() => receiver.mark_break()) == 0
+}
+
+test "of 20,000 readings with bytes lost at 200 places, none is delivered wrong or fails" {
+  has_checks = each(false, true)
+  var rng = random.new(1), wire = List<u8>()
+  readings = List.filled_by(20_000, _ => rng.bytes(16))
+  for reading in readings {
+    if has_checks {
+      append_checked_frame(edit wire, reading)
+    } else {
+      append_frame(edit wire, reading)
+    }
+  }
+
+  size = wire.size / readings.size
+  var receiver = Receiver.new(max_payload: 64, has_checks: has_checks), start = 0
+  var payloads = List<List<u8>>(), due = List<List<u8>>()
+  for place in 1..=200 {
+    stop = place * 100 * size - 64 - rng.below(50 * size)
+    receiver.feed(wire[start..stop], frame => payloads.push(frame.payload))
+    receiver.mark_break()
+
+    // The first two whole frames come before the lock.
+    due.extend(readings[start.ceil_div(size) + 2..stop / size])
+    start = stop + 1 + rng.below(64)
+  }
+
+  expect payloads == due and receiver.failure_count() == 0
+}
