@@ -102,8 +102,58 @@ test "it agrees with the model where a check takes the sizes to their limit" {
   expect_agreement(edit rng, wire, u16(max_payload), 2, [100_000], u16(skip_up_to), true)
 }
 
+test "it agrees with the model on a rough wire with breaks" (
+  seed: Int,
+  max_payload: SmallPayload,
+  lock_after: ShortChain,
+  skip_up_to: SmallPayload,
+  has_checks: Bool,
+  unlock_after: ShortRun,
+) {
+  set_time_limit(120s)
+  var rng = random.new(seed)
+  size = max(max_payload, skip_up_to)
+  wire = if has_checks {
+    wires.rough_checked_wire(edit rng, size)
+  } else {
+    wires.rough_wire(edit rng, size)
+  }
+
+  // Some are at the very edges of frames, or straight after one another.
+  unbroken = model.receive(wire, max_payload, lock_after, skip_up_to, has_checks, unlock_after)
+  edges = [0, wire.size] + unbroken.deliveries.map(frame => frame.end) + unbroken.failures
+  breaks = List.filled_by(1 + rng.below(12), _ => {
+    if rng.chance(0.4) { edges[rng.below(edges.size)] } else { rng.below(wire.size + 1) }
+  })
+
+  expect_agreement(
+    edit rng,
+    wire,
+    max_payload,
+    lock_after,
+    [9, 70, 100_000],
+    skip_up_to,
+    has_checks,
+    unlock_after,
+    breaks.sorted(),
+  )
+}
+
+test "it agrees with the model for any max_payload, with breaks" (seed: Int, max_payload: u16) {
+  set_time_limit(120s)
+  var rng = random.new(seed)
+
+  // The first break cuts a chain whose next header comes just where it was due.
+  wire = wires.header_bits(max_payload)
+    + wires.silence(8 * Int(max_payload))
+    + wires.frame(rng.bytes(rng.below(Int(max_payload) + 1)))
+    + wires.rough_wire(edit rng, 4)
+  breaks = [32 + rng.below(8 * Int(max_payload) + 1), wire.size - rng.below(100)]
+  expect_agreement(edit rng, wire, max_payload, 2, [wire.size / 8], breaks: breaks.sorted())
+}
+
 // Gives one receiver the wire a bit at a time. Then, for each limit, gives another the wire in
-// pieces of up to that many bits, each by any of the ways in.
+// pieces of up to that many bits, each by any of the ways in. Each is told of the breaks.
 fn expect_agreement(
   edit rng: Rng,
   wire: [Bool],
@@ -113,22 +163,38 @@ fn expect_agreement(
   skip_up_to: u16 = 0,
   has_checks: Bool = false,
   unlock_after: u8 = 8,
+  breaks: [Int] = [],
 ) {
-  expected = model.receive(wire, max_payload, lock_after, skip_up_to, has_checks, unlock_after)
+  expected =
+    model.receive(wire, max_payload, lock_after, skip_up_to, has_checks, unlock_after, breaks)
   var receiver = Receiver.new(max_payload, lock_after, skip_up_to, has_checks, unlock_after)
-  expect_of_piece(edit receiver, edit rng, :push_bit, wire, 0, expected)
+  var start = 0
+  for done, stop in breaks + [wire.size] {
+    if done > 0 { expect_of_break(edit receiver, start, expected) }
+    expect_of_piece(edit receiver, edit rng, :push_bit, wire[start..stop], start, expected)
+    start = stop
+  }
 
   for longest in piece_limits {
     receiver = Receiver.new(max_payload, lock_after, skip_up_to, has_checks, unlock_after)
-    var start = 0
-    while start < wire.size {
-      way = WayIn.all[rng.below(WayIn.all.size)]
-      var size = min(rng.below(longest + 1), wire.size - start)
-      if way is :feed { size -= size % 8 }
-      expect_of_piece(edit receiver, edit rng, way, wire[start..start + size], start, expected)
-      start += size
+    start = 0
+    for done, stop in breaks + [wire.size] {
+      if done > 0 { expect_of_break(edit receiver, start, expected) }
+      while start < stop {
+        way = WayIn.all[rng.below(WayIn.all.size)]
+        var size = min(rng.below(longest + 1), stop - start)
+        if way is :feed { size -= size % 8 }
+        expect_of_piece(edit receiver, edit rng, way, wire[start..start + size], start, expected)
+        start += size
+      }
     }
   }
+}
+
+fn expect_of_break(edit receiver: Receiver, heard: Int, expected: Hearing) {
+  receiver.mark_break()
+  expect receiver.frame() is none
+  expect_state(receiver, heard, expected, is_just_after_break: true)
 }
 
 // Passes in the piece that starts at this bit of the wire, from a buffer that has other bits around
@@ -168,11 +234,21 @@ fn expect_of_piece(
   }
 
   expect heard == due
-  expect_state(receiver, end, expected)
+  expect_state(
+    receiver,
+    end,
+    expected,
+    is_just_after_break: piece.is_empty() and expected.breaks.has(end),
+  )
 }
 
-fn expect_state(receiver: Receiver, heard: Int, expected: Hearing) {
-  expect receiver.is_locked() == expected.is_locked_after[heard]
+fn expect_state(
+  receiver: Receiver,
+  heard: Int,
+  expected: Hearing,
+  is_just_after_break: Bool = false,
+) {
+  expect receiver.is_locked() == (expected.is_locked_after[heard] and not is_just_after_break)
   expect receiver.failure_count() == expected.failures.partition_point(end => end <= heard)
 }
 

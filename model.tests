@@ -13,12 +13,15 @@ pub data Delivery {
 
 pub data Hearing {
   deliveries: List<Delivery>,
-  // Whether it's locked after each number of bits, from none of the wire to all of it.
+  // Whether it's locked after each number of bits, from none of the wire to all of it. That's
+  // before any break there.
   is_locked_after: List<Bool>,
   // How many bits of the wire had come when each frame failed.
   failures: List<Int>,
+  breaks: List<Int>,
 }
 
+// Each break is given as the number of bits before it, and they're in order.
 pub fn receive(
   wire: [Bool],
   max_payload: Int,
@@ -26,12 +29,23 @@ pub fn receive(
   skip_up_to: Int = 0,
   has_checks: Bool = false,
   unlock_after: Int = 8,
+  breaks: [Int] = [],
 ) -> Hearing {
   check_size = if has_checks { 4 } else { 0 }
   var is_locked_after = List.filled(wire.size + 1, false)
   var deliveries = List<Delivery>(), chains = Map<Int, Int>(), start = 0, is_locked = false
-  var delivered_before_lock = 0, failures = List<Int>(), run = 0
-  while start + 32 <= wire.size {
+  var delivered_before_lock = 0, failures = List<Int>(), run = 0, breaks_passed = 0
+  loop {
+    stop = breaks.get(breaks_passed) else wire.size
+    if start + 32 > stop {
+      if breaks_passed == breaks.size { break }
+      breaks_passed += 1
+      start = stop
+      is_locked = false
+      chains.clear()
+      continue
+    }
+
     window = number(wire[start..start + 32])
     exact = exact_size(window)
     found = if is_locked { exact else mended_size(window) } else { exact }
@@ -52,9 +66,13 @@ pub fn receive(
       continue
     }
 
-    // The lock lasts at least until the next header's last bit.
-    is_locked_after[start + 32..min(end + 32, wire.size + 1)].fill(true)
-    if end > wire.size { break }
+    // The lock lasts at least until the next header's last bit, or a break.
+    is_locked_after[start + 32..min(end + 32, stop + 1)].fill(true)
+    if end > stop {
+      start = stop
+      continue
+    }
+
     if not is_locked {
       delivered_before_lock = deliveries.size
       run = 0
@@ -83,7 +101,7 @@ pub fn receive(
     start = end
   }
 
-  Hearing { deliveries, is_locked_after, failures }
+  Hearing { deliveries, is_locked_after, failures, breaks }
 }
 
 fn ends_in_its_check(bytes: [u8]) -> Bool {
