@@ -4,19 +4,32 @@
 // They're kept in a ring with a slot for each bit that a frame can reach. So there's room for every
 // candidate, and following any number of them takes constant time per bit.
 
+// No frame reaches further than this.
+type Distance = u32 where it <= 8 * 65_535 + 32
+
+// Forgetting every chain at once would take time that grows with the ring. So its blocks are only
+// marked as stale, and each is wiped when it's next needed.
+const block_size = 1024
+const stale_words = 9  // These have a bit for each block of the largest ring.
+
 pub type Candidates {
   // How many headers are in the chain that predicts each bit, or 0 if none does.
   chains: List<u8>,
   // The slot of the bit that was heard last.
   now: Size = 0,
-  // Slots this far ahead or further are all 0, which saves clearing them.
+  // Slots this far ahead or further all count as 0, which saves clearing them.
   reach: Size = 0,
-} where now < chains.size and reach <= chains.size
+  // The slots of a stale block count as 0, whatever they hold.
+  stale: [u64; stale_words] = [0; stale_words],
+} where now < chains.size <= 64 * stale_words * block_size and reach <= chains.size
   claim every at, chain in @chains {
-    chain == 0 or @now <= at < @now + @reach or at + @chains.size < @now + @reach
+    chain == 0
+      or is_stale(@stale, at)
+      or @now <= at < @now + @reach
+      or at + @chains.size < @now + @reach
   }
 
-pub fn Candidates.new(max_ahead: u32) -> Candidates {
+pub fn Candidates.new(max_ahead: Distance) -> Candidates {
   claim result.max_ahead() == max_ahead
   claim every ahead in 0..=max_ahead { result.chain_at(ahead) == 0 }
 
@@ -27,7 +40,9 @@ pub fn Candidates.max_ahead(self) -> Size { @chains.size - 1 }
 
 // Returns the length of the longest chain that expects a header to end this many bits from now.
 pub fn Candidates.chain_at(self, ahead: Size) -> u8 {
-  if ahead < @reach { @chains[slot(@now, ahead, @chains.size)] } else { 0 }
+  if ahead >= @reach { return 0 }
+  at = slot(@now, ahead, @chains.size)
+  if is_stale(@stale, at) { 0 } else { @chains[at] }
 }
 
 // Records a chain's prediction. Where two chains meet, they carry on as the longer one.
@@ -41,6 +56,7 @@ pub fn Candidates.predict(edit self, ahead: Size, chain: u8) {
   }
 
   at = slot(@now, ahead, @chains.size)
+  if is_stale(@stale, at) { @wipe(at / block_size) }
   @chains[at] = max(@chains[at], chain)
   @reach = max(@reach, ahead + 1)
 }
@@ -72,8 +88,30 @@ pub fn Candidates.advance(edit self, count: Size) {
   @reach -= turn
 }
 
-// Forgets every chain.
-pub fn Candidates.clear(edit self) { @advance(@reach) }
+// Forgets every chain, in constant time.
+pub fn Candidates.clear(edit self) {
+  claim @max_ahead() == (old self).max_ahead()
+  claim every ahead: Size { @chain_at(ahead) == 0 }
+
+  @stale = [u64.max_value(); stale_words]
+  @reach = 0
+}
+
+fn Candidates.wipe(edit self, block: Size) {
+  require block * block_size < @chains.size
+
+  first = block * block_size
+  @chains[first..min(first + block_size, @chains.size)].fill(0)
+  @stale[block / 64] &= ~(u64(1) << (block % 64))
+}
+
+// Whether this slot's block is stale.
+fn is_stale(stale: [u64; stale_words], at: Size) -> Bool {
+  require at < 64 * stale_words * block_size
+
+  block = at / block_size
+  (stale[block / 64] >> (block % 64)) & 1 == 1
+}
 
 fn slot(now: Size, ahead: Size, size: Size) -> Int {
   if now + ahead < size { now + ahead } else { now + ahead - size }

@@ -1,8 +1,10 @@
+import random
+
 const ring_reach = 9
 
 type Ahead = Int where 0 <= it <= ring_reach
 type Count = Int where 0 <= it <= 3 * ring_reach
-type Step = predict(Ahead, u8) | advance(Count)
+type Step = predict(Ahead, u8) | advance(Count) | clear
 
 test "the ring agrees with a list of every prediction" (steps: List<Step>) {
   var ring = Candidates.new(ring_reach), predictions = List<(Int, u8)>(), now = 0
@@ -15,6 +17,10 @@ test "the ring agrees with a list of every prediction" (steps: List<Step>) {
       :advance(count) => {
         ring.advance(count)
         now += count
+      }
+      :clear => {
+        ring.clear()
+        predictions.clear()
       }
     }
 
@@ -32,5 +38,37 @@ test "a chain that was left behind doesn't come around again" {
     ring.predict(ring_reach, 1)
     ring.advance(3)
     for ahead in 0..=ring_reach { expect ring.chain_at(ahead) <= 1 }
+  }
+}
+
+test "no chain outlives a clear, and no later one is lost, in any block" (seed: Int) {
+  var rng = random.new(seed)
+  reach: u32 = each(1023, 1024, 3000, 65_536, 524_312)
+  var ring = Candidates.new(reach), predictions = Map<Int, u8>(), now = 0
+
+  // These slots are used again and again, and most are at the edges of blocks.
+  slots = List.filled_by(12, _ => 1024 * rng.below(reach / 1024 + 1) + rng.below(5) - 2) + [reach]
+  for _ in 0..60 {
+    ahead = (slots[rng.below(slots.size)] - ring.now).floor_mod(reach + 1)
+    match rng.below(8) {
+      0 => {
+        ring.clear()
+        predictions.clear()
+      }
+      1 => {
+        ring.advance(ahead)
+        now += ahead
+      }
+      else => {
+        chain = u8(1 + rng.below(254))
+        ring.predict(ahead, chain)
+        predictions[now + ahead] = max(chain, predictions.get(now + ahead) else 0)
+      }
+    }
+
+    for at in slots {
+      distance = (at - ring.now).floor_mod(reach + 1)
+      expect ring.chain_at(distance) == (predictions.get(now + distance) else 0)
+    }
   }
 }

@@ -34,6 +34,7 @@ table Kind                   | ends_locked: Bool | delivers: Bool {
   failed_checks              | true              | false
   short_checked_frames       | true              | true
   given_up_locks             | false             | false
+  breaks_among_candidates    | false             | false
 }
 
 type WayIn = feed | feed_bits | read | push_bit
@@ -146,6 +147,7 @@ fn Kind.trial(self, size: u16, way: WayIn, call_bits: Size) -> Trial {
     repeated(@pattern(size), wire_size),
     way,
     min(call_bits, 8 * Int(size)),
+    has_breaks: self is :breaks_among_candidates,
   )
 }
 
@@ -171,7 +173,8 @@ fn Kind.pattern(self, size: u16) -> List<u8> {
     :silence => zeros(1)
     // Both sizes are odd, so these headers never chain.
     :sparse_candidates => concat([header_for(size), zeros(60)])
-    :many_candidates | :unchained_long_headers => concat([header_for(size)])
+    :many_candidates | :unchained_long_headers | :breaks_among_candidates =>
+      concat([header_for(size)])
     :few_candidates => concat([header_for(tiny_payload)])
     :empty_frames => concat([header_for(0)])
     :tiny_frames => frame_of_zeros(tiny_payload)
@@ -222,6 +225,8 @@ type Trial {
   wire: List<u8>,
   way: WayIn,
   call_bits: Size,
+  // Whether a break is marked about every 64 bits, which leaves room for a header between them.
+  has_breaks: Bool,
   // Each piece of the wire keeps its best time, which leaves out any pause for another process.
   best_seconds: List<F64>,
   // The sizes of the payloads that the last round delivered, and how it ended.
@@ -234,9 +239,17 @@ fn Trial.new(
   take wire: List<u8>,
   way: WayIn,
   call_bits: Size,
+  has_breaks: Bool = false,
 ) -> Trial {
   pieces = (8 * wire.size).ceil_div(piece_bits(call_bits).round_up(call_bits))
-  Trial { new_receiver, wire, way, call_bits, best_seconds: List.filled(pieces, F64.infinity()) }
+  Trial {
+    new_receiver,
+    wire,
+    way,
+    call_bits,
+    has_breaks,
+    best_seconds: List.filled(pieces, F64.infinity()),
+  }
 }
 
 // A piece has to be long enough for a clock of microseconds, and too short to be paused often.
@@ -259,6 +272,7 @@ fn Trial.run(edit self) {
         at % 8 + end - at,
         frame => @delivered.push(frame.payload.size),
       )
+      if @has_breaks and end / 64 > at / 64 { receiver.mark_break() }
       at = end
     }
 
