@@ -131,7 +131,14 @@ internal proof fn a_run_of_failures_loses_the_lock(listener: Listener, since: In
   }
 }
 
-// On any wire, a frame follows_failure just if the count has grown since the delivery before it, or
+// Whether the count has grown since a delivery, or since the wire's start. From the start, a
+// failure counts too if it came before the break there, and no delivery has followed it.
+spec fn has_failed_since(listener: Listener, since: Int, at: Int) -> Bool {
+  listener.tally(at).count > listener.tally(since).count
+    or (since == 0 and listener.has_checks and listener.inherited.is_recent)
+}
+
+// On any wire, a frame follows_failure just if one has failed since the delivery before it, or
 // since the start if there was none.
 internal proof fn a_frame_after_a_failure_is_marked(
   listener: Listener,
@@ -143,7 +150,7 @@ internal proof fn a_frame_after_a_failure_is_marked(
   require since < at, delivers_nothing(listener, since, at - 1)
   require listener.frames_ending_at(at).has(frame)
 
-  claim frame.follows_failure == (listener.tally(at).count > listener.tally(since).count)
+  claim frame.follows_failure == has_failed_since(listener, since, at)
 
   a_failure_is_recent_until_a_delivery(listener, since, at - 1)
 }

@@ -158,7 +158,9 @@ pub fn Receiver.new(
         and listener.lock_after == lock_after
         and listener.skip_up_to == skip_up_to
         and listener.has_checks == has_checks
-        and listener.unlock_after == unlock_after {
+        and listener.unlock_after == unlock_after
+        and listener.inherited.count == 0
+        and not listener.inherited.is_recent {
       result.follows(listener, 0)
     }
   }
@@ -304,6 +306,7 @@ pub fn Receiver.mark_break(edit self) {
   claim terminates
   claim not @is_locked() and @frame() is none
   claim @failure_count() == (old self).failure_count()
+  claim @has_started_afresh(old self)
 
   @hunter.restart()
   @failures.note_lost_lock()

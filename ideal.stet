@@ -3,6 +3,9 @@
 //
 // Each way into a Receiver is proved to keep it in step with a listener, and laws.stet says what
 // follows from that.
+//
+// A listener's wire has no break in it. At a break, a new listener takes over, which inherits the
+// tally of failures and nothing else.
 
 import ./checksum
 import ./header
@@ -15,6 +18,13 @@ pub spec data Listener {
   skip_up_to: u16,
   has_checks: Bool,
   unlock_after: u8,
+  // The tally at the break before its wire, if there was one.
+  inherited: Tally = Tally { count: 0, is_recent: false },
+}
+
+// The listener that hears this next wire, if there's a break after this many bits.
+pub spec fn Listener.after_break(self, at: Int, wire: [Bool]) -> Listener {
+  Listener { ..self, wire, inherited: @tally(at) }
 }
 
 // A header's size counts the payload and any check.
@@ -142,13 +152,14 @@ pub spec fn Listener.chain(self, at: Int, due: Int) -> Int {
 }
 
 // How many frames have failed, and whether one has since the last delivery.
-pub spec data Tally { count: Int, is_recent: Bool }
+pub spec data Tally { count: Int, is_recent: Bool } where count >= 0
 
 pub spec fn Listener.tally(self, at: Int) -> Tally {
   claim result.count >= 0
   claim if not @has_checks { result.count == 0 and not result.is_recent }
 
-  if at <= 0 { Tally { count: 0, is_recent: false } } else { @tally(at - 1).after(@fate_at(at)) }
+  if at > 0 { return @tally(at - 1).after(@fate_at(at)) }
+  if @has_checks { @inherited } else { Tally { count: 0, is_recent: false } }
 }
 
 pub spec fn Tally.after(self, fate: Fate) -> Tally {

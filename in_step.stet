@@ -26,6 +26,20 @@ spec fn Receiver.has_heard(self, earlier: Receiver, bits: [Bool]) -> Bool {
   @has_delivered(earlier, bits, @shown())
 }
 
+// Whether it's in step with the listener that takes over, at a break, from any that it was in step
+// with.
+internal spec fn Receiver.has_started_afresh(self, earlier: Receiver) -> Bool {
+  every listener: Listener {
+    every at in 0..=listener.wire.size {
+      every next: Listener {
+        if earlier.follows(listener, at) and next == listener.after_break(at, next.wire) {
+          @follows(next, 0)
+        }
+      }
+    }
+  }
+}
+
 // What `frame` returns, as a list of one frame or none.
 spec fn Receiver.shown(self) -> [Delivery] {
   if @frame() is some(frame) { [frame.in_bits()] } else { [] }

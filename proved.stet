@@ -17,11 +17,14 @@ type Call = push_bit(Bool) | read(Piece) | feed_bits(Piece) | feed(List<u8>)
 type Received = ProofOnly<List<Delivery>>
 
 // Rule 3. However the bits are divided, and whichever way each piece goes in, the caller gets the
-// ideal listener's frames, marks and count of failures, and the receiver is locked just when that
-// is. So the laws about the listener hold for every way in. This returns the frames, whether it
-// ends up locked, and the count.
+// ideal listeners' frames, marks and count of failures, and the receiver is locked just when the
+// last of them is. So the laws about a listener hold for every way in, and between any two breaks.
+//
+// This makes some calls, and then marks a break before each later stretch of calls, which may be
+// empty. It returns the frames, whether it ends up locked, and the count.
 fn only_the_bits_matter(
   calls: [Call],
+  later: [List<Call>],
   max_payload: u16,
   lock_after: ChainLength,
   skip_up_to: u16,
@@ -29,15 +32,52 @@ fn only_the_bits_matter(
   unlock_after: u8,
 ) -> (Received, Bool, u32) {
   spec wire = bits_in(calls)
-  spec listener = Listener { wire, max_payload, lock_after, skip_up_to, has_checks, unlock_after }
+  spec first = Listener { wire, max_payload, lock_after, skip_up_to, has_checks, unlock_after }
+  spec last = last_listener(first, later)
 
-  claim result.0 == listener.frames(wire.size)
-  claim result.1 == (listener.lock(wire.size) is not none)
-  claim result.2 == min(listener.tally(wire.size).count, 4_294_967_295)
+  claim result.0 == all_frames(first, later)
+  claim result.1 == (last.lock(last.wire.size) is not none)
+  claim result.2 == min(last.tally(last.wire.size).count, 4_294_967_295)
   claim never panics
   claim terminates
 
   var receiver = Receiver.new(max_payload, lock_after, skip_up_to, has_checks, unlock_after)
+  var received = make_calls(edit receiver, calls, proof_only(first))
+  for done, stretch in later {
+    spec listener = last_listener(first, later[..done])
+
+    invariant receiver.follows(listener, listener.wire.size)
+    invariant received == all_frames(first, later[..done])
+
+    receiver.mark_break()
+    more = make_calls(edit receiver, stretch, proof_only(last_listener(first, later[..done + 1])))
+    received = proof_only(received + more)
+  }
+
+  (received, receiver.is_locked(), receiver.failure_count())
+}
+
+// The listener that hears the last stretch, where each takes over from the one before at a break.
+spec fn last_listener(first: Listener, later: [List<Call>]) -> Listener {
+  stretch = later.last() else return first
+  before = last_listener(first, later[..later.size - 1])
+  before.after_break(before.wire.size, bits_in(stretch))
+}
+
+// What all those listeners deliver, in order.
+spec fn all_frames(first: Listener, later: [List<Call>]) -> [Delivery] {
+  last = last_listener(first, later)
+  earlier = if later.size == 0 { [] } else { all_frames(first, later[..later.size - 1]) }
+  earlier + last.frames(last.wire.size)
+}
+
+// Makes calls that have no break between them.
+fn make_calls(edit receiver: Receiver, calls: [Call], listener: ProofOnly<Listener>) -> Received {
+  proved require listener.wire == bits_in(calls) and receiver.follows(listener, 0)
+
+  claim receiver.follows(listener, listener.wire.size)
+  claim result == listener.frames(listener.wire.size)
+
   var received: Received = proof_only([])
 
   // `same as` only covers calls on which the plain version returns, so that's run too, on a twin.
@@ -54,7 +94,7 @@ fn only_the_bits_matter(
     received = proof_only(received + more)
   }
 
-  (received, receiver.is_locked(), receiver.failure_count())
+  received
 }
 
 spec fn bits_in(calls: [Call]) -> [Bool] { calls.flat_map(call => call.bits()) }

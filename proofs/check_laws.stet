@@ -64,7 +64,7 @@ proof fn a_failure_is_recent_until_a_delivery(listener: Listener, since: Int, at
   decreases at - since
 
   claim listener.tally(at).count >= listener.tally(since).count
-  claim listener.tally(at).is_recent == (listener.tally(at).count > listener.tally(since).count)
+  claim listener.tally(at).is_recent == has_failed_since(listener, since, at)
 
   if at > since {
     a_failure_is_recent_until_a_delivery(listener, since, at - 1)
