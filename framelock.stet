@@ -2,7 +2,7 @@
 
 pub module
 
-part check_laws, in_step, laws, proofs/check_laws, proofs/in_step, proofs/laws
+part break_laws, check_laws, in_step, laws, proofs/check_laws, proofs/in_step, proofs/laws
 
 must not panic
 must terminate

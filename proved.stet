@@ -3,7 +3,9 @@
 // It mustn't be a part of framelock, or `stet add` tries its `same as` claims again in each user's
 // project, where they aren't proved.
 
-import ./framelock { ChainLength, Frame, Receiver, reads_add_up }
+import ./framelock {
+  ChainLength, Frame, Receiver, every_payload_is_within_the_wire, is_within, reads_add_up,
+}
 import ./ideal { Delivery, Listener }
 import ./packed
 import ./stream { carries }
@@ -38,6 +40,10 @@ fn only_the_bits_matter(
   claim result.0 == all_frames(first, later)
   claim result.1 == (last.lock(last.wire.size) is not none)
   claim result.2 == min(last.tally(last.wire.size).count, 4_294_967_295)
+
+  // Rule 11. Every payload is a run of bits from just one stretch.
+  claim every frame in result.0 { is_within_a_stretch(frame.payload, calls, later) }
+
   claim never panics
   claim terminates
 
@@ -54,6 +60,7 @@ fn only_the_bits_matter(
     received = proof_only(received + more)
   }
 
+  proof every_payload_is_within_a_stretch(first, calls, later)
   (received, receiver.is_locked(), receiver.failure_count())
 }
 
@@ -69,6 +76,10 @@ spec fn all_frames(first: Listener, later: [List<Call>]) -> [Delivery] {
   last = last_listener(first, later)
   earlier = if later.size == 0 { [] } else { all_frames(first, later[..later.size - 1]) }
   earlier + last.frames(last.wire.size)
+}
+
+spec fn is_within_a_stretch(bits: [Bool], calls: [Call], later: [List<Call>]) -> Bool {
+  is_within(bits, bits_in(calls)) or any stretch in later { is_within(bits, bits_in(stretch)) }
 }
 
 // Makes calls that have no break between them.
@@ -204,4 +215,17 @@ proof fn the_wire_carries_each_call(calls: [Call], done: Int) {
 
   claim carries(bits_in(calls), before.size, calls[done].bits())
   claim bits_in(calls[..done + 1]).size == before.size + calls[done].bits().size
+}
+
+proof fn every_payload_is_within_a_stretch(first: Listener, calls: [Call], later: [List<Call>]) {
+  require first.wire == bits_in(calls)
+  decreases later.size
+
+  claim every frame in all_frames(first, later) { is_within_a_stretch(frame.payload, calls, later) }
+
+  spec last = last_listener(first, later)
+  every_payload_is_within_the_wire(last, last.wire.size)
+  if later.size > 0 {
+    every_payload_is_within_a_stretch(first, calls, later[..later.size - 1])
+  }
 }
