@@ -3,7 +3,8 @@ A Stet package that finds frames in a raw bit stream, with no reserved marker an
 listener may join at any bit. It slides a cyclic check along the wire, follows every header that checks
 out, and locks once enough of them chain together. From then on it delivers payloads from a fixed
 buffer, and mends any header that has one flipped bit. It can pass over frames that are too long for that buffer.
-It can also check each payload, and give up a lock whose payloads keep failing.
+It can also check each payload, and give up a lock whose payloads keep failing. And you can tell it when bits
+were lost.
 
 ## Using it
 Add it to a project with `stet add PATH/TO/THIS/FOLDER local/framelock`.
@@ -34,6 +35,7 @@ fn main() {
 | `feed_bits(bytes, start, end, on_frame)` | Does the same for the bits in `start..end`. Bit 0 is the first byte's highest. |
 | `read(bytes, start, end)` | Hears bits until a frame is complete, and returns where it stopped. Use it if you may need to stop or fail between frames. |
 | `push_bit(bit)` | Hears one bit, in constant time. |
+| `mark_break()` | Says that some bits were lost after the last one heard. It drops any frame that's part heard, and hunts afresh. |
 | `frame()` | Returns the frame that `read` or `push_bit` just completed, if any. Ask after every call of those. |
 | `is_locked()` | Says whether it's locked or hunting. |
 | `failure_count()` | Says how many frames have failed their checks since the receiver was made. It stops at 4,294,967,295. |
@@ -92,6 +94,40 @@ Checks have their limits:
   checked frames that are nested in payloads passes, and delivers them.
 - **Random damage passes about once in 2^32.** And anyone can forge a check, since it has no secret.
 
+## When bits are lost
+Call `mark_break()` whenever you know that bits went missing, as when a serial port's driver reports an overrun.
+You needn't know how many. Otherwise the receiver finishes the frame that it's on with bits from another, and
+delivers that, or with checks on counts it as failed.
+
+```stet
+import local/framelock { Receiver }
+
+fn main() {
+  var wire = List<u8>()
+  for reading in ["12 kWh", "40 kWh", "31 kWh", "17 kWh", "25 kWh", "60 kWh", "9 kWh"] {
+    framelock.append_frame(edit wire, reading)
+  }
+
+  // An overrun loses the end of 17 kWh. This prints 31 kWh and 9 kWh.
+  var receiver = Receiver.new(max_payload: 64)
+  receiver.feed(wire[..35], frame => Console.print(frame.payload.utf8_lossy()))
+  receiver.mark_break()
+  receiver.feed(wire[38..], frame => Console.print(frame.payload.utf8_lossy()))
+}
+```
+
+- **Mark it just where the bits were lost.** First pass in all that came before the loss, including any that the
+  driver still holds, and ask for `frame()` if you use `read` or `push_bit`. After the break there's none to ask for.
+- **The frame that's part heard is dropped,** whether it was being gathered, checked or skipped. It's neither
+  delivered nor failed.
+- **It always costs the lock,** even between two frames. Locking again takes `lock_after` whole headers after the
+  break, so `lock_after - 1` good frames are lost, or more if a false chain gets there first. The next frame that's
+  delivered `is_first`.
+- **The settings and the count of failures are kept.** A break doesn't set `follows_failure`, or clear it for a
+  failure that came before.
+- **It's cheap.** It can't fail, allocates nothing and takes constant time. A break before any bit, or straight after
+  another, changes nothing.
+
 ## On the wire
 A frame is a 16-bit length in bytes, that length's CRC-16 (x^16 + x^12 + x^5 + 1), and the payload, all
 highest bit first. The four header bytes are XORed with B6 AB 31 E0, as in GFP (ITU-T G.7041).
@@ -123,11 +159,16 @@ bytes as sent and then the payload, highest byte first. So "12 kWh" is B6 A1 90 
   frames that go by during a false lock are missed.
 
 ## What's proved
-These hold for any wire, and any settings.
+These hold for any wire, and any settings. If you mark breaks, the rules about headers, locks and deliveries hold
+for each stretch of bits between them, as if that were the whole wire.
 
 - **Dividing the bits.** Any mix of `push_bit`, `read`, `feed_bits` and `feed`, on pieces of any size,
-  gives the same frames and marks, and the same `is_locked()` and `failure_count()`. So the rules below hold
-  for every way in. After `feed` or `feed_bits`, `frame()` is none.
+  gives the same frames and marks, and the same `is_locked()` and `failure_count()`, as long as any breaks
+  come after the same bits. So the rules below hold for every way in. After `feed` or `feed_bits`, `frame()` is none.
+- **Breaks.** No payload joins bits from both sides of a break. Straight after one, the receiver is hunting,
+  `frame()` is none, and the count is unchanged. From then on it does just what a new receiver with its settings
+  would, except that the count carries on, and an earlier failure still sets `follows_failure`. So the next frame
+  that's delivered `is_first`. A break before any bit, or straight after another, changes nothing.
 - **Locking.** A receiver locks only at the end of `lock_after` consecutive headers that are exact on the
   wire, so it never repairs one to get there. They all fit `max_payload`, except that the last may be long.
   Its first lock comes with the last bit of the wire's first such chain.
@@ -155,15 +196,15 @@ These hold for any wire, and any settings.
   header after the gap is undamaged.
 - **The header's check.** Every header has the layout, the polynomial and the mask given above. The check that's rolled
   while hunting always equals a long division of the last 32 bits, with the mask taken off.
-- **Safety.** No bits can make the package panic or hang, and none of the four ways in allocates. That
-  leaves out whatever `on_frame` does.
+- **Safety.** No bits can make the package panic or hang, and neither the four ways in nor `mark_break`
+  allocates. That leaves out whatever `on_frame` does.
 - **Sending.** `append_frame` adds exactly a header and the payload, or changes nothing if it's too long.
   `append_checked_frame` does the same with a check after them. That's the CRC-32 that a plain shift register
   gives, and `envelope_for` returns the same header and check without allocating.
 
 To read the claims, start with ideal.stet, which defines an ideal listener. proved.stet shows that any
-series of calls does what that does, and laws.stet and check_laws.stet have the rules that it keeps. The lemmas
-in proofs/ can be skipped.
+series of calls does what that does, with a new listener after each break. laws.stet, check_laws.stet and
+break_laws.stet have the rules that it keeps. The lemmas in proofs/ can be skipped.
 
 The proofs stop here:
 - They take it that you ask for `frame()` after every `read` and `push_bit`. The next call drops a frame
@@ -174,17 +215,18 @@ The proofs stop here:
 - A bit range that's backward or outside its bytes is checked at run time, and panics.
 
 ## What's only tested
-- That time per bit is constant by all four ways in, whether hunting, locked, skipping or checking.
-  bench/constant_time.stet tries 20 kinds of wire, in calls from a bit to 16 KB. The average time with sizes
-  of 65,535 has to be within three times that with sizes of 63. So do the calls that end the longest checked
-  frame, against those in its middle. A rare slow call elsewhere would pass.
+- That time per bit is constant by all four ways in, whether hunting, locked, skipping or checking, and
+  with breaks. bench/constant_time.stet tries 21 kinds of wire, in calls from a bit to 16 KB. The average time
+  with sizes of 65,535 has to be within three times that with sizes of 63. So do the calls that end the longest
+  checked frame, against those in its middle. A rare slow call elsewhere would pass.
 - That `Receiver.new` allocates exactly `9 * max_payload + 33` bytes, or up to 36 more with checks, before the
   allocator's overhead.
 - That a new project can add the package with no warning of a hang, run the examples above, and prove its
-  own call of `feed` safe.
+  own calls of `feed` and `mark_break` safe.
 
 The tests also compare all four ways in, `is_locked()` and `failure_count()` with a plain model that shares
-no code with the package or its proofs. They use damaged wires cut at random, and settings up to both limits.
+no code with the package or its proofs. They use damaged wires cut at random, with breaks and without, and
+settings up to both limits.
 
 ## Speed
 These are rough figures from bench/main.stet, on one core of a shared x86-64 machine with AVX2.

@@ -21,6 +21,7 @@ run_example() {
 
 test "$(run_example 1)" = "$(printf '31 kWh\n9 kWh')"
 test "$(run_example 2)" = "$(printf '31 kWh\n9 kWh (after a failure)\n1 failed')"
+test "$(run_example 3)" = "$(printf '31 kWh\n9 kWh')"
 
 cat >> src/main.stet <<'END'
 
@@ -29,6 +30,7 @@ pub fn hear(edit receiver: Receiver, bytes: [u8]) {
   claim terminates
 
   receiver.feed(bytes, _ => {})
+  receiver.mark_break()
 }
 END
 stet prove --thorough
