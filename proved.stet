@@ -53,6 +53,8 @@ fn only_the_bits_matter(
     spec listener = last_listener(first, later[..done])
 
     invariant receiver.follows(listener, listener.wire.size)
+
+    // A break adds no frame, and loses none.
     invariant received == all_frames(first, later[..done])
 
     receiver.mark_break()

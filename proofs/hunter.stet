@@ -53,7 +53,7 @@ proof fn hunts_add_up(
 
   claim last.has_hunted(first, whole, found)
 
-  packed.runs_of_bits_join(bytes, start, turn, stop)
+  packed.runs_of_bits_join(bytes, start, turn, stop)  // So whole is early and then late.
 }
 
 // Whether no header ends in the eight bytes that start here.
