@@ -170,6 +170,15 @@ test "a break ends a chain that was kept during a false lock" {
   expect run.payloads() == "!y !b"
 }
 
+test "a break one bit short of the longest frame drops it, or ends its chain" {
+  longest = wires.frame(List.filled(65_535, u8('x')))
+  var run = trial(Receiver.new(lock_after: 2))
+  run.hear(without_last(1, frames(each([], ["a"])) + longest))
+  run.mark_break()
+  run.hear(longest.last_items(1) + longest + frames(["b"]))
+  expect run.payloads() == "!b"
+}
+
 test "a break allocates nothing" {
   var receiver = Receiver.new()
   wire = without_last(each(1, 9, 41, 121), frames(["a", "b", "c", "d"]))
