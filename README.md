@@ -89,7 +89,7 @@ fn main() {
 
 Checks have their limits:
 - **Giving up a true lock costs good frames.** The refused frame is lost, and so are the `lock_after - 1` that it
-  takes to lock again, or more if a false chain gets there first. Those aren't counted as failures.
+  takes to lock again, or more if long frames or a false chain get in the way. Those aren't counted as failures.
 - **Checks can't end every false lock.** One on long frames fails nothing, since they're skipped unchecked. One on
   checked frames that are nested in payloads passes, and delivers them.
 - **Random damage passes about once in 2^32.** And anyone can forge a check, since it has no secret.
@@ -121,8 +121,8 @@ fn main() {
 - **The frame that's part heard is dropped,** whether it was being gathered, checked or skipped. It's neither
   delivered nor failed.
 - **It always costs the lock,** even between two frames. Locking again takes `lock_after` whole headers after the
-  break, so `lock_after - 1` good frames are lost, or more if a false chain gets there first. The next frame that's
-  delivered `is_first`.
+  break, so `lock_after - 1` good frames are lost, or more if long frames or a false chain get in the way. If long
+  frames come too often, it never locks again (see "On the wire"). The next frame that's delivered `is_first`.
 - **The settings and the count of failures are kept.** A break doesn't set `follows_failure`, or clear it for a
   failure that came before.
 - **It's cheap.** It can't fail, allocates nothing and takes constant time. A break before any bit, or straight after
@@ -160,7 +160,8 @@ bytes as sent and then the payload, highest byte first. So "12 kWh" is B6 A1 90 
 
 ## What's proved
 These hold for any wire, and any settings. If you mark breaks, the rules about headers, locks and deliveries hold
-for each stretch of bits between them, as if that were the whole wire.
+for each stretch of bits between them, as if that were the whole wire. A header is *exact* if it checks out with no
+mending. A *chain* is a run of exact headers, each of which starts where the frame before it ends.
 
 - **Dividing the bits.** Any mix of `push_bit`, `read`, `feed_bits` and `feed`, on pieces of any size,
   gives the same frames and marks, and the same `is_locked()` and `failure_count()`, as long as any breaks
@@ -169,31 +170,33 @@ for each stretch of bits between them, as if that were the whole wire.
   `frame()` is none, and the count is unchanged. From then on it does just what a new receiver with its settings
   would, except that the count carries on, and an earlier failure still sets `follows_failure`. So the next frame
   that's delivered `is_first`. A break before any bit, or straight after another, changes nothing.
-- **Locking.** A receiver locks only at the end of `lock_after` consecutive headers that are exact on the
-  wire, so it never repairs one to get there. They all fit `max_payload`, except that the last may be long.
-  Its first lock comes with the last bit of the wire's first such chain.
-- **False headers.** After that, such a chain ends in a new lock exactly when the receiver was hunting as
-  each of its headers ended. No other header can stop it, except by a lock that's held at one of those bits.
+- **Locking.** A receiver locks only at the end of a chain of `lock_after` headers, so it never repairs one to
+  get there. Their frames all fit `max_payload`, except that the last may be long. The wire's first such chain
+  always locks it, with the last bit of its last header.
+- **False headers.** A later chain of that kind always locks it too, if it's hunting as each of those headers
+  ends. So false headers, however many, can only get in the way by causing a false lock.
 - **Delivery.** From the frame that it locks on, it stays locked through frames that are sent back to back
   and either fit or are long, even if every later header has a flipped bit. Those that fit each arrive once,
-  whole and in order, and nothing else does. With checks on, that lasts until `unlock_after` have failed in a
-  row, and just the intact ones arrive. Each other one that fits, apart from filler, adds one to the count.
+  whole and in order, and nothing else does. With checks on, only those with the right check arrive, and this
+  lasts until it gives up. Each one that fits and doesn't arrive, apart from filler, adds one to `failure_count()`.
 - **Checks.** With checks on, every payload that's delivered was followed on the wire by the right check for it
   and its header, as mended. Behind a header that was read rightly, a frame that fits always fails if its payload
-  and check have one or two flipped bits, or any damage that lies within 32 consecutive bits.
+  and check have one or two flipped bits, or any number that all lie within 32 consecutive bits. That doesn't
+  cover a bit that's lost or added.
 - **Giving up.** Once `unlock_after` frames have failed since it last hunted or delivered, the lock is lost with
-  the last bit of the next header. Before that, or if `unlock_after` is 0, a good header keeps it.
-- **Skipping.** No frame that's delivered overlaps one that's skipped.
+  the last bit of the next header. Before that, or if `unlock_after` is 0, failures don't cost the lock.
+- **Skipping.** No part of a frame that's skipped is delivered, unless you mark a break in it. The rest of it is
+  then hunted through, so frames that are nested there can be delivered.
 - **Marks.** A frame `is_first` exactly when no other has been delivered since the receiver was last hunting.
   It `follows_failure` exactly when some frame has failed since the delivery before it, or since the start.
 - **Where frames come from.** Each payload is the bits that follow a header for its length, plus any check. That
-  header is exact, or has just one flipped bit if the frame `is_mended`. It may not be one that a sender meant.
-- **Damage.** A header with two flipped bits loses the lock. An undamaged one that's read 1 to 6 bits early
-  or late is refused too. A slip of 7 bits or more may not be.
+  header is exact, or has just one flipped bit if the frame `is_mended`.
+- **Damage.** A header with two flipped bits loses the lock. So does an undamaged one that comes 1 to 6 bits
+  early or late. More flipped bits, or a slip of 7 bits or more, can pass for another header.
 - **Gaps.** A gap between frames, in which the wire stays high or stays low, loses the lock and delivers
   nothing in the missing header's place, if the next payload is under 827 bytes, or `max_payload` and
-  `skip_up_to` are both under 2,388. With checks on, those sizes are 823 and 2,384. This takes it that the
-  header after the gap is undamaged.
+  `skip_up_to` are both under 2,388. With checks on, those sizes are 823 and 2,384. The header after the gap
+  has to be undamaged.
 - **The header's check.** Every header has the layout, the polynomial and the mask given above. The check that's rolled
   while hunting always equals a long division of the last 32 bits, with the mask taken off.
 - **Safety.** No bits can make the package panic or hang, and neither the four ways in nor `mark_break`
@@ -207,11 +210,14 @@ series of calls does what that does, with a new listener after each break. laws.
 break_laws.stet have the rules that it keeps. The lemmas in proofs/ can be skipped.
 
 The proofs stop here:
-- They take it that you ask for `frame()` after every `read` and `push_bit`. The next call drops a frame
+- They can't tell a sender's header from noise or a payload that looks like one. So a lock can be false, and a
+  frame that's delivered may not be one that a sender meant.
+- They assume that you ask for `frame()` after every `read` and `push_bit`. The next call drops a frame
   that you didn't ask for.
 - `feed` and `feed_bits` are proved with an `on_frame` that only notes each frame, and for safety with one
   that does nothing. Nothing is proved about yours.
-- They promise no delivery across a gap, a header with more than one flipped bit, or a false lock.
+- Real frames can be lost after a gap, a header with more than one flipped bit, or a false lock. Nothing limits
+  how many, and the next frame isn't always marked `is_first`.
 - A bit range that's backward or outside its bytes is checked at run time, and panics.
 
 ## What's only tested
