@@ -1,8 +1,12 @@
 // Chains that a hunting receiver carries on through long frames.
 
+import random
 import ./framelock { Receiver }
 import ./trials { trial }
-import ./wires { frames }
+import ./wires { checked_frame, frames }
+
+type SmallSize = u16 where it <= 20
+type ShortChain = u8 where 2 <= it <= 6
 
 // Each is a reading, and then a frame that's meant for others.
 fn pairs(count: Size) -> List<Bool> {
@@ -27,4 +31,36 @@ test "a small listener can join late, though every second frame is long" {
   var run = trial(Receiver.new(max_payload: 64, skip_up_to: 200))
   run.hear(pairs(1000)[5..])
   expect run.heard == readings_of_one_lock(998)
+}
+
+// This goes by what was sent, and knows nothing of how a hunt works.
+test "on an undamaged wire, a break costs lock_after - 1 frames from the first that fits" (
+  seed: Int,
+  max_payload: SmallSize,
+  lock_after: ShortChain,
+  has_checks: Bool,
+) {
+  var rng = random.new(seed)
+  var run = trial(Receiver.new(max_payload, lock_after, 40, has_checks)), due = List<Text>()
+  for _ in 0..3 {
+    long_share = rng.float()
+    sent = List.filled_by(12, _ => {
+      is_long = rng.chance(long_share)
+      "x".repeat(
+        if is_long { 40 - rng.below(40 - max_payload) } else { rng.below(max_payload + 1) }
+      )
+    })
+
+    wire = sent.flat_map(text => if has_checks { checked_frame(text) } else { wires.frame(text) })
+    run.hear(wire[1 + rng.below(31)..])  // So the first header is cut.
+    run.mark_break()
+
+    first = sent[1..].find_where(text => text.size <= max_payload) else continue
+    locked = sent[min(first + lock_after, sent.size)..]
+    for i, text in locked.filter(text => text.size <= max_payload) {
+      due.push(if i == 0 { "!{text}" } else { text })
+    }
+  }
+
+  expect run.heard == due
 }
