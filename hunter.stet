@@ -6,6 +6,7 @@ part proofs/hunter
 import ./candidates { Candidates }
 import ./header
 import ./ideal { Listener }
+import ./long_chain { LongChain }
 import ./packed
 import ./stream
 import ./window { Window }
@@ -22,6 +23,7 @@ pub type Hunter {
   pub readonly lock_after: ChainLength,
   pub readonly window: Window,
   pub readonly candidates: Candidates,
+  pub readonly long_chain: LongChain,
 }
   claim @candidates.max_ahead() == header.frame_bits(@max_payload)
 
@@ -59,7 +61,14 @@ pub spec fn Hunter.has_hunted(self, earlier: Hunter, bits: [Bool], found: u16?) 
 pub fn Hunter.new(max_payload: u16, lock_after: ChainLength, skip_up_to: u16 = 0) -> Hunter {
   max_size = max(max_payload, skip_up_to)
   candidates = Candidates.new(header.frame_bits(max_payload))
-  Hunter { max_payload, max_size, lock_after, window: Window.empty(), candidates }
+  Hunter {
+    max_payload,
+    max_size,
+    lock_after,
+    window: Window.empty(),
+    candidates,
+    long_chain: LongChain.empty(),
+  }
 }
 
 // Hears one bit. If it ends the last header of a long enough chain, this returns the size of the
@@ -121,6 +130,7 @@ pub fn Hunter.pass_over(edit self, count: Size) {
   claim @has_passed(old self, count)
 
   @candidates.advance(count)
+  @long_chain.advance(count)
 }
 
 // Whether its ring has turned by count bits, and kept every chain that's still due.
@@ -139,6 +149,12 @@ pub fn Hunter.resume(edit self, last_bits: u32) { @window = Window.holding(last_
 pub fn Hunter.restart(edit self) {
   @window = Window.empty()
   @candidates.clear()
+  @long_chain = LongChain.empty()
+}
+
+// Returns the length of the longest chain that expects a header to end this many bits from now.
+pub fn Hunter.chain_at(self, ahead: Size) -> u8 {
+  max(@candidates.chain_at(ahead), @long_chain.chain_at(ahead))
 }
 
 fn Hunter.judge_window(edit self) -> u16? {
@@ -166,11 +182,15 @@ fn Hunter.judge_window(edit self) -> u16? {
   size = try @window.decode()
   if size > @max_size { return none }
 
-  earlier = @candidates.chain_at(0)
+  earlier = @chain_at(0)
   if earlier >= @lock_after - 1 { return size }
 
-  // The ring doesn't reach past a long payload, so its chain ends here.
-  if size <= @max_payload { @candidates.predict(header.frame_bits(size), earlier + 1) }
+  if size <= @max_payload {
+    @candidates.predict(header.frame_bits(size), earlier + 1)
+  } else if earlier > 0 and @long_chain.is_free() {
+    @long_chain.predict(header.frame_bits(size), earlier + 1)
+  }
+
   none
 }
 

@@ -97,9 +97,9 @@ test "a listener hears nothing if every third frame is too long for it" {
   expect sizes_heard(Receiver.new(max_payload: 4), wire) == "!4 1 1 4 1 1 4"
 }
 
-test "skipping doesn't help a listener lock if every second frame is long" {
-  wire = repeated(frames(["a", "long"]), 3)
-  expect sizes_heard(Receiver.new(max_payload: 3, lock_after: 3, skip_up_to: 4), wire) == ""
+test "a listener that joins among long frames can't lock until one fits" {
+  wire = repeated(frames(["long"]), 5) + repeated(frames(["a", "long"]), 3)
+  expect sizes_heard(Receiver.new(max_payload: 3, lock_after: 3, skip_up_to: 4), wire) == "!1 1"
   expect sizes_heard(Receiver.new(max_payload: 3, lock_after: 2, skip_up_to: 4), wire) == "!1 1"
 }
 

@@ -1,12 +1,72 @@
 // Chains that a hunting receiver carries on through long frames.
 
 import random
-import ./framelock { Receiver }
-import ./trials { trial }
-import ./wires { checked_frame, frames }
+import ./framelock { ChainLength, Receiver }
+import ./trials { Trial, trial }
+import ./wires { checked_frame, flipped, frames, header_bits }
 
 type SmallSize = u16 where it <= 20
 type ShortChain = u8 where 2 <= it <= 6
+
+fn listener(lock_after: ChainLength = 3, has_checks: Bool = false) -> Trial {
+  trial(Receiver.new(3, lock_after, 200, has_checks))
+}
+
+// Expects it to lock with this bit, counting from 1, and to deliver these payloads.
+fn expect_lock(take run: Trial, wire: [Bool], bit: Int, payloads: Str) {
+  var split = copy run
+  split.hear(wire[..bit - 1])
+  expect not split.receiver.is_locked() and split.heard.is_empty()
+  split.hear(wire[bit - 1..bit])
+  expect split.receiver.is_locked()
+  split.hear(wire[bit..])
+  expect split.payloads() == payloads
+
+  run.hear(wire)
+  expect run.payloads() == payloads
+}
+
+test "a long header carries a chain on" {
+  sent: List<Str> = ["a", "long", "b", "c", "d"]
+  expect_lock(listener(), frames(sent), 136, "!b c d")
+  expect_lock(listener(has_checks: true), sent.flat_map(text => checked_frame(text)), 200, "!b c d")
+}
+
+test "a long header with a flipped bit doesn't" {
+  wire = flipped(frames(["a", "long", "b", "c", "d"]), [40 + each(0..32)])
+  expect_lock(listener(), wire, 216, "!d")
+}
+
+test "a long header can't start a chain" {
+  expect_lock(listener(), frames(["long", "a", "b", "c", "d"]), 176, "!c d")
+}
+
+test "the header that's due after a long frame may be long too" {
+  expect_lock(listener(lock_after: 5), frames(["a", "long", "long", "long", "b", "c"]), 264, "!b c")
+}
+
+test "a long header ends its chain while another long frame is being followed" {
+  (size, bit, payloads) = each((6, 312, "!c"), (5, 144, "!b c"))
+  wire = frames(["x"]) + header_bits(size) + frames(["a", "long", "b", "long", "c"])
+  expect_lock(listener(), wire, bit, payloads)
+}
+
+test "a false chain in a long payload doesn't take its place" {
+  decoy = wires.frame(wires.pack(frames(["x"]) + header_bits(100)))
+  expect_lock(listener(), frames(["a"]) + decoy + frames(["b", "c"]), 176, "!b c")
+}
+
+test "a break ends a chain that's being followed through a long frame, and frees its place" {
+  (before, after, payloads) = each(
+    (frames(["a", "long"]), frames(["b", "c", "d"]), "!d"),
+    (frames(["a"]) + header_bits(200), frames(["b", "long", "c"]), "!c"),
+  )
+  var run = listener()
+  run.hear(before)
+  run.mark_break()
+  run.hear(after)
+  expect run.payloads() == payloads
+}
 
 // Each is a reading, and then a frame that's meant for others.
 fn pairs(count: Size) -> List<Bool> {

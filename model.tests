@@ -35,6 +35,9 @@ pub fn receive(
   var is_locked_after = List.filled(wire.size + 1, false)
   var deliveries = List<Delivery>(), chains = Map<Int, Int>(), start = 0, is_locked = false
   var delivered_before_lock = 0, failures = List<Int>(), run = 0, breaks_passed = 0
+
+  // Where the header after the last long frame that was followed should start.
+  var after_long = 0
   loop {
     stop = breaks.get(breaks_passed) else wire.size
     if start + 32 > stop {
@@ -43,6 +46,7 @@ pub fn receive(
       start = stop
       is_locked = false
       chains.clear()
+      after_long = 0
       continue
     }
 
@@ -61,7 +65,9 @@ pub fn receive(
     end = start + 32 + 8 * size
     chain = (chains.get(start) else 0) + 1
     if not is_locked and chain < lock_after {
-      if not is_long { chains[end] = max(chain, chains.get(end) else 0) }
+      follows_long = is_long and chain > 1 and start >= after_long
+      if follows_long { after_long = end }
+      if follows_long or not is_long { chains[end] = max(chain, chains.get(end) else 0) }
       start += 1
       continue
     }

@@ -66,10 +66,6 @@ test "a long header isn't mended while hunting" {
   expect hear(listener(), flipped(wire, [80 + each(0..32)])) == "!f"
 }
 
-test "a long header ends a chain that it doesn't complete" {
-  expect hear(listener(), frames(["a", "long", "b", "c", "d"])) == "!d"
-}
-
 test "a long header is a whole chain of one" {
   wire = frames(["long", "b"])
   expect hear(listener(lock_after: 1), wire) == "!b"
