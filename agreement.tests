@@ -8,6 +8,7 @@ import ./wires
 // Chains meet and locks are lost most often when these are small.
 type SmallPayload = u16 where it <= 80
 type ShortChain = u8 where 1 <= it <= 4
+type LongerChain = u8 where 3 <= it <= 6
 type ShortRun = u8 where it <= 4
 
 type WayIn = push_bit | read | feed_bits | feed
@@ -67,6 +68,31 @@ test "it agrees with the model for any skip_up_to" (
   var rng = random.new(seed)
   wire = wires.wire_of_long_frames(edit rng, skip_up_to)
   expect_agreement(edit rng, wire, max_payload, 1, [wire.size / 8], skip_up_to)
+}
+
+test "it agrees with the model where chains compete for long frames" (
+  seed: Int,
+  lock_after: LongerChain,
+  has_checks: Bool,
+  unlock_after: ShortRun,
+) {
+  set_time_limit(120s)
+  var rng = random.new(seed)
+  max_payload = u16(rng.below(9))
+  skip_up_to = u16(8 + rng.below(40))
+  wire = wires.crowded_wire(edit rng, skip_up_to + 4)
+  breaks = List.filled_by(rng.below(4), _ => rng.below(wire.size + 1))
+  expect_agreement(
+    edit rng,
+    wire,
+    max_payload,
+    lock_after,
+    [9, 70, 100_000],
+    skip_up_to,
+    has_checks,
+    unlock_after,
+    breaks.sorted(),
+  )
 }
 
 test "it agrees with the model on a rough wire with checks" (

@@ -3,7 +3,7 @@
 import random
 import ./framelock { ChainLength, Receiver }
 import ./trials { Trial, trial }
-import ./wires { checked_frame, flipped, frames, header_bits }
+import ./wires { checked_frame, flipped, frames, header_bits, silence }
 
 type SmallSize = u16 where it <= 20
 type ShortChain = u8 where 2 <= it <= 6
@@ -54,6 +54,35 @@ test "a long header ends its chain while another long frame is being followed" {
 test "a false chain in a long payload doesn't take its place" {
   decoy = wires.frame(wires.pack(frames(["x"]) + header_bits(100)))
   expect_lock(listener(), frames(["a"]) + decoy + frames(["b", "c"]), 176, "!b c")
+}
+
+test "the place is taken until the very last bit of the header that's due" {
+  // The header of "long" ends this many bits before the one that's due after 20 bytes.
+  lead = each(-9..=9)
+  wire = frames(["x"]) + header_bits(20) + silence(120 - lead) + frames(["a", "long", "b"])
+  var run = listener(lock_after: 4)
+  run.hear(wire + frames(["c"]))
+  expect run.payloads() == if lead > 0 { "" } else if lead == 0 { "!b c" } else { "!c" }
+}
+
+test "a chain through a long frame outlives a false lock inside it" {
+  nested = wires.frame(wires.pack(frames(["x", "y", "z"]) + silence(40)))
+  var run = listener()
+  run.hear(frames(["a"]) + nested + frames(["b", "c"]))
+  expect run.payloads() == "!z !b c"
+}
+
+test "the place stays taken through a false lock" {
+  false_lock = frames(["x", "y", "z"]) + silence(40)
+  var run = listener()
+  run.hear(frames(["w"]) + header_bits(200) + false_lock + frames(["a", "long", "b", "c", "d"]))
+  expect run.payloads() == "!z !d"
+}
+
+test "a receiver with no buffer follows the longest frames" {
+  longest = wires.frame(List.filled(65_535, u8(0)))
+  wire = frames([""]) + longest + longest + frames([""])
+  expect_lock(trial(Receiver.new(0, 4, 65_535)), wire, wire.size, "!")
 }
 
 test "a break ends a chain that's being followed through a long frame, and frees its place" {

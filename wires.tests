@@ -140,3 +140,20 @@ pub fn wire_of_long_frames(edit rng: Rng, max_payload: Int) -> List<Bool> {
 
   wire + header_bits(min(max_payload + rng.below(2), 65_535)) + rough_wire(edit rng, 4)
 }
+
+// Headers packed so closely that many chains compete for the one long frame that's followed, and
+// locks come and go meanwhile. Most sizes are whole headers, and a few stray bits shift the rest.
+pub fn crowded_wire(edit rng: Rng, max_size: Int) -> List<Bool> {
+  var wire = List<Bool>()
+  for _ in 0..150 {
+    wire.extend(match rng.below(12) {
+      0 => silence(32)
+      1 => silence([1, 8, 31][rng.below(3)])
+      2 => header_bits(rng.below(max_size + 2))
+      3 | 4 | 5 => header_bits(0)
+      else => header_bits(4 * rng.below(max_size / 4 + 1))
+    })
+  }
+
+  wire
+}
