@@ -1,8 +1,9 @@
 // The competing guesses at where the frames are. Each header that checks out predicts the bit at
 // which the next one will end, and a candidate is a chain of headers whose predictions came true.
 //
-// They're kept in a ring with a slot for each bit that a frame can reach. So there's room for every
-// candidate, and following any number of them takes constant time per bit.
+// They're kept in a ring with a slot for each bit that a frame can reach, if it fits. So there's
+// room for every such candidate, and following any number of them takes constant time per bit. A
+// ring for long frames would grow with skip_up_to, so those share one place beside it.
 
 // No frame reaches further than this.
 type Distance = u32 where it <= 8 * 65_535 + 32
@@ -17,11 +18,15 @@ pub type Candidates {
   chains: List<u8>,
   // The slot of the bit that was heard last.
   now: Size = 0,
-  // Slots this far ahead or further all count as 0, which saves clearing them.
+  // No chain is due this far ahead or further, which saves clearing those slots.
   reach: Size = 0,
   // The slots of a stale block count as 0, whatever they hold.
   stale: [u64; stale_words] = [0; stale_words],
-} where now < chains.size <= 64 * stale_words * block_size and reach <= chains.size
+  // The chain that was last followed through a long frame, and how far short of the reach it's due.
+  // Measured that way, it comes nearer with no work for each bit.
+  long_chain: u8 = 0,
+  long_margin: Size = 1,
+} where now < chains.size <= 64 * stale_words * block_size and long_margin >= 1
   claim every at, chain in @chains {
     chain == 0
       or is_stale(@stale, at)
@@ -41,9 +46,14 @@ pub fn Candidates.max_ahead(self) -> Size { @chains.size - 1 }
 // Returns the length of the longest chain that expects a header to end this many bits from now.
 pub fn Candidates.chain_at(self, ahead: Size) -> u8 {
   if ahead >= @reach { return 0 }
+  long = if ahead == @long_ahead() { @long_chain } else { 0 }
+  if ahead > @max_ahead() { return long }
   at = slot(@now, ahead, @chains.size)
-  if is_stale(@stale, at) { 0 } else { @chains[at] }
+  if is_stale(@stale, at) { long } else { max(long, @chains[at]) }
 }
+
+// Returns how many bits from now the header after a long frame is due, or -1 if none is.
+pub fn Candidates.long_ahead(self) -> Int { max(@reach - @long_margin, -1) }
 
 // Records a chain's prediction. Where two chains meet, they carry on as the longer one.
 pub fn Candidates.predict(edit self, ahead: Size, chain: u8) {
@@ -58,7 +68,18 @@ pub fn Candidates.predict(edit self, ahead: Size, chain: u8) {
   at = slot(@now, ahead, @chains.size)
   if is_stale(@stale, at) { @wipe(at / block_size) }
   @chains[at] = max(@chains[at], chain)
+  long_ahead = @long_ahead()
   @reach = max(@reach, ahead + 1)
+  @long_margin = @reach - long_ahead
+}
+
+// Does the same for a chain whose latest frame is long, in place of the last such chain.
+pub fn Candidates.predict_long(edit self, ahead: Distance, chain: u8) {
+  require @long_ahead() <= 0
+
+  @reach = max(@reach, ahead + 1)
+  @long_margin = @reach - ahead
+  @long_chain = chain
 }
 
 // Moves on by some bits, and forgets the chains that are left behind.
@@ -75,7 +96,8 @@ pub fn Candidates.advance(edit self, count: Size) {
   if @reach == 0 { return }
 
   // Once the ring is empty, it doesn't matter how much further it turns.
-  turn = min(count, @reach)
+  passed = min(count, @reach)
+  turn = if count == 1 { 1 } else { min(passed, @chains.size) }
   end = @now + turn
   if count == 1 {
     @chains[@now] = 0  // This saves push_bit a call, and the registers that it would spill.
@@ -85,7 +107,7 @@ pub fn Candidates.advance(edit self, count: Size) {
   }
 
   @now = slot(@now, turn, @chains.size)
-  @reach -= turn
+  @reach -= passed
 }
 
 // Forgets every chain, in constant time.

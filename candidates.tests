@@ -4,15 +4,21 @@ const ring_reach = 9
 
 type Ahead = Int where 0 <= it <= ring_reach
 type Count = Int where 0 <= it <= 3 * ring_reach
-type Step = predict(Ahead, u8) | advance(Count) | clear
+type LongAhead = u32 where ring_reach < it <= 3 * ring_reach
+type Step = predict(Ahead, u8) | predict_long(LongAhead, u8) | advance(Count) | clear
 
 test "the ring agrees with a list of every prediction" (steps: List<Step>) {
-  var ring = Candidates.new(ring_reach), predictions = List<(Int, u8)>(), now = 0
+  var ring = Candidates.new(ring_reach), predictions = List<(Int, u8)>(), now = 0, long_due = -1
   for step in steps {
     match step {
       :predict(ahead, chain) => {
         ring.predict(ahead, chain)
         predictions.push((now + ahead, chain))
+      }
+      :predict_long(ahead, chain) => if long_due < now {
+        ring.predict_long(ahead, chain)
+        long_due = now + ahead
+        predictions.push((long_due, chain))
       }
       :advance(count) => {
         ring.advance(count)
@@ -21,10 +27,12 @@ test "the ring agrees with a list of every prediction" (steps: List<Step>) {
       :clear => {
         ring.clear()
         predictions.clear()
+        long_due = -1
       }
     }
 
-    for ahead in 0..=ring_reach {
+    expect ring.long_ahead() == max(long_due - now, -1)
+    for ahead in 0..=3 * ring_reach {
       chains = predictions.filter(((at, _)) => at == now + ahead).map(((_, chain)) => chain)
       expect ring.chain_at(ahead) == (chains.max() else 0)
     }

@@ -6,7 +6,6 @@ part proofs/hunter
 import ./candidates { Candidates }
 import ./header
 import ./ideal { Listener }
-import ./long_chain { LongChain }
 import ./packed
 import ./stream
 import ./window { Window }
@@ -23,7 +22,6 @@ pub type Hunter {
   pub readonly lock_after: ChainLength,
   pub readonly window: Window,
   pub readonly candidates: Candidates,
-  pub readonly long_chain: LongChain,
 }
   claim @candidates.max_ahead() == header.frame_bits(@max_payload)
 
@@ -61,14 +59,7 @@ pub spec fn Hunter.has_hunted(self, earlier: Hunter, bits: [Bool], found: u16?) 
 pub fn Hunter.new(max_payload: u16, lock_after: ChainLength, skip_up_to: u16 = 0) -> Hunter {
   max_size = max(max_payload, skip_up_to)
   candidates = Candidates.new(header.frame_bits(max_payload))
-  Hunter {
-    max_payload,
-    max_size,
-    lock_after,
-    window: Window.empty(),
-    candidates,
-    long_chain: LongChain.empty(),
-  }
+  Hunter { max_payload, max_size, lock_after, window: Window.empty(), candidates }
 }
 
 // Hears one bit. If it ends the last header of a long enough chain, this returns the size of the
@@ -130,7 +121,6 @@ pub fn Hunter.pass_over(edit self, count: Size) {
   claim @has_passed(old self, count)
 
   @candidates.advance(count)
-  @long_chain.advance(count)
 }
 
 // Whether its ring has turned by count bits, and kept every chain that's still due.
@@ -149,15 +139,10 @@ pub fn Hunter.resume(edit self, last_bits: u32) { @window = Window.holding(last_
 pub fn Hunter.restart(edit self) {
   @window = Window.empty()
   @candidates.clear()
-  @long_chain = LongChain.empty()
 }
 
-// Returns the length of the longest chain that expects a header to end this many bits from now.
-pub fn Hunter.chain_at(self, ahead: Size) -> u8 {
-  max(@candidates.chain_at(ahead), @long_chain.chain_at(ahead))
-}
-
-fn Hunter.judge_window(edit self) -> u16? {
+// Unless this is inlined, push_bit pays for a call at every bit of a hunt.
+inline fn Hunter.judge_window(edit self) -> u16? {
   spec chain = Int((old @candidates).chain_at(0)) + 1
 
   // An exact header that fits either completes its chain or is followed further. A long one can
@@ -182,13 +167,13 @@ fn Hunter.judge_window(edit self) -> u16? {
   size = try @window.decode()
   if size > @max_size { return none }
 
-  earlier = @chain_at(0)
+  earlier = @candidates.chain_at(0)
   if earlier >= @lock_after - 1 { return size }
 
   if size <= @max_payload {
     @candidates.predict(header.frame_bits(size), earlier + 1)
-  } else if earlier > 0 and @long_chain.is_free() {
-    @long_chain.predict(header.frame_bits(size), earlier + 1)
+  } else if earlier > 0 and @candidates.long_ahead() <= 0 {
+    @candidates.predict_long(header.frame_bits(size), earlier + 1)
   }
 
   none
