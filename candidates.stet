@@ -5,8 +5,9 @@
 // room for every such candidate, and following any number of them takes constant time per bit. A
 // ring for long frames would grow with skip_up_to, so those share one place beside it.
 
-// No frame reaches further than this.
-type Distance = u32 where it <= 8 * 65_535 + 32
+import ./header { max_frame_bits }
+
+type Distance = u32 where it <= max_frame_bits
 
 // Forgetting every chain at once would take time that grows with the ring. So its blocks are only
 // marked as stale, and each is wiped when it's next needed.
@@ -26,7 +27,7 @@ pub type Candidates {
   // Measured that way, it comes nearer with no work for each bit.
   long_chain: u8 = 0,
   long_margin: Size = 1,
-} where now < chains.size <= 64 * stale_words * block_size and long_margin >= 1
+} where now < chains.size <= max_frame_bits + 1 and reach <= max_frame_bits + 1 and long_margin >= 1
   claim every at, chain in @chains {
     chain == 0
       or is_stale(@stale, at)
@@ -36,7 +37,8 @@ pub type Candidates {
 
 pub fn Candidates.new(max_ahead: Distance) -> Candidates {
   claim result.max_ahead() == max_ahead
-  claim every ahead in 0..=max_ahead { result.chain_at(ahead) == 0 }
+  claim every ahead: Size { result.chain_at(ahead) == 0 }
+  claim result.long_ahead() == -1
 
   Candidates { chains: List.filled(Int(max_ahead) + 1, u8(0)) }
 }
@@ -60,22 +62,30 @@ pub fn Candidates.predict(edit self, ahead: Size, chain: u8) {
   require ahead <= @max_ahead()
 
   claim @max_ahead() == (old self).max_ahead()
+  claim @long_ahead() == (old self).long_ahead()
   claim @chain_at(ahead) == max(chain, (old self).chain_at(ahead))
   claim every other: Size {
     other == ahead or @chain_at(other) == (old self).chain_at(other)
   }
 
+  long_ahead = @long_ahead()
   at = slot(@now, ahead, @chains.size)
   if is_stale(@stale, at) { @wipe(at / block_size) }
   @chains[at] = max(@chains[at], chain)
-  long_ahead = @long_ahead()
   @reach = max(@reach, ahead + 1)
   @long_margin = @reach - long_ahead
 }
 
 // Does the same for a chain whose latest frame is long, in place of the last such chain.
 pub fn Candidates.predict_long(edit self, ahead: Distance, chain: u8) {
-  require @long_ahead() <= 0
+  require @long_ahead() <= 0 < ahead
+
+  claim @max_ahead() == (old self).max_ahead()
+  claim @long_ahead() == ahead
+  claim @chain_at(ahead) == max(chain, (old self).chain_at(ahead))
+  claim every other: Size {
+    other == 0 or other == ahead or @chain_at(other) == (old self).chain_at(other)
+  }
 
   @reach = max(@reach, ahead + 1)
   @long_margin = @reach - ahead
@@ -85,11 +95,12 @@ pub fn Candidates.predict_long(edit self, ahead: Distance, chain: u8) {
 // Moves on by some bits, and forgets the chains that are left behind.
 pub fn Candidates.advance(edit self, count: Size) {
   claim @max_ahead() == (old self).max_ahead()
+  claim @long_ahead() == max((old self).long_ahead() - count, -1)
   claim every ahead: Size {
-    if @chain_at(ahead) > 0 { ahead + count <= @max_ahead() }
+    if @chain_at(ahead) > 0 { ahead + count <= max_frame_bits }
   }
 
-  claim every ahead in 0..=@max_ahead() - count {
+  claim every ahead in 0..=max_frame_bits - count {
     @chain_at(ahead) == (old self).chain_at(ahead + count)
   }
 
@@ -114,6 +125,7 @@ pub fn Candidates.advance(edit self, count: Size) {
 pub fn Candidates.clear(edit self) {
   claim @max_ahead() == (old self).max_ahead()
   claim every ahead: Size { @chain_at(ahead) == 0 }
+  claim @long_ahead() == -1
 
   @stale = [u64.max_value(); stale_words]
   @reach = 0

@@ -25,6 +25,9 @@ const mask_term = times_x(remainder(mask)) ^ remainder(mask)
 
 type Place = Int where 0 <= it < width
 
+// No frame reaches further than this.
+pub const max_frame_bits = 8 * 65_535 + width
+
 // Returns how many bits there are from the end of one header to the end of the next.
 pub fn frame_bits(size: u16) -> u32 { 8 * u32(size) + width }
 

@@ -25,14 +25,15 @@ pub type Hunter {
 }
   claim @candidates.max_ahead() == header.frame_bits(@max_payload)
 
-// Whether it has the chains that the listener had after `heard` bits, in a ring that has turned to
-// `now`.
+// Whether it has the chains that the listener still awaited after `heard` bits, in a ring that has
+// turned to `now`.
 pub spec fn Hunter.has_chains(self, listener: Listener, heard: Int, now: Int) -> Bool {
   @max_payload == listener.max_fit()
     and @max_size == listener.max_size()
     and @lock_after == listener.lock_after
-    and every ahead in 0..=@candidates.max_ahead() {
-      @candidates.chain_at(ahead) == listener.chain(heard, now + ahead)
+    and max(@candidates.long_ahead(), 0) == max(listener.long_due(heard) - now, 0)
+    and every ahead in 0..=header.max_frame_bits {
+      now + ahead <= heard or @candidates.chain_at(ahead) == listener.chain(heard, now + ahead)
     }
 }
 
@@ -144,22 +145,25 @@ pub fn Hunter.restart(edit self) {
 // Unless this is inlined, push_bit pays for a call at every bit of a hunt.
 inline fn Hunter.judge_window(edit self) -> u16? {
   spec chain = Int((old @candidates).chain_at(0)) + 1
+  spec may_follow_long = chain > 1 and (old @candidates).long_ahead() <= 0
 
-  // An exact header that fits either completes its chain or is followed further. A long one can
-  // only complete it.
+  // An exact header that fits either completes its chain or is followed further. So is a long one,
+  // unless it would start a chain or another long frame is being followed.
   claim if @window.decode() is some(size) and size <= @max_size {
     if chain >= @lock_after {
       result == size
     } else {
-      result is none and (size > @max_payload or @candidates.chain_at(8 * Int(size) + 32) >= chain)
+      result is none
+        and ((size > @max_payload and not may_follow_long)
+          or @candidates.chain_at(8 * Int(size) + 32) >= chain)
     }
   } else {
     result is none
   }
 
-  // It never pushes another candidate out.
+  // It never pushes out another candidate that's still due.
   claim every ahead: Size {
-    @candidates.chain_at(ahead) >= (old @candidates).chain_at(ahead)
+    ahead == 0 or @candidates.chain_at(ahead) >= (old @candidates).chain_at(ahead)
   }
 
   claim @has_judged(old self, result)

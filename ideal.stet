@@ -96,7 +96,7 @@ pub spec fn Listener.size_at(self, at: Int) -> u16? {
 
 // What it's locked on once it has heard this many bits, or none if it's hunting.
 pub spec fn Listener.lock(self, at: Int) -> Lock? {
-  decreases at
+  decreases (at, 0)
 
   claim if result is some(lock) {
     32 <= lock.start <= at < lock.end() + 32 and lock.size <= @max_size()
@@ -136,19 +136,42 @@ pub spec fn Listener.next_lock(self, start: Int, last: Lock) -> Lock? {
 
 // Once it has heard this many bits, the longest chain that expects a header to end at due.
 pub spec fn Listener.chain(self, at: Int, due: Int) -> Int {
-  decreases at
+  decreases (at, 1)
 
-  claim result >= 0
-  claim if due > at + 8 * Int(@max_fit()) + 32 { result == 0 }
+  claim result == 0 or 0 < result < @lock_after
+  claim if due > at + header.max_frame_bits { result == 0 }
 
   if at <= 0 { return 0 }
+  if @followed(at) is some(size) and at + 8 * Int(size) + 32 == due {
+    max(@chain(at - 1, due), @chain(at - 1, at) + 1)
+  } else {
+    @chain(at - 1, due)
+  }
+}
+
+// The size in the header that ends here, if its chain is followed on to the next. A long one has to
+// continue a chain, and can't end before the header that's due after the last such.
+pub spec fn Listener.followed(self, at: Int) -> u16? {
+  decreases (at, 0)
+
+  if at <= 0 or @lock(at - 1) is not none { return none }
+  size = try @size_at(at)
   length = @chain(at - 1, at) + 1
-  is_followed = @lock(at - 1) is none
-    and @size_at(at) is some(size)
-    and size <= @max_fit()
-    and at + 8 * Int(size) + 32 == due
-    and length < @lock_after
-  if is_followed { max(@chain(at - 1, due), length) } else { @chain(at - 1, due) }
+  if length >= @lock_after { return none }
+  if size <= @max_fit() or (length > 1 and @long_due(at - 1) <= at) { size } else { none }
+}
+
+// Where the header after the last long frame that it followed is due to end, or 0 if there was
+// none.
+pub spec fn Listener.long_due(self, at: Int) -> Int {
+  decreases (at, 1)
+
+  if at <= 0 { return 0 }
+  if @followed(at) is some(size) and size > @max_fit() {
+    at + 8 * Int(size) + 32
+  } else {
+    @long_due(at - 1)
+  }
 }
 
 // How many frames have failed, and whether one has since the last delivery.
@@ -205,7 +228,8 @@ pub spec fn Listener.is_quiet(self, from: Int, to: Int) -> Bool {
 
 // Whether the chains that are still due at to are just as they were at from.
 pub spec fn Listener.keeps_chains(self, from: Int, to: Int) -> Bool {
-  every due in to..=to + 8 * Int(@max_fit()) + 32 { @chain(to, due) == @chain(from, due) }
+  @long_due(to) == @long_due(from)
+    and every due in to..=to + header.max_frame_bits { @chain(to, due) == @chain(from, due) }
 }
 
 pub proof fn a_quiet_stretch_changes_nothing(listener: Listener, from: Int, to: Int) {

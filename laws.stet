@@ -6,29 +6,61 @@
 part of framelock
 
 // Whether this many consecutive headers are on the wire, and the last of them ends here. Each is
-// exact, and its payload fits, except that the last may be long.
+// exact, and its payload fits or is long. The first has to fit, unless it's the only one.
 spec fn ends_chain(listener: Listener, end: Int, length: Int) -> Bool {
   size_at(listener.wire, end) is some(size)
     and size - listener.check_size() <= max(listener.max_payload, listener.skip_up_to)
     and (length <= 1 or any earlier in 0..end {
-      leads_to(listener, earlier, end) and ends_chain(listener, earlier, length - 1)
+      leads_to(listener, earlier, end)
+        and (fits(listener, earlier) or length > 2)
+        and ends_chain(listener, earlier, length - 1)
     })
 }
 
-// The same, where the listener was hunting as each header's last bit came.
+// The same, where the listener was hunting as each header's last bit came, and wasn't following
+// another long frame as any long one but the last did.
 spec fn ends_hunted_chain(listener: Listener, end: Int, length: Int) -> Bool {
   listener.size_at(end) is not none
     and listener.lock(end - 1) is none
     and (length <= 1 or any earlier in 0..end {
-      leads_to(listener, earlier, end) and ends_hunted_chain(listener, earlier, length - 1)
+      leads_to(listener, earlier, end)
+        and (fits(listener, earlier) or (length > 2 and listener.long_due(earlier - 1) <= earlier))
+        and ends_hunted_chain(listener, earlier, length - 1)
     })
 }
 
-// Whether a header that fits ends at the first position, and says that the next ends at the second.
+// The same as ends_chain, where no long header but the last has a rival.
+spec fn ends_unrivaled_chain(listener: Listener, end: Int, length: Int) -> Bool {
+  listener.size_at(end) is not none
+    and (length <= 1 or any earlier in 0..end {
+      leads_to(listener, earlier, end)
+        and (fits(listener, earlier) or (length > 2 and not has_rival(listener, earlier)))
+        and ends_unrivaled_chain(listener, earlier, length - 1)
+    })
+}
+
+// Whether this position lies between a long header that continues a chain, without completing it,
+// and the end of the header that's due after that. Frames that are sent back to back are never each
+// other's rivals.
+spec fn has_rival(listener: Listener, end: Int) -> Bool {
+  any rival in 0..end { is_rival(listener, rival, end) }
+}
+
+spec fn is_rival(listener: Listener, rival: Int, end: Int) -> Bool {
+  size_at(listener.wire, rival) is some(size)
+    and not fits(listener, rival)
+    and end < rival + 8 * Int(size) + 32
+    and any length in 2..Int(listener.lock_after) { ends_chain(listener, rival, length) }
+}
+
+// Whether an exact header ends at the first position, and says that the next ends at the second.
 spec fn leads_to(listener: Listener, earlier: Int, end: Int) -> Bool {
-  size_at(listener.wire, earlier) is some(size)
-    and size - listener.check_size() <= listener.max_payload
-    and earlier + 8 * Int(size) + 32 == end
+  size_at(listener.wire, earlier) is some(size) and earlier + 8 * Int(size) + 32 == end
+}
+
+// Whether an exact header ends here, and its payload fits.
+spec fn fits(listener: Listener, end: Int) -> Bool {
+  size_at(listener.wire, end) is some(size) and size - listener.check_size() <= listener.max_payload
 }
 
 // Rules 1 and 2. Whenever a receiver locks, even after losing any number of locks, the bit that it
@@ -62,7 +94,8 @@ fn locks_only_on_a_whole_chain(
 }
 
 // Rule 6, with its exact limit. A chain ends in a lock if the listener was hunting as each of its
-// headers ended, whatever false headers or false locks came between them. Nothing else does.
+// headers ended, and was free to follow each long one, whatever false headers or false locks came
+// between them. Nothing else does.
 internal proof fn a_hunt_locks_just_at_the_end_of_a_chain(listener: Listener, at: Int) {
   require listener.lock(at - 1) is none
 
@@ -74,24 +107,53 @@ internal proof fn a_hunt_locks_just_at_the_end_of_a_chain(listener: Listener, at
   }
 
   if listener.lock(at) is not none {
-    a_counted_chain_was_hunted(listener, at - 1, at, listener.lock_after)
+    a_counted_chain_was_hunted(listener, at - 1, at, listener.chain(at - 1, at) + 1)
   }
 
   hunted_chains_are_on_the_wire(listener, at, listener.lock_after)
 }
 
-// Until its first lock there's no such limit, so that lock comes with the wire's first whole chain.
+// It's always free to follow a long header that has no rival. So false headers can't get in the way
+// of one unless they chain.
+internal proof fn only_a_rival_keeps_a_long_frame_out(listener: Listener, at: Int, end: Int) {
+  require 0 <= at < end, listener.long_due(at) > end
+  decreases at
+
+  claim has_rival(listener, end)
+
+  if listener.long_due(at - 1) > end {
+    only_a_rival_keeps_a_long_frame_out(listener, at - 1, end)
+  } else {
+    spec length = listener.chain(at - 1, at) + 1
+    a_counted_chain_was_hunted(listener, at - 1, at, length)
+    hunted_chains_are_on_the_wire(listener, at, length)
+    prove is_rival(listener, at, end)
+  }
+}
+
+// No listener hunts through a whole chain that has no rival without having locked, however many of
+// its frames are long. If it's the wire's first whole chain, the lock comes with its last bit.
 internal proof fn the_first_whole_chain_locks(listener: Listener, at: Int) {
-  require every earlier in 0..at { not ends_chain(listener, earlier, listener.lock_after) }
+  require ends_unrivaled_chain(listener, at, listener.lock_after)
 
-  require ends_chain(listener, at, listener.lock_after)
+  spec is_the_first = every earlier in 0..at {
+    not ends_chain(listener, earlier, listener.lock_after)
+  }
 
-  claim every earlier in 0..at { listener.lock(earlier) is none }
-  claim listener.lock(at) is some(lock) and lock.start == at and lock.is_first
+  claim any earlier in 0..=at { listener.lock(earlier) is not none }
+  claim if is_the_first {
+    every earlier in 0..at { listener.lock(earlier) is none }
+  }
 
-  no_chain_means_no_lock(listener, at)
-  hunted_chains_are_on_the_wire(listener, at, listener.lock_after)
-  a_hunt_locks_just_at_the_end_of_a_chain(listener, at)
+  claim if is_the_first {
+    listener.lock(at) is some(lock) and lock.start == at and lock.is_first
+  }
+
+  if is_the_first { no_chain_means_no_lock(listener, at) }
+  if has_only_hunted(listener, at) {
+    an_unrivaled_chain_is_hunted(listener, at, listener.lock_after)
+    a_hunt_locks_just_at_the_end_of_a_chain(listener, at)
+  }
 }
 
 // The header is the one that README.md gives, which other implementations rely on. The numbers are

@@ -4,13 +4,13 @@ part of framelock
 
 proof fn a_counted_chain_was_hunted(listener: Listener, at: Int, end: Int, length: Int) {
   require listener.size_at(end) is not none, listener.lock(end - 1) is none
-  require listener.chain(at, end) + 1 >= length
+  require listener.chain(at, end) + 1 == length
   decreases at
 
   claim ends_hunted_chain(listener, end, length)
 
   if length <= 1 { return }
-  if listener.chain(at - 1, end) + 1 >= length {
+  if listener.chain(at - 1, end) + 1 == length {
     a_counted_chain_was_hunted(listener, at - 1, end, length)
   } else {
     a_counted_chain_was_hunted(listener, at - 1, at, length - 1)
@@ -25,7 +25,9 @@ proof fn a_hunted_chain_is_counted(listener: Listener, end: Int, length: Int) {
 
   if length <= 1 { return }
   prove every earlier in 0..end {
-    if leads_to(listener, earlier, end) and ends_hunted_chain(listener, earlier, length - 1) {
+    if leads_to(listener, earlier, end)
+        and (fits(listener, earlier) or (length > 2 and listener.long_due(earlier - 1) <= earlier))
+        and ends_hunted_chain(listener, earlier, length - 1) {
       listener.chain(end - 1, end) + 1 >= length
     }
   } by {
@@ -52,21 +54,35 @@ proof fn a_count_never_falls(listener: Listener, from: Int, to: Int, due: Int) {
 proof fn hunted_chains_are_on_the_wire(listener: Listener, end: Int, length: Int) {
   decreases length
 
-  spec is_on_wire = ends_chain(listener, end, length)
-
-  claim if ends_hunted_chain(listener, end, length) { is_on_wire }
-  claim if is_on_wire and has_only_hunted(listener, end) {
-    ends_hunted_chain(listener, end, length)
-  }
+  claim if ends_hunted_chain(listener, end, length) { ends_chain(listener, end, length) }
 
   if length <= 1 { return }
   prove every earlier in 0..end {
-    was_on_wire = ends_chain(listener, earlier, length - 1)
-    was_hunted = ends_hunted_chain(listener, earlier, length - 1)
-    (was_on_wire or not was_hunted)
-      and (was_hunted or not (was_on_wire and has_only_hunted(listener, end)))
+    if ends_hunted_chain(listener, earlier, length - 1) {
+      ends_chain(listener, earlier, length - 1)
+    }
   } by {
     hunted_chains_are_on_the_wire(listener, earlier, length - 1)
+  }
+}
+
+proof fn an_unrivaled_chain_is_hunted(listener: Listener, end: Int, length: Int) {
+  require ends_unrivaled_chain(listener, end, length), has_only_hunted(listener, end)
+  decreases length
+
+  claim ends_hunted_chain(listener, end, length)
+
+  if length <= 1 { return }
+  prove every earlier in 0..end {
+    if ends_unrivaled_chain(listener, earlier, length - 1) {
+      ends_hunted_chain(listener, earlier, length - 1)
+        and (has_rival(listener, earlier) or listener.long_due(earlier - 1) <= earlier)
+    }
+  } by {
+    an_unrivaled_chain_is_hunted(listener, earlier, length - 1)
+    if listener.long_due(earlier - 1) > earlier {
+      only_a_rival_keeps_a_long_frame_out(listener, earlier - 1, earlier)
+    }
   }
 }
 
