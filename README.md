@@ -121,8 +121,8 @@ fn main() {
 - **The frame that's part heard is dropped,** whether it was being gathered, checked or skipped. It's neither
   delivered nor failed.
 - **It always costs the lock,** even between two frames. Locking again takes `lock_after` whole headers after the
-  break, so `lock_after - 1` good frames are lost, or more if long frames or a false chain get in the way. If long
-  frames come too often, it never locks again (see "On the wire"). The next frame that's delivered `is_first`.
+  break, so `lock_after - 1` good frames are lost, or more if long frames or a false chain get in the way (see "On the
+  wire"). The next frame that's delivered `is_first`.
 - **The settings and the count of failures are kept.** A break doesn't set `follows_failure`, or clear it for a
   failure that came before.
 - **It's cheap.** It can't fail, allocates nothing and takes constant time. A break before any bit, or straight after
@@ -147,9 +147,14 @@ bytes as sent and then the payload, highest byte first. So "12 kWh" is B6 A1 90 
   holds, so no `is_first` marks the loss.
 - **But let one of them cover every frame on the wire,** even those meant for others. A frame that's over
   both breaks a chain or a lock.
-- **Locking still takes `lock_after - 1` frames in a row that fit `max_payload`.** A long header can complete
-  a chain, but ends one that it doesn't complete, and its payload is then hunted through like any other bits.
-  So with a `lock_after` of 3, a listener never locks if every second frame is long.
+- **A chain has to start with a frame that fits `max_payload`.** An exact long header can carry a chain on or
+  complete it, but can't start one. So long frames alone never lock a listener, unless `lock_after` is 1. Until
+  it's locked, their payloads are hunted through like any other bits.
+- **Just one long frame is followed at a time,** until the last bit of the header that's due after it, whether
+  hunting or locked, or until a break. Any other long header that ends before then ends its chain, unless it
+  completes it. So a false chain can take that one place, and delay a lock. It can hold the place for a frame of up
+  to `skip_up_to` bytes, and payloads that keep imitating such a chain can take it again each time. To lock
+  whatever holds the place, send `lock_after - 1` frames in a row that fit, such as empty ones or filler.
 - **With checks off, only the header is checked.** A damaged payload is delivered as it was heard, and a
   header with three or more flipped bits can be taken for another length.
 - **A lock can be false.** Noise imitates a header about once in 65,536 bits if either size is set
@@ -171,10 +176,14 @@ mending. A *chain* is a run of exact headers, each of which starts where the fra
   would, except that the count carries on, and an earlier failure still sets `follows_failure`. So the next frame
   that's delivered `is_first`. A break before any bit, or straight after another, changes nothing.
 - **Locking.** A receiver locks only at the end of a chain of `lock_after` headers, so it never repairs one to
-  get there. Their frames all fit `max_payload`, except that the last may be long. The wire's first such chain
-  always locks it, with the last bit of its last header.
-- **False headers.** A later chain of that kind always locks it too, if it's hunting as each of those headers
-  ends. So false headers, however many, can only get in the way by causing a false lock.
+  get there. Each of their frames fits `max_payload` or is long, and the first fits, unless it's the only one. The
+  wire's first such chain locks it with the last bit of its last header, unless a long header before that one has a
+  *rival*. That's an earlier long header that continues a chain without completing it, and whose next header is
+  due later still.
+- **False headers.** Any chain of that kind locks it, if it's hunting as each of those headers ends, and isn't
+  following another long frame as a long one before the last does. It can only be following a rival. So false
+  headers, however many, can only get in the way by causing a false lock, or by taking the place for a long frame
+  first. Short of a false lock, they never cost it a long frame that it's already following.
 - **Delivery.** From the frame that it locks on, it stays locked through frames that are sent back to back
   and either fit or are long, even if every later header has a flipped bit. Those that fit each arrive once,
   whole and in order, and nothing else does. With checks on, only those with the right check arrive, and this
@@ -222,9 +231,11 @@ The proofs stop here:
 
 ## What's only tested
 - That time per bit is constant by all four ways in, whether hunting, locked, skipping or checking, and
-  with breaks. bench/constant_time.stet tries 21 kinds of wire, in calls from a bit to 16 KB. The average time
+  with breaks. bench/constant_time.stet tries 24 kinds of wire, in calls from a bit to 16 KB. The average time
   with sizes of 65,535 has to be within three times that with sizes of 63. So do the calls that end the longest
   checked frame, against those in its middle. A rare slow call elsewhere would pass.
+- That on an undamaged wire with any mix of short and long frames, a break costs just the `lock_after - 1` frames
+  that start with the first that fits, and any long ones before them.
 - That `Receiver.new` allocates exactly `9 * max_payload + 33` bytes, or up to 36 more with checks, before the
   allocator's overhead.
 - That a new project can add the package with no warning of a hang, run the examples above, and prove its

@@ -103,6 +103,15 @@ test "a listener that joins among long frames can't lock until one fits" {
   expect sizes_heard(Receiver.new(max_payload: 3, lock_after: 2, skip_up_to: 4), wire) == "!1 1"
 }
 
+test "false chains can keep the place for a long frame as long as the payloads repeat them" {
+  // Each one starts after the last has ended, and reaches past the next real long header.
+  decoy = wires.frame(wires.pack(silence(64) + frames(["x"]) + wires.header_bits(12)))
+  wire = repeated(frames(["a"]) + decoy, 100) + repeated(frames(["a", "long"]), 3)
+  receiver = Receiver.new(max_payload: 3, skip_up_to: 20)
+  expect sizes_heard(receiver, wire[1..]) == "!1"
+  expect sizes_heard(receiver, wire).words().count() == 102
+}
+
 test "a long frame that doesn't complete a chain is hunted through" {
   wire = wires.frame(wires.pack(frames(["w", "x", "y", "z"])))
   expect sizes_heard(Receiver.new(max_payload: 3, skip_up_to: 20), wire) == "!1 1"

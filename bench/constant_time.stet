@@ -13,28 +13,31 @@ const rounds = 7
 const max_ratio = 3.0
 
 // The kinds of wire, with what each has to bring about if it's to time what it's meant to.
-table Kind                   | ends_locked: Bool | delivers: Bool {
-  silence                    | false             | false
-  sparse_candidates          | false             | false
-  many_candidates            | false             | false
-  few_candidates             | false             | false
-  unchained_long_headers     | false             | false
-  empty_frames               | true              | true
-  tiny_frames                | true              | true
-  longest_frames             | true              | true
-  mended_frames              | true              | true
-  lost_locks                 | false             | true
-  frames_among_candidates    | false             | true
-  skips_of_one_byte          | true              | false
-  skips_with_no_buffer       | true              | true
-  skips_just_over_the_buffer | true              | true
-  skips_among_candidates     | false             | false
-  locks_on_long_headers      | false             | false
-  passed_checks              | true              | true
-  failed_checks              | true              | false
-  short_checked_frames       | true              | true
-  given_up_locks             | false             | false
-  breaks_among_candidates    | false             | false
+table Kind                     | ends_locked: Bool | delivers: Bool {
+  silence                      | false             | false
+  sparse_candidates            | false             | false
+  many_candidates              | false             | false
+  few_candidates               | false             | false
+  unchained_long_headers       | false             | false
+  follows_with_no_buffer       | false             | false
+  follows_just_over_the_buffer | false             | false
+  rival_long_headers           | false             | false
+  empty_frames                 | true              | true
+  tiny_frames                  | true              | true
+  longest_frames               | true              | true
+  mended_frames                | true              | true
+  lost_locks                   | false             | true
+  frames_among_candidates      | false             | true
+  skips_of_one_byte            | true              | false
+  skips_with_no_buffer         | true              | true
+  skips_just_over_the_buffer   | true              | true
+  skips_among_candidates       | false             | false
+  locks_on_long_headers        | false             | false
+  passed_checks                | true              | true
+  failed_checks                | true              | false
+  short_checked_frames         | true              | true
+  given_up_locks               | false             | false
+  breaks_among_candidates      | false             | false
 }
 
 type WayIn = feed | feed_bits | read | push_bit
@@ -161,6 +164,9 @@ fn Kind.receiver(self, size: u16) -> Receiver {
       Receiver.new(0, lock_after: 2, skip_up_to: size)
     :unchained_long_headers | :skips_just_over_the_buffer | :skips_among_candidates =>
       Receiver.new(size - 2, lock_after: 2, skip_up_to: size)
+    :follows_with_no_buffer | :rival_long_headers =>
+      Receiver.new(0, lock_after: 3, skip_up_to: size)
+    :follows_just_over_the_buffer => Receiver.new(size - 2, lock_after: 3, skip_up_to: size)
     :passed_checks | :failed_checks | :short_checked_frames =>
       Receiver.new(size - 4, lock_after: 1, has_checks: true, unlock_after: 0)
     :given_up_locks => Receiver.new(size - 4, lock_after: 2, has_checks: true, unlock_after: 1)
@@ -176,6 +182,10 @@ fn Kind.pattern(self, size: u16) -> List<u8> {
     :many_candidates | :unchained_long_headers | :breaks_among_candidates =>
       concat([header_for(size)])
     :few_candidates => concat([header_for(tiny_payload)])
+    // Each chain is followed through a long frame, and then finds no header.
+    :follows_with_no_buffer | :follows_just_over_the_buffer =>
+      concat([header_for(0), frame_of_zeros(size), "junk"])
+    :rival_long_headers => concat([header_for(0), header_for(size)])
     :empty_frames => concat([header_for(0)])
     :tiny_frames => frame_of_zeros(tiny_payload)
     // The empty frame has both lock at once, since hunting is slower.
