@@ -15,13 +15,22 @@ END
   stet check "$program" 2>&1
 }
 
+status=0
 expect_refused() {
   if report=$(check "$1"); then
     echo "$1 compiles, though it chooses no max_payload"
-    exit 1
+    status=1
+  elif ! echo "$report" | grep -q 'error.*max_payload'; then
+    echo "$report"
+    status=1
   fi
-  echo "$report" | grep -q 'error.*max_payload' || { echo "$report"; exit 1; }
 }
 
-check 'Receiver.new(max_payload: 64)'
-expect_refused 'Receiver.new()'
+others='lock_after: 3, skip_up_to: 200, has_checks: true, unlock_after: 0'
+for make in Receiver.new Receiver; do
+  check "$make(max_payload: 64)"
+  check "$make(max_payload: 64, $others)"
+  expect_refused "$make()"
+  expect_refused "$make($others)"
+done
+exit $status
