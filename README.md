@@ -30,7 +30,7 @@ fn main() {
 | `header_for(size)` | Returns just the four header bytes, with no allocation. |
 | `append_checked_frame(edit wire, payload)` | Adds a frame that ends in a check, or fails if the payload is over 65,531 bytes. |
 | `envelope_for(payload)` | Returns just a checked frame's `header` and `check`, with no allocation, or fails in the same way. |
-| `Receiver.new(max_payload, lock_after, skip_up_to, has_checks, unlock_after)` | Allocates `9 * max_payload + 33` bytes, or at most `9 * max_payload + 69` with checks. The defaults are 65,535, 3, 0, false and 8. The sizes can be 0 to 65,535, `lock_after` 1 to 255, and `unlock_after` 0 to 255. |
+| `Receiver.new(max_payload, lock_after, skip_up_to, has_checks, unlock_after)` | Allocates `9 * max_payload + 33` bytes, or at most `9 * max_payload + 69` with checks. You have to choose `max_payload`, since no size suits every wire (see "On the wire"). The others default to 3, 0, false and 8. The sizes can be 0 to 65,535, `lock_after` 1 to 255, and `unlock_after` 0 to 255. |
 | `feed(bytes, on_frame)` | Hears whole bytes, and calls `on_frame` with each frame that they complete. |
 | `feed_bits(bytes, start, end, on_frame)` | Does the same for the bits in `start..end`. Bit 0 is the first byte's highest. |
 | `read(bytes, start, end)` | Hears bits until a frame is complete, and returns where it stopped. Use it if you may need to stop or fail between frames. |
@@ -145,6 +145,9 @@ bytes as sent and then the payload, highest byte first. So "12 kWh" is B6 A1 90 
   bytes before a frame of 1,104 bytes read as a header for 47,019. That many bytes are then delivered as one
   payload, failed or skipped, and the real frames in them are lost. If they end just at a real header, the lock
   holds, so no `is_first` marks the loss.
+- **Lost bytes can do that too, however short your frames are,** if no break marks them. Lose two bytes of the frame
+  before "08:15", and half of its header and "08" are mended into a header for 55,150 bytes. At 65,535, that
+  swallows over 6,000 such readings. At 64 the header is refused, and the loss costs a few.
 - **But let one of them cover every frame on the wire,** even those meant for others. A frame that's over
   both breaks a chain or a lock.
 - **A chain has to start with a frame that fits `max_payload`.** An exact long header can carry a chain on or
@@ -225,8 +228,8 @@ The proofs stop here:
   that you didn't ask for.
 - `feed` and `feed_bits` are proved with an `on_frame` that only notes each frame, and for safety with one
   that does nothing. Nothing is proved about yours.
-- Real frames can be lost after a gap, a header with more than one flipped bit, or a false lock. Nothing limits
-  how many, and the next frame isn't always marked `is_first`.
+- Real frames can be lost after a gap, an unmarked loss of bits, a header with more than one flipped bit, or a false lock.
+  Nothing limits how many, and the next frame isn't always marked `is_first`.
 - A bit range that's backward or outside its bytes is checked at run time, and panics.
 
 ## What's only tested
@@ -238,6 +241,7 @@ The proofs stop here:
   that start with the first that fits, and any long ones before them.
 - That `Receiver.new` allocates exactly `9 * max_payload + 33` bytes, or up to 36 more with checks, before the
   allocator's overhead.
+- That a program that doesn't choose `max_payload` doesn't compile.
 - That a new project can add the package with no warning of a hang, run the examples above, and prove its
   own calls of `feed` and `mark_break` safe.
 

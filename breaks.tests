@@ -123,7 +123,7 @@ test "a break ends a chain that was kept during a false lock" {
 
 test "a break one bit short of the longest frame drops it, or ends its chain" {
   longest = wires.frame(List.filled(65_535, u8('x')))
-  var run = trial(Receiver.new(lock_after: 2))
+  var run = trial(Receiver.new(65_535, lock_after: 2))
   run.hear(without_last(1, frames(each([], ["a"])) + longest))
   run.mark_break()
   run.hear(longest.last_items(1) + longest + frames(["b"]))
@@ -131,7 +131,7 @@ test "a break one bit short of the longest frame drops it, or ends its chain" {
 }
 
 test "a break allocates nothing" {
-  var receiver = Receiver.new()
+  var receiver = Receiver.new(65_535)
   wire = without_last(each(1, 9, 41, 121), frames(["a", "b", "c", "d"]))
   receiver.feed_bits(wires.pack(wire), 0, wire.size, _ => {})
   expect sim.bytes_allocated(() => receiver.mark_break()) == 0

@@ -142,7 +142,7 @@ test "a long frame is skipped unchecked, and skip_up_to counts its payload alone
 test "the longest payload is delivered whole by every way in" {
   payload = List.filled(65_531, u8(0))
   wire = concat([[0x49, 0x54, 0x2c, 0xef], payload, [0x40, 0xe2, 0xa6, 0x63]])
-  var receiver = Receiver.new(lock_after: 1, has_checks: true), payloads = List<List<u8>>()
+  var receiver = Receiver.new(65_535, lock_after: 1, has_checks: true), payloads = List<List<u8>>()
   match each("feed", "feed_bits", "read", "push_bit") {
     "feed" => receiver.feed(wire, frame => payloads.push(frame.payload))
     "feed_bits" => receiver.feed_bits(wire, 0, 8 * wire.size, frame => payloads.push(frame.payload))
@@ -206,7 +206,7 @@ test "a new lock restarts the run, however the last one ended" {
 test "it gives up after 8 failures by default" {
   (count, payloads) = each((7, "!?a"), (8, ""))
   wire = send("x* ".repeat(count) + "a")
-  expect hear(Receiver.new(lock_after: 1, has_checks: true), wire).payloads == payloads
+  expect hear(Receiver.new(65_535, lock_after: 1, has_checks: true), wire).payloads == payloads
 }
 
 test "an unlock_after of 255 is counted in full, and one of 0 is never reached" {

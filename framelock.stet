@@ -145,8 +145,11 @@ pub type Receiver {
 // lock. With has_checks, it expects checked frames, and only delivers those whose checks are right.
 // It then gives up a lock once unlock_after frames in a row have failed, or never if that's 0.
 // All its memory is allocated here: 9 * max_payload + 33 bytes, and up to 36 more with checks.
+//
+// Choose sizes no larger than you need. Damage can pass for a header of any size that it accepts,
+// and the frames that such a header covers are lost.
 pub fn Receiver.new(
-  max_payload: u16 = max_payload_size,
+  max_payload: u16,
   lock_after: ChainLength = 3,
   skip_up_to: u16 = 0,
   has_checks: Bool = false,

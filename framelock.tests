@@ -130,7 +130,7 @@ test "a real header counts if a false lock was lost even one bit before its end"
 }
 
 test "what's sent is what's received" (payloads: List<List<u8>>) {
-  var wire = List<u8>(), receiver = Receiver.new(lock_after: 1), heard = List<List<u8>>()
+  var wire = List<u8>(), receiver = Receiver.new(65_535, lock_after: 1), heard = List<List<u8>>()
   for sent in payloads { append_frame(edit wire, sent) }
   receiver.feed(wire, frame => heard.push(frame.payload))
   expect heard == payloads
@@ -142,14 +142,14 @@ test "the longest payloads get through at every alignment" {
   one = wires.frame(sent)
   wire = silence(offset) + one + one + one + one
 
-  var receiver = Receiver.new(), heard = List<List<u8>>()
+  var receiver = Receiver.new(65_535), heard = List<List<u8>>()
   receiver.feed_bits(wires.pack(wire), 0, wire.size, frame => heard.push(frame.payload))
   expect heard == [sent, sent]
 }
 
 test "read stops after each frame, and no frame is shown twice" {
   wire = wires.pack(frames(["ab", "c"]))
-  var receiver = Receiver.new(lock_after: 1)
+  var receiver = Receiver.new(65_535, lock_after: 1)
   expect receiver.read(wire, 0, 88) == 48 and receiver.frame()?.payload == "ab".bytes
   expect receiver.read(wire, 48, 48) == 48 and receiver.frame() is none
 
@@ -198,7 +198,7 @@ test "a locked receiver loses nothing when every header has a flipped bit" (seed
 test "a million bits of noise fool a chain of one header, but not of three" {
   noise = random.new(7).bytes(125_000)
   lock_after: ChainLength = each(1, 3)
-  var receiver = Receiver.new(lock_after: lock_after), count = 0
+  var receiver = Receiver.new(65_535, lock_after: lock_after), count = 0
   receiver.feed(noise, _ => { count += 1 })
   expect (count > 0 or receiver.is_locked()) == (lock_after == 1)
 }
@@ -210,7 +210,7 @@ test "a new receiver allocates 9 * max_payload + 33 bytes" (
 ) {
   allocated = sim.bytes_allocated(() => { _ = Receiver.new(max_payload, lock_after, skip_up_to) })
   expect allocated == 9 * Int(max_payload) + 33
-  expect sim.bytes_allocated(() => { _ = Receiver.new() }) == 589_848
+  expect sim.bytes_allocated(() => { _ = Receiver.new(65_535) }) == 589_848
 }
 
 test "feed and feed_bits allocate nothing" (seed: Int) {

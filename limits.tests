@@ -1,7 +1,9 @@
 // Wires on which a receiver follows the spec, and still misses frames or delivers false ones.
 // README.md or NOTES.md warns of each.
 
+import codec
 import ./framelock { Receiver }
+import ./trials { Trial, trial }
 import ./wires { checked_frame, flipped, frames, silence }
 
 // Lists the payloads' sizes, with "!" before the first of a lock, and "~" before a mended one.
@@ -26,7 +28,21 @@ test "two idle bytes and half a header can pass for a header, and swallow the fr
   (size, count, heard) =
     each((1104, 43, "!1 ~47019"), (14_177, 4, "!1 46763"), (1103, 3, "!1 !1103"))
   wire = frames(["a", "b", "c"]) + silence(16) + repeated(frame_of_zeros(size), count)
-  expect sizes_heard(Receiver.new(), wire) == heard
+  expect sizes_heard(Receiver.new(65_535), wire) == heard
+}
+
+test "two lost bytes can swallow 6,000 short frames, unless max_payload is small" {
+  sent = frames(["", "", "12345", "08:15"]) + repeated(frames(["08:16"]), 9000)
+  wire = sent[..96] + sent[112..]
+
+  var small = trial(Receiver.new(max_payload: 64))
+  var large = Trial { ..small, receiver: Receiver.new(max_payload: 65_535) }
+  small.hear(wire)
+  expect small.heard == ["!333435b6ae", "!08:16"] + List<Text>.filled(8997, "08:16")
+
+  large.hear(wire)
+  swallowed = codec.hex(wires.pack(wire)[21..][..55_150])
+  expect large.heard == ["!333435b6ae", swallowed, "!08:16"] + List<Text>.filled(2869, "08:16")
 }
 
 test "frames that a false long header hides leave no mark, if it ends at a real header" {
@@ -39,7 +55,7 @@ test "frames that a false long header hides leave no mark, if it ends at a real 
 
 test "seven stray bits can be mended into a header" {
   wire = frames(["a", "b", "c"]) + wires.bits_of(0b110_0001, 7) + repeated(frame_of_zeros(20), 1257)
-  expect sizes_heard(Receiver.new(), wire) == "!1 ~30150"
+  expect sizes_heard(Receiver.new(65_535), wire) == "!1 ~30150"
 }
 
 // These show that the limits in an_idle_gap_loses_the_lock are exact.
@@ -77,15 +93,15 @@ test "a lock_after of 1 can lock on what's left of a header with two flipped bit
   var damaged = wires.frame([0b1001_1100])
   for at in [6, 26] { damaged[at] = not damaged[at] }
   wire = frames(["a", "b"]) + damaged + repeated(frame_of_zeros(20_000), 2)
-  expect sizes_heard(Receiver.new(lock_after: 1), wire) == "!1 1 !39971"
-  expect sizes_heard(Receiver.new(lock_after: 2), wire) == "!1 !20000"
+  expect sizes_heard(Receiver.new(65_535, lock_after: 1), wire) == "!1 1 !39971"
+  expect sizes_heard(Receiver.new(65_535, lock_after: 2), wire) == "!1 !20000"
 }
 
 test "a false lock lasts as long as every payload holds a header for its own length" {
   decoy = wires.frame(wires.pack(wires.header_bits(6)) + "ok".bytes)
   wire = repeated(decoy, 100) + frames(["a", "b", "c", "d"])
 
-  var receiver = Receiver.new(), heard = List<List<u8>>()
+  var receiver = Receiver.new(65_535), heard = List<List<u8>>()
   receiver.feed_bits(wires.pack(wire), 1, wire.size, frame => heard.push(frame.payload))
   expect heard[..97] == List.filled(97, concat(["ok", framelock.header_for(6)]))
   expect heard[97..] == [concat(["ok", framelock.header_for(1)]), ['d']]
@@ -120,8 +136,8 @@ test "a long frame that doesn't complete a chain is hunted through" {
 test "a lost bit costs one more frame than a stray one, since its next header ends during the lock" {
   before = frames(["a", "b", "c"])
   after = frames(["22", "333", "4444", "55555"])
-  expect sizes_heard(Receiver.new(), before + silence(1) + after) == "!1 !4 5"
-  expect sizes_heard(Receiver.new(), before[..before.size - 1] + after) == "!1 !5"
+  expect sizes_heard(Receiver.new(65_535), before + silence(1) + after) == "!1 !4 5"
+  expect sizes_heard(Receiver.new(65_535), before[..before.size - 1] + after) == "!1 !5"
 }
 
 test "giving up a true lock costs lock_after good frames" {
@@ -129,7 +145,7 @@ test "giving up a true lock costs lock_after good frames" {
   damaged = repeated(flipped(checked_frame("x"), [32]), 8)
   good = ["1", "22", "333", "4444"].flat_map(payload => checked_frame(payload))
   wire = repeated(wires.header_bits(0), 3) + damaged + good
-  heard = sizes_heard(Receiver.new(lock_after: lock_after, has_checks: true), wire)
+  heard = sizes_heard(Receiver.new(65_535, lock_after: lock_after, has_checks: true), wire)
   expect heard == ["!2 3 4", "!3 4", "!4"][lock_after - 1]
 }
 
@@ -143,12 +159,12 @@ test "checks can't end a false lock on long frames" {
 
 test "checked frames inside a payload pass for real ones" {
   wire = checked_frame(wires.pack(repeated(checked_frame("x"), 5)))
-  expect sizes_heard(Receiver.new(has_checks: true), wire[1..]) == "!1 1 1"
+  expect sizes_heard(Receiver.new(65_535, has_checks: true), wire[1..]) == "!1 1 1"
 }
 
 test "damage that spans 33 bits can pass" {
   polynomial = wires.bits_of(0x1_04c1_1db7, 33)
   flips = List.filled_by(33, at => 32 + at).filter(at => polynomial[at - 32])
   wire = flipped(checked_frame("12 kWh"), flips)
-  expect sizes_heard(Receiver.new(lock_after: 1, has_checks: true), wire) == "!6"
+  expect sizes_heard(Receiver.new(65_535, lock_after: 1, has_checks: true), wire) == "!6"
 }

@@ -82,7 +82,7 @@ fn is_steady_for_twenty_frames() -> Bool {
   long_frames = repeated(frame_of_zeros(max_payload_size), 20 * (4 + max_payload_size))
   tiny_frames = repeated(frame_of_zeros(tiny_payload), long_frames.size)
   var tiny = Trial.new(Receiver.new(tiny_payload, lock_after: 1), tiny_frames, :feed, 8)
-  var largest = Trial.new(Receiver.new(lock_after: 1), long_frames, :feed, 8)
+  var largest = Trial.new(Receiver.new(max_payload_size, lock_after: 1), long_frames, :feed, 8)
   if not is_steady("20 frames, a byte a call", edit tiny, edit largest) { return false }
 
   Console.print("{largest.delivered.size} of them arrived")
@@ -98,7 +98,10 @@ fn is_steady_at_the_end(way: WayIn, is_damaged: Bool) -> Bool {
   call_bits = if way is :feed { 8 } else { 1 }
 
   // One receiver's calls would be too quick for the clock.
-  var receivers = List.filled(64, Receiver.new(lock_after: 1, has_checks: true, unlock_after: 0))
+  var receivers = List.filled(
+    64,
+    Receiver.new(max_payload_size, lock_after: 1, has_checks: true, unlock_after: 0),
+  )
   var best = [F64.infinity(); 2], at: Size = 0, delivered = List<Int>()
   for half in 1..=2 * rounds {
     start = half * 4 * frame.size / 8 * 8 - 32 * call_bits

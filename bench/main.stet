@@ -48,7 +48,7 @@ fn repeated_frames(payload: [u8], has_checks: Bool = false) -> List<u8> {
 }
 
 fn count_in_pieces(wire: [u8], piece_size: Size, has_checks: Bool = false) -> Int {
-  var receiver = Receiver.new(has_checks: has_checks), count = 0
+  var receiver = Receiver.new(framelock.max_payload_size, has_checks: has_checks), count = 0
   for piece in wire.chunks(piece_size) {
     receiver.feed(piece, _ => { count += 1 })
   }
@@ -57,7 +57,7 @@ fn count_in_pieces(wire: [u8], piece_size: Size, has_checks: Bool = false) -> In
 }
 
 fn count_by_bits(wire: [u8], has_checks: Bool = false) -> Int {
-  var receiver = Receiver.new(has_checks: has_checks), count = 0
+  var receiver = Receiver.new(framelock.max_payload_size, has_checks: has_checks), count = 0
   for byte in wire {
     for place in reverse 0..8 {
       receiver.push_bit((byte >> place) & 1 == 1)
