@@ -10,7 +10,8 @@ None.
 3. I get the same frames, marks, count of failures and lock however I divide the bits among calls, as long as
    any breaks come after the same bits.
 4. While it's locked, I get every intact frame that fits, once and in order, however many long frames
-   come between, even if each header has a flipped bit. No part of a frame that it skips is delivered.
+   come between, even if each header has a flipped bit. No part of a frame that it skips is delivered, but
+   that doesn't cover the rest of one after a break in it.
    A frame is *long* if its payload is over `max_payload` and at most `skip_up_to`.
 5. A header with two flipped bits loses the lock, and is never mended into one of some other length.
    The hunt then goes through its bits like any others, and may find a false header that overlaps it.
@@ -24,7 +25,8 @@ None.
    often I mark a break.
 9. With checks on, every payload that's delivered had the right check on the wire.
 10. With checks on, and behind a header that was read rightly, one or two flipped bits in the payload and
-    check always fail the frame. So does any damage within 32 consecutive bits of them.
+    check always fail the frame. So do any flipped bits within 32 consecutive bits of them. This covers only
+    flipped bits, and not ones that are lost or added.
 11. No payload that I get joins bits from both sides of a break. A *break* is where I've said that bits were lost.
 12. A break allocates nothing, and never changes the count of failures.
 

@@ -53,7 +53,8 @@ demo/main.stet shows meters on a noisy wire: `stet build demo/main.stet -o tmp/d
 
 ## Checking payloads
 Where a wrong payload would matter, send checked frames, and make the receiver with `has_checks: true`. Both
-ends have to agree, since nothing in a header says that its frame is checked.
+ends have to agree, since nothing in a header says that its frame is checked. Checks don't take the place of
+marking breaks.
 
 ```stet
 import local/framelock { Receiver }
@@ -92,12 +93,18 @@ Checks have their limits:
   takes to lock again, or more if long frames or a false chain get in the way. Those aren't counted as failures.
 - **Checks can't end every false lock.** One on long frames fails nothing, since they're skipped unchecked. One on
   checked frames that are nested in payloads passes, and delivers them.
-- **Random damage passes about once in 2^32.** And anyone can forge a check, since it has no secret.
+- **Don't use the same CRC inside a payload,** as nested checked frames do. Parts that each end in their own
+  CRC-32/BZIP2 can be swapped for others of the same size without changing the outer check. So a loss that you
+  don't mark can join the start of one payload to the end of another, and that's delivered with no failure counted.
+  Marking the break prevents the join. Inside a payload, use no check, or one with another polynomial, such as CRC-32C.
+- **Randomly flipped bits pass about once in 2^32.** Those odds aren't promised for bits that are lost or added. And
+  anyone can forge a check, since it has no secret.
 
 ## When bits are lost
 Call `mark_break()` whenever you know that bits went missing, as when a serial port's driver reports an overrun.
 You needn't know how many. Otherwise the receiver finishes the frame that it's on with bits from another, and
-delivers that, or with checks on counts it as failed.
+delivers that. With checks on, such a frame usually fails, but it can pass (see "Checking payloads"). And a loss
+of just whole frames leaves no sign at all.
 
 ```stet
 import local/framelock { Receiver }

@@ -237,7 +237,7 @@ test "a late listener gets 20,000 such readings, apart from the first few" {
   expect payloads == readings[13..] and receiver.failure_count() == 8
 }
 
-test "two flipped bits fail a frame, and so does any damage within 32 bits" (
+test "two flipped bits fail a frame, and so do any flips within 32 bits" (
   seed: Int,
   payload: List<u8>,
 ) {

@@ -162,6 +162,36 @@ test "checked frames inside a payload pass for real ones" {
   expect sizes_heard(Receiver.new(65_535, has_checks: true), wire[1..]) == "!1 1 1"
 }
 
+// Returns a wire of two checked frames that each hold two others, cut where the second of those
+// starts in each.
+fn wire_around_a_loss(inner: fn(Str) -> List<Bool>) -> (List<Bool>, List<Bool>) {
+  first = checked_frame(wires.pack(inner("12 kWh") + inner("40 kWh")))
+  second = checked_frame(wires.pack(inner("31 kWh") + inner("17 kWh")))
+  cut = 32 + inner("12 kWh").size
+  (frames(["", ""]) + first[..cut], second[cut..])
+}
+
+test "payloads that hold the same CRC can be joined and pass, unless the break is marked" {
+  (before, after) = wire_around_a_loss(text => checked_frame(text))
+  expect before.size == 8 * 26
+
+  is_marked = each(false, true)
+  var run = trial(Receiver.new(max_payload: 64, has_checks: true))
+  run.hear(before)
+  if is_marked { run.mark_break() }
+  run.hear(after)
+  joined = codec.hex(wires.pack(checked_frame("12 kWh") + checked_frame("17 kWh")))
+  expect run.payloads() == if is_marked { "" } else { "!{joined}" }
+  expect run.receiver.failure_count() == 0
+}
+
+test "the same join fails if the frames inside have no check" {
+  (before, after) = wire_around_a_loss(text => wires.frame(text))
+  var run = trial(Receiver.new(max_payload: 64, has_checks: true))
+  run.hear(before + after)
+  expect run.heard.is_empty() and run.receiver.failure_count() == 1
+}
+
 test "damage that spans 33 bits can pass" {
   polynomial = wires.bits_of(0x1_04c1_1db7, 33)
   flips = List.filled_by(33, at => 32 + at).filter(at => polynomial[at - 32])
