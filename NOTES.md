@@ -42,7 +42,8 @@ None.
 - `is_first` marks the first frame delivered in each lock, and skipping doesn't set it again. `is_mended`
   speaks only of a frame's own header. So a frame can have both, if its lock began on a long header.
 - There's no scrambler. If every frame repeats a payload that holds a header of that same length, a false
-  lock lasts until the payload changes, or until it's given up because its checks fail.
+  lock lasts until the payload changes, or until it's given up because its checks fail. The same false chain
+  can then win again.
 - Where two chains predict the same header, the longer one counts.
 - Other candidates are kept during a lock, but don't grow. If the lock is lost before one's next header
   is due, and not by a break, it carries on from the length that it had.

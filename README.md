@@ -85,14 +85,22 @@ fn main() {
 - **Filler.** A header of length 0, which is `header_for(0)`, is neither delivered nor failed. Lengths 1 to 3
   fail, and 4 is an empty payload with its check. All of them count toward a chain.
 - **Giving up.** Once `unlock_after` frames in a row have failed within one lock, the next header is refused,
-  whatever it is, so that another chain gets ahead. Only a delivery or a new lock restarts the run. With 0,
+  whatever it is, so that another chain may get ahead. Only a delivery or a new lock restarts the run. With 0,
   failures never cost the lock.
 
 Checks have their limits:
 - **Giving up a true lock costs good frames.** The refused frame is lost, and so are the `lock_after - 1` that it
   takes to lock again, or more if long frames or a false chain get in the way. Those aren't counted as failures.
+  If meters take turns, the cost can fall on the same ones forever. With the defaults, three good meters that always
+  follow eight that send no check are never heard.
+- **So set `unlock_after` above the longest run of failures that a true lock can meet.** Count every faulty or
+  unchecked frame that can come between two good ones that fit, and leave room for noise. Filler and long frames don't
+  end a run. If you can't put a limit on it, use 0, and then a false lock lasts until one of its headers is bad. A
+  `failure_count()` that keeps rising shows that something is wrong, but not which good frames were lost.
 - **Checks can't end every false lock.** One on long frames fails nothing, since they're skipped unchecked. One on
-  checked frames that are nested in payloads passes, and delivers them.
+  checked frames that are nested in payloads passes, and delivers them. And the same false chain can win again after
+  each giving up, for as long as the payloads repeat it. There's no scrambler, so keep headers out of payloads that
+  repeat.
 - **Don't use the same CRC inside a payload,** as nested checked frames do. Parts that each end in their own
   CRC-32/BZIP2 can be swapped for others of the same size without changing the outer check. So a loss that you
   don't mark can join the start of one payload to the end of another, and that's delivered with no failure counted.

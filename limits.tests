@@ -149,6 +149,23 @@ test "giving up a true lock costs lock_after good frames" {
   expect heard == ["!2 3 4", "!3 4", "!4"][lock_after - 1]
 }
 
+test "giving up costs the same good meters every round, unless unlock_after is 0 or over the run" {
+  (unlock_after, count) = each((8, 0), (9, 3000), (0, 3000))
+  round = repeated(frames(["12 kWh"]), 8) + repeated(checked_frame("12 kWh"), 3)
+  var receiver = Receiver.new(max_payload: 64, has_checks: true, unlock_after: u8(unlock_after))
+  var heard = 0
+  receiver.feed(wires.pack(frames(["", ""]) + repeated(round, 1000)), _ => { heard += 1 })
+  expect heard == count and receiver.failure_count() == 8000
+}
+
+test "the same false chain can win again after each giving up" {
+  decoy = framelock.header_for(8)
+  wire = repeated(checked_frame(concat([decoy, "12345678", decoy])), 1000)
+  var receiver = Receiver.new(max_payload: 64, has_checks: true), count = 0
+  receiver.feed_bits(wires.pack(wire), 1, wire.size, _ => { count += 1 })
+  expect count == 0 and receiver.failure_count() == 1454
+}
+
 test "checks can't end a false lock on long frames" {
   // Each payload is a header that reaches the same place two frames later.
   wire = repeated(checked_frame(framelock.header_for(20)), 100)
