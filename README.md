@@ -41,7 +41,7 @@ fn main() {
 | `failure_count()` | Says how many frames have failed their checks since the receiver was made. It stops at 4,294,967,295. |
 
 A frame has `payload`, which borrows the receiver's buffer, `is_mended`, which speaks of its own header, and
-`is_first`, which marks the first frame delivered in each lock: some may have been missed before it. With
+`is_first`, which marks the first frame delivered in each lock, even an empty one: some may have been missed before it. With
 checks on, `follows_failure` says that some frame has failed since the last delivery, or since the start if there
 was none, even in an earlier lock.
 
@@ -137,7 +137,7 @@ fn main() {
   delivered nor failed.
 - **It always costs the lock,** even between two frames. Locking again takes `lock_after` whole headers after the
   break, so `lock_after - 1` good frames are lost, or more if long frames or a false chain get in the way (see "On the
-  wire"). The next frame that's delivered `is_first`.
+  wire"). The next frame that's delivered `is_first`, even if it's an empty one, so read the mark before you drop it.
 - **The settings and the count of failures are kept.** A break doesn't set `follows_failure`, or clear it for a
   failure that came before.
 - **It's cheap.** It can't fail, allocates nothing and takes constant time. A break before any bit, or straight after
@@ -154,6 +154,9 @@ bytes as sent and then the payload, highest byte first. So "12 kWh" is B6 A1 90 
   and `skip_up_to`, loses the lock, and a gap nearly always does. Fill idle time with empty frames, or start
   each burst with `lock_after - 1` of them, since no frame is delivered before the one that completes the chain.
   With checks on, use filler.
+- **Read `is_first` before you drop an empty frame.** With checks off, idle frames are delivered like any others, so
+  one of them can take the mark, and the next reading then has none. If you ignore empty frames, remember the mark,
+  and apply it to the next frame that you keep. Filler never takes it, but an empty checked payload can.
 - **Set `max_payload` and `skip_up_to` no higher than you need.** The odds of a false header, and the promise
   about gaps below, go by the larger of the two. At 65,535, a locked receiver takes noise for its next header
   about once in 2,000 tries, since it mends, and at 64 once in 2 million. A gap can do the same: two zero

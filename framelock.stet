@@ -106,7 +106,8 @@ pub data Frame {
   payload: [u8],
   // Whether a flipped bit in its header was mended.
   is_mended: Bool,
-  // Whether it's the first that this lock has delivered. Some before it may have been missed.
+  // Whether it's the first that this lock has delivered. Some before it may have been missed. An
+  // empty frame can have this mark, so read it before you drop one.
   is_first: Bool,
   // Whether some frame has failed its check since the last delivery, even in an earlier lock.
   follows_failure: Bool = false,

@@ -140,6 +140,14 @@ test "a lost bit costs one more frame than a stray one, since its next header en
   expect sizes_heard(Receiver.new(65_535), before[..before.size - 1] + after) == "!1 !5"
 }
 
+test "an idle empty frame can take is_first from the next reading" {
+  var run = trial(Receiver.new(max_payload: 3, skip_up_to: 200))
+  run.hear(frames(["a", "b", "c"]) + wires.header_bits(1))
+  run.mark_break()
+  run.hear(frames(["", "", "", "", "e"]))
+  expect run.heard == ["!c", "!", "", "e"]
+}
+
 test "giving up a true lock costs lock_after good frames" {
   lock_after: u8 = each(1, 2, 3)
   damaged = repeated(flipped(checked_frame("x"), [32]), 8)
