@@ -8,8 +8,7 @@ part of framelock
 // Whether this many consecutive headers are on the wire, and the last of them ends here. Each is
 // exact, and its payload fits or is long. The first has to fit, unless it's the only one.
 spec fn ends_chain(listener: Listener, end: Int, length: Int) -> Bool {
-  size_at(listener.wire, end) is some(size)
-    and size - listener.check_size() <= max(listener.max_payload, listener.skip_up_to)
+  fits_or_is_long(listener, end)
     and (length <= 1 or any earlier in 0..end {
       leads_to(listener, earlier, end)
         and (fits(listener, earlier) or length > 2)
@@ -31,7 +30,7 @@ spec fn ends_hunted_chain(listener: Listener, end: Int, length: Int) -> Bool {
 
 // The same as ends_chain, where no long header but the last has a rival.
 spec fn ends_unrivaled_chain(listener: Listener, end: Int, length: Int) -> Bool {
-  listener.size_at(end) is not none
+  fits_or_is_long(listener, end)
     and (length <= 1 or any earlier in 0..end {
       leads_to(listener, earlier, end)
         and (fits(listener, earlier) or (length > 2 and not has_rival(listener, earlier)))
@@ -61,6 +60,11 @@ spec fn leads_to(listener: Listener, earlier: Int, end: Int) -> Bool {
 // Whether an exact header ends here, and its payload fits.
 spec fn fits(listener: Listener, end: Int) -> Bool {
   size_at(listener.wire, end) is some(size) and size - listener.check_size() <= listener.max_payload
+}
+
+spec fn fits_or_is_long(listener: Listener, end: Int) -> Bool {
+  size_at(listener.wire, end) is some(size)
+    and size - listener.check_size() <= max(listener.max_payload, listener.skip_up_to)
 }
 
 // Rules 1 and 2. Whenever a receiver locks, even after losing any number of locks, the bit that it
@@ -127,7 +131,7 @@ internal proof fn only_a_rival_keeps_a_long_frame_out(listener: Listener, at: In
     spec length = listener.chain(at - 1, at) + 1
     a_counted_chain_was_hunted(listener, at - 1, at, length)
     hunted_chains_are_on_the_wire(listener, at, length)
-    prove is_rival(listener, at, end)
+    prove is_rival(listener, at, end)  // It took the place with this very bit.
   }
 }
 
