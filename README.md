@@ -41,8 +41,8 @@ fn main() {
 | `failure_count()` | Says how many frames have failed their checks since the receiver was made. It stops at 4,294,967,295. |
 
 A frame has `payload`, which borrows the receiver's buffer, `is_mended`, which speaks of its own header, and
-`is_first`, which marks the first frame delivered in each lock, even an empty one: some may have been missed before it. With
-checks on, `follows_failure` says that some frame has failed since the last delivery, or since the start if there
+`is_first`, which marks the first frame delivered in each lock, even an empty one: some may have been missed before it.
+With checks on, `follows_failure` says that some frame has failed since the last delivery, or since the start if there
 was none, even in an earlier lock.
 
 A frame is *long* if its payload is over `max_payload` and at most `skip_up_to`. A locked receiver skips
@@ -163,11 +163,11 @@ bytes as sent and then the payload, highest byte first. So "12 kWh" is B6 A1 90 
   bytes before a frame of 1,104 bytes read as a header for 47,019. That many bytes are then delivered as one
   payload, failed or skipped, and the real frames in them are lost. If they end just at a real header, the lock
   holds, so no `is_first` marks the loss.
-- **Lost bytes can do that too, however short your frames are,** if no break marks them. Lose two bytes of the frame
-  before "08:15", and half of its header and "08" are mended into a header for 55,150 bytes. At 65,535, that
-  swallows over 6,000 such readings. At 64 the header is refused, and the loss costs a few.
-- **But let one of them cover every frame on the wire,** even those meant for others. A frame that's over
-  both breaks a chain or a lock.
+- **Lost bytes can do that too, however short your frames are,** if no break marks them. Lose two bytes of the payload
+  before "08:15", and half of its header and "08" are mended into a header for 55,150 bytes. With either size
+  at 65,535, that swallows over 6,000 such readings. With neither over 64, it's refused, and the loss costs a few.
+- **Still, let `max_payload` or `skip_up_to` cover every frame on the wire,** even those meant for others. A frame
+  that's over both breaks a chain or a lock.
 - **A chain has to start with a frame that fits `max_payload`.** An exact long header can carry a chain on or
   complete it, but can't start one. So long frames alone never lock a listener, unless `lock_after` is 1. Until
   it's locked, their payloads are hunted through like any other bits.
@@ -201,9 +201,9 @@ mending. A *chain* is a run of exact headers, each of which starts where the fra
   wire's first such chain locks it with the last bit of its last header, unless a long header before that one has a
   *rival*. That's an earlier long header that continues a chain without completing it, and whose next header is
   due later still.
-- **False headers.** Any chain of that kind locks it, if it's hunting as each of those headers ends, and isn't
-  following another long frame as a long one before the last does. It can only be following a rival. So false
-  headers, however many, can only get in the way by causing a false lock, or by taking the place for a long frame
+- **False headers.** Any chain of that kind locks it, if it's hunting as each of those headers ends, and the
+  place for a long frame is free at each long header before the last. The place is always free if that header has no
+  rival. So false headers, however many, can only get in the way by causing a false lock, or by taking that place
   first. Short of a false lock, they never cost it a long frame that it's already following.
 - **Delivery.** From the frame that it locks on, it stays locked through frames that are sent back to back
   and either fit or are long, even if every later header has a flipped bit. Those that fit each arrive once,
@@ -246,8 +246,9 @@ The proofs stop here:
   that you didn't ask for.
 - `feed` and `feed_bits` are proved with an `on_frame` that only notes each frame, and for safety with one
   that does nothing. Nothing is proved about yours.
-- Real frames can be lost after a gap, an unmarked loss of bits, a header with more than one flipped bit, or a false lock.
-  Nothing limits how many, and the next frame isn't always marked `is_first`.
+- Real frames can be lost after a gap, an unmarked loss of bits, a header with more than one flipped bit, or a
+  false lock. Nothing limits how many, and the next frame isn't always marked `is_first`.
+- Nothing limits how long rivals can delay a lock.
 - A bit range that's backward or outside its bytes is checked at run time, and panics.
 
 ## What's only tested
@@ -255,8 +256,8 @@ The proofs stop here:
   with breaks. bench/constant_time.stet tries 24 kinds of wire, in calls from a bit to 16 KB. The average time
   with sizes of 65,535 has to be within three times that with sizes of 63. So do the calls that end the longest
   checked frame, against those in its middle. A rare slow call elsewhere would pass.
-- That on an undamaged wire with any mix of short and long frames, a break costs just the `lock_after - 1` frames
-  that start with the first that fits, and any long ones before them.
+- That on an undamaged wire with any mix of short and long frames, and no false chain, a break costs just
+  `lock_after - 1` frames, counting from the first whole one that fits.
 - That `Receiver.new` allocates exactly `9 * max_payload + 33` bytes, or up to 36 more with checks, before the
   allocator's overhead.
 - That a program that doesn't choose `max_payload` doesn't compile.
