@@ -3,6 +3,7 @@
 import random { Rng }
 import ./framelock { ChainLength, Frame, Receiver }
 import ./model { Delivery, Hearing }
+import ./trials { WayIn }
 import ./wires
 
 // Chains meet and locks are lost most often when these are small.
@@ -10,8 +11,6 @@ type SmallPayload = u16 where it <= 80
 type ShortChain = u8 where 1 <= it <= 4
 type LongerChain = u8 where 3 <= it <= 6
 type ShortRun = u8 where it <= 4
-
-type WayIn = push_bit | read | feed_bits | feed
 
 test "it agrees with the model on a rough wire" (
   seed: Int,

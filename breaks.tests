@@ -3,7 +3,7 @@
 import random
 import sim
 import ./framelock { Receiver, append_checked_frame, append_frame }
-import ./trials { trial }
+import ./trials { Trial }
 import ./wires { checked_frame, flipped, frames, header_bits }
 
 // Makes a checked frame of each word. A "*" after one flips its payload's first bit.
@@ -19,14 +19,14 @@ fn without_last(count: Size, wire: [Bool]) -> List<Bool> { wire[..wire.size - co
 test "a break drops the frame that's being gathered, and it takes a whole chain to lock again" {
   before = without_last(16, frames(["a", "b", "c", "dog"]))
   after = frames(["e", "f", "g", "h"])
-  var told = trial()
+  var told = Trial.new(Receiver.new(max_payload: 3))
   var untold = copy told
   told.hear(before)
   told.mark_break()
   told.hear(after[..111])
-  expect not told.receiver.is_locked()
+  expect not told.is_locked()
   told.hear(after[111..112])
-  expect told.receiver.is_locked()
+  expect told.is_locked()
   told.hear(after[112..])
   expect told.payloads() == "!c !g h"
 
@@ -35,7 +35,7 @@ test "a break drops the frame that's being gathered, and it takes a whole chain 
 }
 
 test "a break between two frames loses the lock" {
-  var run = trial()
+  var run = Trial.new(Receiver.new(max_payload: 3))
   run.hear(frames(["a", "b", "c", "d"]))
   run.mark_break()
   run.hear(frames(["e", "f", "g"]))
@@ -44,44 +44,47 @@ test "a break between two frames loses the lock" {
 
 test "a frame can be asked for just before a break, and not after it" {
   wire = frames(["a", "b", "c", "d"])
-  var run = trial()
+  var run = Trial.new(Receiver.new(max_payload: 3))
   run.hear(without_last(1, wire))
-  run.receiver.push_bit(wire[wire.size - 1])
-  expect run.receiver.frame()?.payload == "d".bytes
-  run.receiver.mark_break()
-  expect run.receiver.frame() is none
+  var receivers = run.receivers()
+  for edit receiver in receivers {
+    receiver.push_bit(wire[wire.size - 1])
+    expect receiver.frame()?.payload == "d".bytes
+    receiver.mark_break()
+    expect receiver.frame() is none
+  }
 }
 
 test "a frame that's being checked doesn't fail at a break, and an earlier failure is kept" {
-  var run = trial(Receiver.new(max_payload: 3, has_checks: true))
+  var run = Trial.new(Receiver.new(max_payload: 3, has_checks: true))
   run.hear(without_last(1, checked("a b c* d")))
-  expect run.receiver.failure_count() == 1
+  expect run.failure_count() == 1
   run.mark_break()
   run.hear(checked("e f g"))
-  expect run.payloads() == "!?g" and run.receiver.failure_count() == 1
+  expect run.payloads() == "!?g" and run.failure_count() == 1
 }
 
 test "a break doesn't set follows_failure, wherever it falls in a frame" {
-  var run = trial(Receiver.new(max_payload: 3, has_checks: true))
+  var run = Trial.new(Receiver.new(max_payload: 3, has_checks: true))
   run.hear(without_last(each(1..=72), checked("a b c d")))
   run.mark_break()
   run.hear(checked("e f g"))
-  expect run.payloads() == "!c !g" and run.receiver.failure_count() == 0
+  expect run.payloads() == "!c !g" and run.failure_count() == 0
 }
 
 test "the lock after a break starts a new run of failures" {
-  var run = trial(Receiver.new(max_payload: 3, has_checks: true, unlock_after: 2))
+  var run = Trial.new(Receiver.new(max_payload: 3, has_checks: true, unlock_after: 2))
   run.hear(checked("a b c d*"))
   run.mark_break()
   run.hear(checked("e f g* h"))
   expect run.payloads() == "!c !?h"
-  expect run.receiver.is_locked() and run.receiver.failure_count() == 2
+  expect run.is_locked() and run.failure_count() == 2
 }
 
 test "a break ends the skipping of a long frame" {
   before = frames(["a", "b", "c"]) + header_bits(200) + wires.silence(80)
   after = frames(["d", "e", "f"])
-  var told = trial(Receiver.new(max_payload: 3, skip_up_to: 200))
+  var told = Trial.new(Receiver.new(max_payload: 3, skip_up_to: 200))
   var untold = copy told
   told.hear(before)
   told.mark_break()
@@ -93,7 +96,7 @@ test "a break ends the skipping of a long frame" {
 }
 
 test "a break before any bit, or straight after another, changes nothing" {
-  var run = trial()
+  var run = Trial.new(Receiver.new(max_payload: 3))
   run.mark_break()
   run.hear(frames(["a", "b", "c"]))
   run.mark_break()
@@ -105,7 +108,7 @@ test "a break before any bit, or straight after another, changes nothing" {
 test "no chain or header reaches across a break, even if no bits were lost" {
   wire = frames(["a", "b", "c", "d", "e", "f"])
   at = each(1..=111)
-  var run = trial()
+  var run = Trial.new(Receiver.new(max_payload: 3))
   run.hear(wire[..at])
   run.mark_break()
   run.hear(wire[at..])
@@ -114,7 +117,7 @@ test "no chain or header reaches across a break, even if no bits were lost" {
 
 test "a break ends a chain that was kept during a false lock" {
   // The outer header's chain is due at "a", and the lock is on "y".
-  var run = trial(Receiver.new(max_payload: 20, lock_after: 2))
+  var run = Trial.new(Receiver.new(max_payload: 20, lock_after: 2))
   run.hear(header_bits(10) + frames(["x", "y"]))
   run.mark_break()
   run.hear(frames(["a", "b"]))
@@ -123,7 +126,7 @@ test "a break ends a chain that was kept during a false lock" {
 
 test "a break one bit short of the longest frame drops it, or ends its chain" {
   longest = wires.frame(List.filled(65_535, u8('x')))
-  var run = trial(Receiver.new(65_535, lock_after: 2))
+  var run = Trial.new(Receiver.new(65_535, lock_after: 2))
   run.hear(without_last(1, frames(each([], ["a"])) + longest))
   run.mark_break()
   run.hear(longest.last_items(1) + longest + frames(["b"]))

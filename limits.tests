@@ -3,20 +3,8 @@
 
 import codec
 import ./framelock { Receiver }
-import ./trials { Trial, trial }
+import ./trials { Trial, hear }
 import ./wires { checked_frame, flipped, frames, silence }
-
-// Lists the payloads' sizes, with "!" before the first of a lock, and "~" before a mended one.
-fn sizes_heard(take receiver: Receiver, wire: [Bool]) -> Text {
-  var heard = List<Text>()
-  receiver.feed_bits(wires.pack(wire), 0, wire.size, frame => {
-    first = if frame.is_first { "!" } else { "" }
-    mended = if frame.is_mended { "~" } else { "" }
-    heard.push("{first}{mended}{frame.payload.size}")
-  })
-
-  heard.join(" ")
-}
 
 fn repeated(bits: [Bool], count: Size) -> List<Bool> {
   List.filled_by(bits.size * count, at => bits[at % bits.size])
@@ -28,21 +16,20 @@ test "two idle bytes and half a header can pass for a header, and swallow the fr
   (size, count, heard) =
     each((1104, 43, "!1 ~47019"), (14_177, 4, "!1 46763"), (1103, 3, "!1 !1103"))
   wire = frames(["a", "b", "c"]) + silence(16) + repeated(frame_of_zeros(size), count)
-  expect sizes_heard(Receiver.new(65_535), wire) == heard
+  expect hear(Receiver.new(65_535), wire).sizes() == heard
 }
 
 test "two lost bytes can swallow 6,000 short frames, unless max_payload is small" {
   sent = frames(["", "", "12345", "08:15"]) + repeated(frames(["08:16"]), 9000)
   wire = sent[..96] + sent[112..]
 
-  var small = trial(Receiver.new(max_payload: 64))
-  var large = Trial { ..small, receiver: Receiver.new(max_payload: 65_535) }
-  small.hear(wire)
-  expect small.heard == ["!333435b6ae", "!08:16"] + List<Text>.filled(8997, "08:16")
+  small = hear(Receiver.new(max_payload: 64), wire)
+  expect small.frames() == ["!333435b6ae", "!08:16"] + List<Text>.filled(8997, "08:16")
 
-  large.hear(wire)
+  large = hear(Receiver.new(max_payload: 65_535), wire)
   swallowed = codec.hex(wires.pack(wire)[21..][..55_150])
-  expect large.heard == ["!333435b6ae", swallowed, "!08:16"] + List<Text>.filled(2869, "08:16")
+  expect large.frames()
+    == ["!333435b6ae", "~{swallowed}", "!08:16"] + List<Text>.filled(2869, "08:16")
 }
 
 test "frames that a false long header hides leave no mark, if it ends at a real header" {
@@ -50,12 +37,12 @@ test "frames that a false long header hides leave no mark, if it ends at a real 
   (filler, heard) = each((45_903, "!1 3 3 3 3"), (45_902, "!1 !3"))
   hidden = frame_of_zeros(1104) + frames(["22"]) + frame_of_zeros(filler)
   wire = frames(["a", "b", "c"]) + silence(16) + hidden + repeated(frames(["333"]), 4)
-  expect sizes_heard(Receiver.new(max_payload: 64, skip_up_to: 65_535), wire) == heard
+  expect hear(Receiver.new(max_payload: 64, skip_up_to: 65_535), wire).sizes() == heard
 }
 
 test "seven stray bits can be mended into a header" {
   wire = frames(["a", "b", "c"]) + wires.bits_of(0b110_0001, 7) + repeated(frame_of_zeros(20), 1257)
-  expect sizes_heard(Receiver.new(65_535), wire) == "!1 ~30150"
+  expect hear(Receiver.new(65_535), wire).sizes() == "!1 ~30150"
 }
 
 // These show that the limits in an_idle_gap_loses_the_lock are exact.
@@ -84,17 +71,15 @@ fn keeps_lock(
   has_checks: Bool = false,
 ) -> Bool {
   wire = frames(["a", "b", "c"]) + List.filled(gap, true) + wires.header_bits(size)
-  var receiver = Receiver.new(max_payload, skip_up_to: skip_up_to, has_checks: has_checks)
-  receiver.feed_bits(wires.pack(wire), 0, wire.size, _ => {})
-  receiver.is_locked()
+  hear(Receiver.new(max_payload, skip_up_to: skip_up_to, has_checks: has_checks), wire).is_locked()
 }
 
 test "a lock_after of 1 can lock on what's left of a header with two flipped bits" {
   var damaged = wires.frame([0b1001_1100])
   for at in [6, 26] { damaged[at] = not damaged[at] }
   wire = frames(["a", "b"]) + damaged + repeated(frame_of_zeros(20_000), 2)
-  expect sizes_heard(Receiver.new(65_535, lock_after: 1), wire) == "!1 1 !39971"
-  expect sizes_heard(Receiver.new(65_535, lock_after: 2), wire) == "!1 !20000"
+  expect hear(Receiver.new(65_535, lock_after: 1), wire).sizes() == "!1 1 !39971"
+  expect hear(Receiver.new(65_535, lock_after: 2), wire).sizes() == "!1 !20000"
 }
 
 test "a false lock lasts as long as every payload holds a header for its own length" {
@@ -109,14 +94,14 @@ test "a false lock lasts as long as every payload holds a header for its own len
 
 test "a listener hears nothing if every third frame is too long for it" {
   wire = repeated(frames(["a", "b", "long"]), 3)
-  expect sizes_heard(Receiver.new(max_payload: 3), wire) == ""
-  expect sizes_heard(Receiver.new(max_payload: 4), wire) == "!4 1 1 4 1 1 4"
+  expect hear(Receiver.new(max_payload: 3), wire).sizes() == ""
+  expect hear(Receiver.new(max_payload: 4), wire).sizes() == "!4 1 1 4 1 1 4"
 }
 
 test "a listener that joins among long frames can't lock until one fits" {
   wire = repeated(frames(["long"]), 5) + repeated(frames(["a", "long"]), 3)
-  expect sizes_heard(Receiver.new(max_payload: 3, lock_after: 3, skip_up_to: 4), wire) == "!1 1"
-  expect sizes_heard(Receiver.new(max_payload: 3, lock_after: 2, skip_up_to: 4), wire) == "!1 1"
+  expect hear(Receiver.new(max_payload: 3, lock_after: 3, skip_up_to: 4), wire).sizes() == "!1 1"
+  expect hear(Receiver.new(max_payload: 3, lock_after: 2, skip_up_to: 4), wire).sizes() == "!1 1"
 }
 
 test "false chains can keep the place for a long frame as long as the payloads repeat them" {
@@ -124,28 +109,28 @@ test "false chains can keep the place for a long frame as long as the payloads r
   decoy = wires.frame(wires.pack(silence(64) + frames(["x"]) + wires.header_bits(12)))
   wire = repeated(frames(["a"]) + decoy, 100) + repeated(frames(["a", "long"]), 3)
   receiver = Receiver.new(max_payload: 3, skip_up_to: 20)
-  expect sizes_heard(receiver, wire[1..]) == "!1"
-  expect sizes_heard(receiver, wire).words().count() == 102
+  expect hear(receiver, wire[1..]).sizes() == "!1"
+  expect hear(receiver, wire).sizes().words().count() == 102
 }
 
 test "a long frame that doesn't complete a chain is hunted through" {
   wire = wires.frame(wires.pack(frames(["w", "x", "y", "z"])))
-  expect sizes_heard(Receiver.new(max_payload: 3, skip_up_to: 20), wire) == "!1 1"
+  expect hear(Receiver.new(max_payload: 3, skip_up_to: 20), wire).sizes() == "!1 1"
 }
 
 test "a lost bit costs one more frame than a stray one, since its next header ends during the lock" {
   before = frames(["a", "b", "c"])
   after = frames(["22", "333", "4444", "55555"])
-  expect sizes_heard(Receiver.new(65_535), before + silence(1) + after) == "!1 !4 5"
-  expect sizes_heard(Receiver.new(65_535), before[..before.size - 1] + after) == "!1 !5"
+  expect hear(Receiver.new(65_535), before + silence(1) + after).sizes() == "!1 !4 5"
+  expect hear(Receiver.new(65_535), before[..before.size - 1] + after).sizes() == "!1 !5"
 }
 
 test "an idle empty frame can take is_first from the next reading" {
-  var run = trial(Receiver.new(max_payload: 3, skip_up_to: 200))
+  var run = Trial.new(Receiver.new(max_payload: 3, skip_up_to: 200))
   run.hear(frames(["a", "b", "c"]) + wires.header_bits(1))
   run.mark_break()
   run.hear(frames(["", "", "", "", "e"]))
-  expect run.heard == ["!c", "!", "", "e"]
+  expect run.frames() == ["!c", "!", "", "e"]
 }
 
 test "giving up a true lock costs lock_after good frames" {
@@ -153,8 +138,8 @@ test "giving up a true lock costs lock_after good frames" {
   damaged = repeated(flipped(checked_frame("x"), [32]), 8)
   good = ["1", "22", "333", "4444"].flat_map(payload => checked_frame(payload))
   wire = repeated(wires.header_bits(0), 3) + damaged + good
-  heard = sizes_heard(Receiver.new(65_535, lock_after: lock_after, has_checks: true), wire)
-  expect heard == ["!2 3 4", "!3 4", "!4"][lock_after - 1]
+  heard = hear(Receiver.new(65_535, lock_after: lock_after, has_checks: true), wire).sizes()
+  expect heard == ["!?2 3 4", "!?3 4", "!?4"][lock_after - 1]
 }
 
 test "giving up costs the same good meters every round, unless unlock_after is 0 or over the run" {
@@ -184,7 +169,7 @@ test "checks can't end a false lock on long frames" {
 
 test "checked frames inside a payload pass for real ones" {
   wire = checked_frame(wires.pack(repeated(checked_frame("x"), 5)))
-  expect sizes_heard(Receiver.new(65_535, has_checks: true), wire[1..]) == "!1 1 1"
+  expect hear(Receiver.new(65_535, has_checks: true), wire[1..]).sizes() == "!1 1 1"
 }
 
 // Returns a wire of two checked frames that each hold two others, cut where the second of those
@@ -201,25 +186,24 @@ test "payloads that hold the same CRC can be joined and pass, unless the break i
   expect before.size == 8 * 26
 
   is_marked = each(false, true)
-  var run = trial(Receiver.new(max_payload: 64, has_checks: true))
+  var run = Trial.new(Receiver.new(max_payload: 64, has_checks: true))
   run.hear(before)
   if is_marked { run.mark_break() }
   run.hear(after)
   joined = codec.hex(wires.pack(checked_frame("12 kWh") + checked_frame("17 kWh")))
   expect run.payloads() == if is_marked { "" } else { "!{joined}" }
-  expect run.receiver.failure_count() == 0
+  expect run.failure_count() == 0
 }
 
 test "the same join fails if the frames inside have no check" {
   (before, after) = wire_around_a_loss(text => wires.frame(text))
-  var run = trial(Receiver.new(max_payload: 64, has_checks: true))
-  run.hear(before + after)
-  expect run.heard.is_empty() and run.receiver.failure_count() == 1
+  run = hear(Receiver.new(max_payload: 64, has_checks: true), before + after)
+  expect run.frames().is_empty() and run.failure_count() == 1
 }
 
 test "damage that spans 33 bits can pass" {
   polynomial = wires.bits_of(0x1_04c1_1db7, 33)
   flips = List.filled_by(33, at => 32 + at).filter(at => polynomial[at - 32])
   wire = flipped(checked_frame("12 kWh"), flips)
-  expect sizes_heard(Receiver.new(65_535, lock_after: 1, has_checks: true), wire) == "!6"
+  expect hear(Receiver.new(65_535, lock_after: 1, has_checks: true), wire).sizes() == "!6"
 }

@@ -2,28 +2,22 @@
 
 import random
 import ./framelock { ChainLength, Receiver }
-import ./trials { Trial, trial }
+import ./trials { Trial, hear }
 import ./wires { checked_frame, flipped, frames, header_bits, silence }
 
 type SmallSize = u16 where it <= 20
 type ShortChain = u8 where 2 <= it <= 6
 
-fn listener(lock_after: ChainLength = 3, has_checks: Bool = false) -> Trial {
-  trial(Receiver.new(3, lock_after, 200, has_checks))
+fn listener(lock_after: ChainLength = 3, has_checks: Bool = false) -> Receiver {
+  Receiver.new(3, lock_after, 200, has_checks)
 }
 
 // Expects it to lock with this bit, counting from 1, and to deliver these payloads.
-fn expect_lock(take run: Trial, wire: [Bool], bit: Int, payloads: Str) {
-  var split = copy run
-  split.hear(wire[..bit - 1])
-  expect not split.receiver.is_locked() and split.heard.is_empty()
-  split.hear(wire[bit - 1..bit])
-  expect split.receiver.is_locked()
-  split.hear(wire[bit..])
-  expect split.payloads() == payloads
+fn expect_lock(receiver: Receiver, wire: [Bool], bit: Int, payloads: Str) {
+  expect hear(receiver, wire[..bit - 1]).frames().is_empty()
 
-  run.hear(wire)
-  expect run.payloads() == payloads
+  run = hear(receiver, wire)
+  expect run.lock_changes == [bit] and run.payloads() == payloads
 }
 
 test "a long header carries a chain on" {
@@ -60,29 +54,27 @@ test "the place is taken until the very last bit of the header that's due" {
   // The header of "long" ends this many bits before the one that's due after 20 bytes.
   lead = each(-9..=9)
   wire = frames(["x"]) + header_bits(20) + silence(120 - lead) + frames(["a", "long", "b"])
-  var run = listener(lock_after: 4)
-  run.hear(wire + frames(["c"]))
+  run = hear(listener(lock_after: 4), wire + frames(["c"]))
   expect run.payloads() == if lead > 0 { "" } else if lead == 0 { "!b c" } else { "!c" }
 }
 
 test "a chain through a long frame outlives a false lock inside it" {
   nested = wires.frame(wires.pack(frames(["x", "y", "z"]) + silence(40)))
-  var run = listener()
-  run.hear(frames(["a"]) + nested + frames(["b", "c"]))
+  run = hear(listener(), frames(["a"]) + nested + frames(["b", "c"]))
   expect run.payloads() == "!z !b c"
 }
 
 test "the place stays taken through a false lock" {
   false_lock = frames(["x", "y", "z"]) + silence(40)
-  var run = listener()
-  run.hear(frames(["w"]) + header_bits(200) + false_lock + frames(["a", "long", "b", "c", "d"]))
+  wire = frames(["w"]) + header_bits(200) + false_lock + frames(["a", "long", "b", "c", "d"])
+  run = hear(listener(), wire)
   expect run.payloads() == "!z !d"
 }
 
 test "a receiver with no buffer follows the longest frames" {
   longest = wires.frame(List.filled(65_535, u8(0)))
   wire = frames([""]) + longest + longest + frames([""])
-  expect_lock(trial(Receiver.new(0, 4, 65_535)), wire, wire.size, "!")
+  expect_lock(Receiver.new(0, 4, 65_535), wire, wire.size, "!")
 }
 
 test "a break ends a chain that's being followed through a long frame, and frees its place" {
@@ -90,7 +82,7 @@ test "a break ends a chain that's being followed through a long frame, and frees
     (frames(["a", "long"]), frames(["b", "c", "d"]), "!d"),
     (frames(["a"]) + header_bits(200), frames(["b", "long", "c"]), "!c"),
   )
-  var run = listener()
+  var run = Trial.new(listener())
   run.hear(before)
   run.mark_break()
   run.hear(after)
@@ -108,18 +100,17 @@ fn readings_of_one_lock(count: Size) -> List<Text> {
 }
 
 test "a break costs a small listener one reading, though every second frame is long" {
-  var run = trial(Receiver.new(max_payload: 64, skip_up_to: 200))
+  var run = Trial.new(Receiver.new(max_payload: 64, skip_up_to: 200))
   run.hear(frames(["", ""]) + pairs(10))
   run.mark_break()
   run.hear(pairs(990))
-  expect run.heard.size == 999
-  expect run.heard == readings_of_one_lock(10) + readings_of_one_lock(989)
+  expect run.frames().size == 999
+  expect run.frames() == readings_of_one_lock(10) + readings_of_one_lock(989)
 }
 
 test "a small listener can join late, though every second frame is long" {
-  var run = trial(Receiver.new(max_payload: 64, skip_up_to: 200))
-  run.hear(pairs(1000)[5..])
-  expect run.heard == readings_of_one_lock(998)
+  run = hear(Receiver.new(max_payload: 64, skip_up_to: 200), pairs(1000)[5..])
+  expect run.frames() == readings_of_one_lock(998)
 }
 
 // This goes by what was sent, and knows nothing of how a hunt works.
@@ -130,7 +121,7 @@ test "on an undamaged wire, a break costs lock_after - 1 frames from the first t
   has_checks: Bool,
 ) {
   var rng = random.new(seed)
-  var run = trial(Receiver.new(max_payload, lock_after, 40, has_checks)), due = List<Text>()
+  var run = Trial.new(Receiver.new(max_payload, lock_after, 40, has_checks)), due = List<Text>()
   for _ in 0..3 {
     long_share = rng.float()
     sent = List.filled_by(12, _ => {
@@ -151,5 +142,5 @@ test "on an undamaged wire, a break costs lock_after - 1 frames from the first t
     }
   }
 
-  expect run.heard == due
+  expect run.frames() == due
 }
