@@ -4,15 +4,7 @@ import random
 import sim
 import ./framelock { Receiver, append_checked_frame, append_frame }
 import ./trials { Trial }
-import ./wires { checked_frame, flipped, frames, header_bits }
-
-// Makes a checked frame of each word. A "*" after one flips its payload's first bit.
-fn checked(words: Str) -> List<Bool> {
-  words.words().list().flat_map(word => {
-    payload = word.strip_suffix("*") else return checked_frame(word)
-    flipped(checked_frame(payload), [32])
-  })
-}
+import ./wires { checked_frames, frames, header_bits }
 
 fn without_last(count: Size, wire: [Bool]) -> List<Bool> { wire[..wire.size - count] }
 
@@ -57,26 +49,26 @@ test "a frame can be asked for just before a break, and not after it" {
 
 test "a frame that's being checked doesn't fail at a break, and an earlier failure is kept" {
   var run = Trial.new(Receiver.new(max_payload: 3, has_checks: true))
-  run.hear(without_last(1, checked("a b c* d")))
+  run.hear(without_last(1, checked_frames("a b c* d")))
   expect run.failure_count() == 1
   run.mark_break()
-  run.hear(checked("e f g"))
+  run.hear(checked_frames("e f g"))
   expect run.payloads() == "!?g" and run.failure_count() == 1
 }
 
 test "a break doesn't set follows_failure, wherever it falls in a frame" {
   var run = Trial.new(Receiver.new(max_payload: 3, has_checks: true))
-  run.hear(without_last(each(1..=72), checked("a b c d")))
+  run.hear(without_last(each(1..=72), checked_frames("a b c d")))
   run.mark_break()
-  run.hear(checked("e f g"))
+  run.hear(checked_frames("e f g"))
   expect run.payloads() == "!c !g" and run.failure_count() == 0
 }
 
 test "the lock after a break starts a new run of failures" {
   var run = Trial.new(Receiver.new(max_payload: 3, has_checks: true, unlock_after: 2))
-  run.hear(checked("a b c d*"))
+  run.hear(checked_frames("a b c d*"))
   run.mark_break()
-  run.hear(checked("e f g* h"))
+  run.hear(checked_frames("e f g* h"))
   expect run.payloads() == "!c !?h"
   expect run.is_locked() and run.failure_count() == 2
 }

@@ -3,9 +3,10 @@
 import random
 import sim
 import ./framelock {
-  ChainLength, Envelope, Frame, Receiver, TooLongToCheck, append_checked_frame, envelope_for,
+  ChainLength, Envelope, Receiver, TooLongToCheck, append_checked_frame, envelope_for,
 }
-import ./wires { checked_frame, flipped, header_bits }
+import ./trials { Outcome, hear }
+import ./wires { checked_frame, checked_frames, flipped }
 
 test "a checked frame is its header, its payload and its check" {
   var wire: List<u8> = [7]
@@ -50,54 +51,11 @@ fn listener(
   Receiver.new(max_payload, lock_after, skip_up_to, has_checks: true, unlock_after: unlock_after)
 }
 
-// Makes a frame of each word. A "*" after one flips its payload's first bit, and "-" is filler.
-fn send(words: Str) -> List<Bool> {
-  words.words().list().flat_map(word => {
-    if word == "-" { return header_bits(0) }
-    payload = word.strip_suffix("*") else return checked_frame(word)
-    flipped(checked_frame(payload), [32])
-  })
-}
-
-data Hearing {
-  payloads: Text,
-  failures: u32,
-  // The bits with which it gained or lost a lock, counting from 1.
-  lock_changes: List<Int>,
-}
-
-// What's heard has to be the same a bit at a time as all at once.
-fn hear(receiver: Receiver, wire: [Bool]) -> Hearing {
-  var slow = copy receiver, by_bits = List<Text>(), lock_changes = List<Int>()
-  for at, bit in wire {
-    was_locked = slow.is_locked()
-    slow.push_bit(bit)
-    if slow.frame() is some(frame) { by_bits.push(marked(frame)) }
-    if slow.is_locked() != was_locked { lock_changes.push(at + 1) }
-  }
-
-  var fast = copy receiver, at_once = List<Text>()
-  fast.feed_bits(wires.pack(wire), 0, wire.size, frame => at_once.push(marked(frame)))
-  expect at_once == by_bits
-  expect fast.failure_count() == slow.failure_count() and fast.is_locked() == slow.is_locked()
-  Hearing { payloads: by_bits.join(" "), failures: slow.failure_count(), lock_changes }
-}
-
-fn heard(payloads: Str, failures: u32, lock_changes: [Int]) -> Hearing {
-  Hearing { payloads, failures, lock_changes }
-}
-
-fn marked(frame: Frame) -> Text {
-  first = if frame.is_first { "!" } else { "" }
-  mended = if frame.is_mended { "~" } else { "" }
-  failure = if frame.follows_failure { "?" } else { "" }
-  "{first}{mended}{failure}{frame.payload.utf8_lossy()}"
-}
-
 test "max_payload counts the payload alone" {
   wire = checked_frame("12 kWh")
-  expect hear(listener(max_payload: 6, lock_after: 1), wire) == heard("!12 kWh", 0, [32])
-  expect hear(listener(max_payload: 5, lock_after: 1), wire) == heard("", 0, [])
+  expect hear(listener(max_payload: 6, lock_after: 1), wire).outcome()
+    == Outcome("!12 kWh", 0, [32])
+  expect hear(listener(max_payload: 5, lock_after: 1), wire).outcome() == Outcome("", 0, [])
 }
 
 test "with checks off, a check is delivered as part of its payload" {
@@ -108,50 +66,53 @@ test "with checks off, a check is delivered as part of its payload" {
 }
 
 test "a flipped bit fails a frame in its payload or its check, and is mended in its header" {
-  wire = send("a b c d e")
-  expect hear(listener(), flipped(wire, [248 + each(0..40)])) == heard("!c ?e", 1, [176])
-  expect hear(listener(), flipped(wire, [216 + each(0..32)])) == heard("!c ~d e", 0, [176])
+  wire = checked_frames("a b c d e")
+  expect hear(listener(), flipped(wire, [248 + each(0..40)])).outcome()
+    == Outcome("!c ?e", 1, [176])
+  expect hear(listener(), flipped(wire, [216 + each(0..32)])).outcome()
+    == Outcome("!c ~d e", 0, [176])
 }
 
 test "a frame fails with its last bit" {
-  wire = send("a b c*")
-  expect hear(listener(), wire[..wire.size - 1]).failures == 0
-  expect hear(listener(), wire).failures == 1
+  wire = checked_frames("a b c*")
+  expect hear(listener(), wire[..wire.size - 1]).failure_count() == 0
+  expect hear(listener(), wire).failure_count() == 1
 }
 
 test "a failed frame doesn't use up is_first" {
-  expect hear(listener(), send("a b c* d e* f")) == heard("!?d ?f", 2, [176])
+  expect hear(listener(), checked_frames("a b c* d e* f")).outcome() == Outcome("!?d ?f", 2, [176])
 }
 
 test "filler is neither delivered nor failed, and counts toward a chain" {
-  wire = send("- -") + checked_frame("") + send("-") + wires.frame("xy") + send("abc")
-  expect hear(listener(), wire) == heard("! ?abc", 1, [96])
-  expect hear(listener(), send("- - - - a")) == heard("!a", 0, [96])
+  wire = checked_frames("- -")
+    + checked_frame("")
+    + checked_frames("-")
+    + wires.frame("xy")
+    + checked_frame("abc")
+  expect hear(listener(), wire).outcome() == Outcome("! ?abc", 1, [96])
+  expect hear(listener(), checked_frames("- - - - a")).outcome() == Outcome("!a", 0, [96])
 }
 
 test "lengths of 1 to 3 fail, and count toward a chain" {
   wire = wires.frames(["x", "xy", each("x", "xy", "xyz")]) + checked_frame("")
-  expect hear(listener(max_payload: 0), wire) == heard("!?", 1, [120])
+  expect hear(listener(max_payload: 0), wire).outcome() == Outcome("!?", 1, [120])
 }
 
 test "a long frame is skipped unchecked, and skip_up_to counts its payload alone" {
-  expect hear(listener(skip_up_to: 4), send("a b c d* long* - e")) == heard("!c ?e", 1, [176])
-  expect hear(listener(skip_up_to: 4), send("a b c 12345 e")) == heard("!c", 0, [176, 248])
+  expect hear(listener(skip_up_to: 4), checked_frames("a b c d* long* - e")).outcome()
+    == Outcome("!c ?e", 1, [176])
+  expect hear(listener(skip_up_to: 4), checked_frames("a b c 12345 e")).outcome()
+    == Outcome("!c", 0, [176, 248])
 }
 
 test "the longest payload is delivered whole by every way in" {
   payload = List.filled(65_531, u8(0))
   wire = concat([[0x49, 0x54, 0x2c, 0xef], payload, [0x40, 0xe2, 0xa6, 0x63]])
-  var receiver = Receiver.new(65_535, lock_after: 1, has_checks: true), payloads = List<List<u8>>()
-  match each("feed", "feed_bits", "read", "push_bit") {
-    "feed" => receiver.feed(wire, frame => payloads.push(frame.payload))
-    "feed_bits" => receiver.feed_bits(wire, 0, 8 * wire.size, frame => payloads.push(frame.payload))
-    "read" => expect receiver.read(wire, 0, 8 * wire.size) == 8 * wire.size
-    else => for bit in wires.unpack(wire) { receiver.push_bit(bit) }
-  }
+  run = hear(Receiver.new(65_535, lock_after: 1, has_checks: true), wires.unpack(wire))
+  expect run.frames() == ["!{payload.utf8_lossy()}"]
 
-  if receiver.frame() is some(frame) { payloads.push(frame.payload) }
-  expect payloads == [payload]
+  var receiver = Receiver.new(65_535, lock_after: 1, has_checks: true)
+  expect receiver.read(wire, 0, 8 * wire.size) == 8 * wire.size  // One call is enough.
 }
 
 test "checks take 36 more bytes at most" (max_payload: u16, skip_up_to: u16) {
@@ -180,50 +141,52 @@ test "of 20,000 readings with one bit in 10,000 flipped, none is delivered wrong
 }
 
 test "the header after a run of failures is refused, and doesn't count toward the next chain" {
-  wire = send("a b c d* e* f g h i j")
-  expect hear(listener(), wire) == heard("!c !?i j", 2, [176, 392, 608])
-  expect hear(listener(unlock_after: each(0, 3)), wire) == heard("!c ?f g h i j", 2, [176])
+  wire = checked_frames("a b c d* e* f g h i j")
+  expect hear(listener(), wire).outcome() == Outcome("!c !?i j", 2, [176, 392, 608])
+  expect hear(listener(unlock_after: each(0, 3)), wire).outcome()
+    == Outcome("!c ?f g h i j", 2, [176])
 }
 
 test "it's refused even if it's filler, long or mendable" {
-  next = each(send("-"), send("long"), flipped(send("f"), [7]))
-  wire = send("a b c d* e*") + next
-  expect hear(listener(skip_up_to: 4), wire) == heard("!c", 2, [176, 392])
+  next = each(checked_frames("-"), checked_frame("long"), flipped(checked_frame("f"), [7]))
+  wire = checked_frames("a b c d* e*") + next
+  expect hear(listener(skip_up_to: 4), wire).outcome() == Outcome("!c", 2, [176, 392])
 }
 
 test "filler and skipped frames neither add to a run nor restart it" {
-  wire = send("a b c d* long - e* f g h i")
-  expect hear(listener(skip_up_to: 4), wire) == heard("!c !?i", 2, [176, 520, 736])
+  wire = checked_frames("a b c d* long - e* f g h i")
+  expect hear(listener(skip_up_to: 4), wire).outcome() == Outcome("!c !?i", 2, [176, 520, 736])
 }
 
 test "a new lock restarts the run, however the last one ended" {
-  expect hear(listener(), send("a b c* d* e f g h* i")) == heard("!?i", 3, [176, 320, 536])
+  expect hear(listener(), checked_frames("a b c* d* e f g h* i")).outcome()
+    == Outcome("!?i", 3, [176, 320, 536])
 
-  wire = send("a b c*") + wires.silence(32) + send("d e f* g")
-  expect hear(listener(), wire) == heard("!?g", 2, [176, 248, 424])
+  wire = checked_frames("a b c*") + wires.silence(32) + checked_frames("d e f* g")
+  expect hear(listener(), wire).outcome() == Outcome("!?g", 2, [176, 248, 424])
 }
 
 test "it gives up after 8 failures by default" {
   (count, payloads) = each((7, "!?a"), (8, ""))
-  wire = send("x* ".repeat(count) + "a")
-  expect hear(Receiver.new(65_535, lock_after: 1, has_checks: true), wire).payloads == payloads
+  wire = checked_frames("x* ".repeat(count) + "a")
+  expect hear(Receiver.new(65_535, lock_after: 1, has_checks: true), wire).payloads() == payloads
 }
 
 test "an unlock_after of 255 is counted in full, and one of 0 is never reached" {
   (unlock_after, count, payloads) = each((255, 254, "!?a"), (255, 255, ""), (0, 600, "!?a"))
-  wire = send("x* ".repeat(count) + "a")
-  expect hear(listener(lock_after: 1, unlock_after: u8(unlock_after)), wire).payloads == payloads
+  wire = checked_frames("x* ".repeat(count) + "a")
+  expect hear(listener(lock_after: 1, unlock_after: u8(unlock_after)), wire).payloads() == payloads
 }
 
 test "giving up ends a false lock on payloads that begin like their own header" {
   decoy: List<u8> = [0xb6, 0xa2, 0xa0, 0xc9]
   wire = "abcdefghijkl".bytes.flat_map(letter => checked_frame(decoy + [letter]))
 
-  start = decoy.utf8_lossy()
-  hearing = hear(listener(max_payload: 5), wire[1..])
-  expect hearing.payloads.replace(start, "…") == "!?…h …i …j …k …l"
-  expect hearing.failures == 2
-  expect hear(listener(max_payload: 5, unlock_after: 0), wire[1..]) == heard("", 9, [271])
+  run = hear(listener(max_payload: 5), wire[1..])
+  expect run.payloads().replace("b6a2a0c9", "…") == "!?…68 …69 …6a …6b …6c"  // These are h to l.
+  expect run.failure_count() == 2
+  expect hear(listener(max_payload: 5, unlock_after: 0), wire[1..]).outcome()
+    == Outcome("", 9, [271])
 }
 
 test "a late listener gets 20,000 such readings, apart from the first few" {
@@ -249,7 +212,7 @@ test "two flipped bits fail a frame, and so do any flips within 32 bits" (
     .filled_by(min(32, wire.size - first), i => first + i)
     .filter(at => at == first or rng.chance(0.5))
   for flips in [burst, Set.of([first, second]).keys()] {
-    expect hear(listener(u16(payload.size), lock_after: 1), flipped(wire, flips))
-      == heard("", 1, [32])
+    expect hear(listener(u16(payload.size), lock_after: 1), flipped(wire, flips)).outcome()
+      == Outcome("", 1, [32])
   }
 }

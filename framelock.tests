@@ -1,7 +1,8 @@
 import random
 import sim
 import tasks
-import ./wires { frames, header_bits, silence }
+import ./trials { hear }
+import ./wires { flipped, frames, header_bits, silence }
 
 // These were worked out with Python's binascii.crc_hqx.
 test "headers match another implementation of the check" {
@@ -32,54 +33,41 @@ test "the refusal gives the payload's size and the limit" {
     == "a payload of 70000 bytes is longer than the 65535 that a frame can hold"
 }
 
-// Lists the payloads, with "!" before the first of a lock, and "~" before one that was mended.
-fn hear(wire: [Bool], lock_after: ChainLength, max_payload: u16 = 100) -> Text {
-  var receiver = Receiver.new(max_payload, lock_after), heard = List<Text>()
-  for bit in wire {
-    receiver.push_bit(bit)
-    frame = receiver.frame() else continue
-    first = if frame.is_first { "!" } else { "" }
-    mended = if frame.is_mended { "~" } else { "" }
-    heard.push("{first}{mended}{frame.payload.utf8_lossy()}")
-  }
-
-  heard.join(" ")
+fn listener(lock_after: ChainLength, max_payload: u16 = 100) -> Receiver {
+  Receiver.new(max_payload, lock_after)
 }
 
 // Each frame is 40 bits long.
-fn seven_frames(flips: [Int]) -> List<Bool> {
-  var wire = frames(["a", "b", "c", "d", "e", "f", "g"])
-  for at in flips { wire[at] = not wire[at] }
-  wire
-}
+fn seven_frames() -> List<Bool> { frames(["a", "b", "c", "d", "e", "f", "g"]) }
 
 test "a listener may join at any bit" {
-  expect hear(seven_frames([]), 3) == "!c d e f g"
-  expect hear(seven_frames([])[each(1..=40)..], 3) == "!d e f g"
+  expect hear(listener(3), seven_frames()).payloads() == "!c d e f g"
+  expect hear(listener(3), seven_frames()[each(1..=40)..]).payloads() == "!d e f g"
 }
 
 test "an empty frame is delivered on its header's last bit" {
-  expect hear(frames(["", "a", ""]), 1) == "! a "
+  expect hear(listener(1), frames(["", "a", ""])).payloads() == "! a "
 }
 
 test "a flipped header bit is mended once locked, and not before" {
   place = each(0..32)
-  expect hear(seven_frames([120 + place, 160 + place]), 3) == "!c ~d ~e f g"
-  expect hear(seven_frames([80 + place]), 3) == "!f g"
+  expect hear(listener(3), flipped(seven_frames(), [120 + place, 160 + place])).payloads()
+    == "!c ~d ~e f g"
+  expect hear(listener(3), flipped(seven_frames(), [80 + place])).payloads() == "!f g"
 }
 
 test "two flipped bits lose the lock, and it takes a whole new chain to regain it" {
-  expect hear(seven_frames([125, 140]), 3) == "!c !g"
-  expect hear(seven_frames([85, 100, 130]), 2) == "!b !f g"
+  expect hear(listener(3), flipped(seven_frames(), [125, 140])).payloads() == "!c !g"
+  expect hear(listener(2), flipped(seven_frames(), [85, 100, 130])).payloads() == "!b !f g"
 }
 
 test "a flipped payload bit is delivered as it was heard" {
-  expect hear(seven_frames([154]), 3) == "!c D e f g"
+  expect hear(listener(3), flipped(seven_frames(), [154])).payloads() == "!c D e f g"
 }
 
 test "a header that comes late is found among the bits that lost the lock" {
   wire = frames(["a", "b"]) + silence(each(1, 6, 31, 32, 100)) + frames(["c", "d"])
-  expect hear(wire, 2) == "!b !d"
+  expect hear(listener(2), wire).payloads() == "!b !d"
 }
 
 test "a burst that starts with empty frames gets through after any idle gap" {
@@ -87,18 +75,17 @@ test "a burst that starts with empty frames gets through after any idle gap" {
   gap = List.filled(each(1..=40), each(false, true))
   lead = frames(List.filled(lock_after - 1, ""[..]))
   wire = gap + lead + frames(["a", "b"]) + gap + lead + frames(["c"])
-  expect hear(wire, lock_after, max_payload: 65_535) == "!a b !c"
+  expect hear(listener(lock_after, max_payload: 65_535), wire).payloads() == "!a b !c"
 }
 
 test "a frame that's too long for the buffer loses the lock, even if it's mended" {
-  var wire = frames(["a", "b", "long", "c", "d"])
-  if each(false, true) { wire[80] = not wire[80] }
-  expect hear(wire, 2, max_payload: 3) == "!b !d"
+  wire = flipped(frames(["a", "b", "long", "c", "d"]), each([], [80]))
+  expect hear(listener(2, max_payload: 3), wire).payloads() == "!b !d"
 }
 
 test "a real chain outlives a false lock on frames inside its payload" {
   wire = header_bits(15) + frames(["x", "y"]) + silence(40) + frames(["a", "b"])
-  expect hear(wire, 2) == "!y !a b"
+  expect hear(listener(2), wire).payloads() == "!y !a b"
 }
 
 test "a false lock that lasts past the next real header costs the real chain" {
@@ -181,11 +168,7 @@ test "a range of bits panics just if it's backward or outside its bytes" {
 test "a locked receiver loses nothing when every header has a flipped bit" (seed: Int) {
   var rng = random.new(seed), wire = silence(rng.below(100)) + frames(["", "", ""])
   sent = List.filled_by(20, _ => rng.bytes(rng.below(41)))
-  for bytes in sent {
-    flipped = wire.size + rng.below(32)
-    wire.extend(wires.frame(bytes))
-    wire[flipped] = not wire[flipped]
-  }
+  for bytes in sent { wire.extend(flipped(wires.frame(bytes), [rng.below(32)])) }
 
   var receiver = Receiver.new(max_payload: 40), mended = List<List<u8>>()
   receiver.feed_bits(wires.pack(wire), 0, wire.size, frame => {

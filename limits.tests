@@ -4,7 +4,7 @@
 import codec
 import ./framelock { Receiver }
 import ./trials { Trial, hear }
-import ./wires { checked_frame, flipped, frames, silence }
+import ./wires { checked_frame, checked_frames, flipped, frames, silence }
 
 fn repeated(bits: [Bool], count: Size) -> List<Bool> {
   List.filled_by(bits.size * count, at => bits[at % bits.size])
@@ -75,8 +75,7 @@ fn keeps_lock(
 }
 
 test "a lock_after of 1 can lock on what's left of a header with two flipped bits" {
-  var damaged = wires.frame([0b1001_1100])
-  for at in [6, 26] { damaged[at] = not damaged[at] }
+  damaged = flipped(wires.frame([0b1001_1100]), [6, 26])
   wire = frames(["a", "b"]) + damaged + repeated(frame_of_zeros(20_000), 2)
   expect hear(Receiver.new(65_535, lock_after: 1), wire).sizes() == "!1 1 !39971"
   expect hear(Receiver.new(65_535, lock_after: 2), wire).sizes() == "!1 !20000"
@@ -135,8 +134,8 @@ test "an idle empty frame can take is_first from the next reading" {
 
 test "giving up a true lock costs lock_after good frames" {
   lock_after: u8 = each(1, 2, 3)
-  damaged = repeated(flipped(checked_frame("x"), [32]), 8)
-  good = ["1", "22", "333", "4444"].flat_map(payload => checked_frame(payload))
+  damaged = repeated(checked_frames("x*"), 8)
+  good = checked_frames("1 22 333 4444")
   wire = repeated(wires.header_bits(0), 3) + damaged + good
   heard = hear(Receiver.new(65_535, lock_after: lock_after, has_checks: true), wire).sizes()
   expect heard == ["!?2 3 4", "!?3 4", "!?4"][lock_after - 1]

@@ -3,7 +3,7 @@
 import random
 import ./framelock { ChainLength, Receiver }
 import ./trials { Trial, hear }
-import ./wires { checked_frame, flipped, frames, header_bits, silence }
+import ./wires { checked_frame, checked_frames, flipped, frames, header_bits, silence }
 
 type SmallSize = u16 where it <= 20
 type ShortChain = u8 where 2 <= it <= 6
@@ -21,9 +21,8 @@ fn expect_lock(receiver: Receiver, wire: [Bool], bit: Int, payloads: Str) {
 }
 
 test "a long header carries a chain on" {
-  sent: List<Str> = ["a", "long", "b", "c", "d"]
-  expect_lock(listener(), frames(sent), 136, "!b c d")
-  expect_lock(listener(has_checks: true), sent.flat_map(text => checked_frame(text)), 200, "!b c d")
+  expect_lock(listener(), frames(["a", "long", "b", "c", "d"]), 136, "!b c d")
+  expect_lock(listener(has_checks: true), checked_frames("a long b c d"), 200, "!b c d")
 }
 
 test "a long header with a flipped bit doesn't" {

@@ -2,81 +2,46 @@
 
 import random
 import sim
-import ./framelock { ChainLength, Frame, Receiver }
+import ./framelock { ChainLength, Receiver }
+import ./trials { Outcome, hear }
 import ./wires { flipped, frames }
 
 fn listener(skip_up_to: u16 = 4, lock_after: ChainLength = 3) -> Receiver {
   Receiver.new(3, lock_after, skip_up_to)
 }
 
-// Lists the payloads, which have to be the same a bit at a time as all at once.
-fn hear(receiver: Receiver, wire: [Bool]) -> Text {
-  var slow = copy receiver, by_bits = List<Text>()
-  for bit in wire {
-    slow.push_bit(bit)
-    if slow.frame() is some(frame) { by_bits.push(marked(frame)) }
-  }
-
-  var fast = copy receiver, at_once = List<Text>()
-  fast.feed_bits(wires.pack(wire), 0, wire.size, frame => at_once.push(marked(frame)))
-  expect at_once == by_bits
-  by_bits.join(" ")
-}
-
-// Puts "!" before the first payload of a lock, and "~" before one that was mended.
-fn marked(frame: Frame) -> Text {
-  first = if frame.is_first { "!" } else { "" }
-  mended = if frame.is_mended { "~" } else { "" }
-  "{first}{mended}{frame.payload.utf8_lossy()}"
-}
-
-// Lists the bits with which it gains or loses a lock, counting from 1.
-fn lock_changes(take receiver: Receiver, wire: [Bool]) -> List<Int> {
-  var changes = List<Int>()
-  for at, bit in wire {
-    was_locked = receiver.is_locked()
-    receiver.push_bit(bit)
-    if receiver.is_locked() != was_locked { changes.push(at + 1) }
-  }
-
-  changes
-}
-
 test "a long header can complete a chain, and later ones keep the lock" {
   wire = frames(["a", "b", "long", "a", "b", "long", "a", "b", "long"])
-  expect hear(listener(), wire) == "!a b a b"
-  expect lock_changes(listener(), wire) == [112]
-  expect lock_changes(listener(skip_up_to: each(0, 3)), wire) == []
+  expect hear(listener(), wire).outcome() == Outcome("!a b a b", 0, [112])
+  expect hear(listener(skip_up_to: each(0, 3)), wire).lock_changes == []
 }
 
 test "a length over both settings loses the lock" {
   wire = frames(["a", "b", "c", "long", "d", "12345", "e", "f", "g"])
-  expect hear(listener(), wire) == "!c d !g"
-  expect lock_changes(listener(), wire) == [112, 256, 408]
+  expect hear(listener(), wire).outcome() == Outcome("!c d !g", 0, [112, 256, 408])
 }
 
 test "a long header keeps the lock with one flipped bit, and loses it with two" {
   wire = frames(["a", "b", "c", "long", "d", "e", "f"])
-  expect hear(listener(), flipped(wire, [120 + each(0..32)])) == "!c d e f"
-  expect hear(listener(), flipped(wire, [120 + 6, 120 + 26])) == "!c !f"
+  expect hear(listener(), flipped(wire, [120 + each(0..32)])).payloads() == "!c d e f"
+  expect hear(listener(), flipped(wire, [120 + 6, 120 + 26])).payloads() == "!c !f"
 }
 
 test "a long header isn't mended while hunting" {
   wire = frames(["a", "b", "long", "d", "e", "f"])
-  expect hear(listener(), flipped(wire, [80 + each(0..32)])) == "!f"
+  expect hear(listener(), flipped(wire, [80 + each(0..32)])).payloads() == "!f"
 }
 
 test "a long header is a whole chain of one" {
   wire = frames(["long", "b"])
-  expect hear(listener(lock_after: 1), wire) == "!b"
-  expect lock_changes(listener(lock_after: 1), wire) == [32]
+  expect hear(listener(lock_after: 1), wire).outcome() == Outcome("!b", 0, [32])
 }
 
 test "frames inside a skipped payload aren't found" {
   nested = wires.frame(wires.pack(frames(["w", "x", "y", "z"])))
   wire = frames(["a", "b", "c"]) + nested + frames(["d"])
-  expect hear(listener(skip_up_to: 20), wire) == "!c d"
-  expect hear(listener(skip_up_to: 0), wire) == "!c !y z d"
+  expect hear(listener(skip_up_to: 20), wire).payloads() == "!c d"
+  expect hear(listener(skip_up_to: 0), wire).payloads() == "!c !y z d"
 }
 
 test "a receiver of 33 bytes skips the longest frames" {
@@ -85,14 +50,13 @@ test "a receiver of 33 bytes skips the longest frames" {
   longest = wires.frame(List.filled(65_535, u8(0)))
   wire = frames(["", ""]) + longest + longest + frames([""])
   receiver = Receiver.new(max_payload: 0, skip_up_to: 65_535)
-  expect lock_changes(receiver, wire) == [96]
-  expect hear(receiver, wire[..wire.size - 1]) == ""
-  expect hear(receiver, wire) == "!"
+  expect hear(receiver, wire[..wire.size - 1]).payloads() == ""
+  expect hear(receiver, wire).outcome() == Outcome("!", 0, [96])
 }
 
 test "the first frame of a lock that began on a long header can be mended" {
   wire = frames(["a", "b", "long", "long", "c", "d"])
-  expect hear(listener(), flipped(wire, [208 + each(0..32)])) == "!~c d"
+  expect hear(listener(), flipped(wire, [208 + each(0..32)])).payloads() == "!~c d"
 }
 
 test "a locked receiver gets every payload that fits when every header has a flipped bit" (

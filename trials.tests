@@ -73,6 +73,14 @@ pub fn Trial.sizes(self) -> Text {
   @feeders[0].heard.map(frame => "{frame.marks}{frame.payload.size}").join(" ")
 }
 
+pub data Outcome { payloads: Text, failure_count: u32, lock_changes: List<Int> }
+
+pub fn Outcome.new(payloads: Str, failure_count: u32, lock_changes: [Int]) -> Outcome {
+  Outcome { payloads, failure_count, lock_changes }
+}
+
+pub fn Trial.outcome(self) -> Outcome { Outcome(@payloads(), @failure_count(), @lock_changes) }
+
 // A receiver, and all that it has delivered by one way in.
 data Feeder { way: WayIn, receiver: Receiver, heard: List<Heard> = [] }
 

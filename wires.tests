@@ -52,6 +52,16 @@ pub fn checked_frame(payload: [u8]) -> List<Bool> {
   start + unpack(payload) + bits_of(crc_32(pack(start) + payload), 32)
 }
 
+// Makes a checked frame of each word. A "*" after one flips its payload's first bit, and "-" is
+// filler.
+pub fn checked_frames(words: Str) -> List<Bool> {
+  words.words().list().flat_map(word => {
+    if word == "-" { return header_bits(0) }
+    payload = word.strip_suffix("*") else return checked_frame(word)
+    flipped(checked_frame(payload), [32])
+  })
+}
+
 pub fn flipped(take wire: List<Bool>, flips: [Int]) -> List<Bool> {
   for at in flips { wire[at] = not wire[at] }
   wire
