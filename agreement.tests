@@ -2,7 +2,7 @@
 
 import random { Rng }
 import ./framelock { ChainLength, Frame, Receiver }
-import ./model { Delivery, Hearing }
+import ./model { Delivery, Hearing, Settings }
 import ./trials { WayIn }
 import ./wires
 
@@ -19,7 +19,8 @@ test "it agrees with the model on a rough wire" (
 ) {
   var rng = random.new(seed)
   wire = wires.rough_wire(edit rng, max_payload)
-  expect_agreement(edit rng, wire, max_payload, lock_after, [9, 70, 700, 100_000])
+  settings = Settings { max_payload, lock_after }
+  expect_agreement(edit rng, wire, settings, piece_limits: [9, 70, 700, 100_000])
 }
 
 test "it agrees with the model for any lock_after" (
@@ -29,22 +30,25 @@ test "it agrees with the model for any lock_after" (
 ) {
   var rng = random.new(seed)
   wire = wires.wire_of_runs(edit rng, max_payload, lock_after)
-  expect_agreement(edit rng, wire, max_payload, lock_after, [70, 100_000])
+  settings = Settings { max_payload, lock_after }
+  expect_agreement(edit rng, wire, settings, piece_limits: [70, 100_000])
 }
 
 test "it agrees with the model for any max_payload" (seed: Int, max_payload: u16) {
   set_time_limit(120s)
   var rng = random.new(seed)
   wire = wires.wire_of_long_frames(edit rng, max_payload)
-  expect_agreement(edit rng, wire, max_payload, 2, [wire.size / 8])
+  settings = Settings { max_payload, lock_after: 2 }
+  expect_agreement(edit rng, wire, settings, piece_limits: [wire.size / 8])
 }
 
 test "it agrees with the model when both settings are at their limits" {
   var rng = random.new(1)
   longest = wires.frame(rng.bytes(65_535))
   wire = longest + wires.frames(List.filled(253, "a"[..])) + longest + wires.frames(["z"])
-  expect model.receive(wire, 65_535, 255).deliveries.map(frame => frame.payload.size) == [65_535, 1]
-  expect_agreement(edit rng, wire, 65_535, 255, [100_000])
+  settings = Settings { max_payload: 65_535, lock_after: 255 }
+  expect model.receive(wire, settings).deliveries.map(frame => frame.payload.size) == [65_535, 1]
+  expect_agreement(edit rng, wire, settings, piece_limits: [100_000])
 }
 
 test "it agrees with the model on a rough wire with long frames" (
@@ -55,7 +59,8 @@ test "it agrees with the model on a rough wire with long frames" (
 ) {
   var rng = random.new(seed)
   wire = wires.rough_wire(edit rng, max(max_payload, skip_up_to))
-  expect_agreement(edit rng, wire, max_payload, lock_after, [9, 70, 700, 100_000], skip_up_to)
+  settings = Settings { max_payload, lock_after, skip_up_to }
+  expect_agreement(edit rng, wire, settings, piece_limits: [9, 70, 700, 100_000])
 }
 
 test "it agrees with the model for any skip_up_to" (
@@ -66,7 +71,8 @@ test "it agrees with the model for any skip_up_to" (
   set_time_limit(120s)
   var rng = random.new(seed)
   wire = wires.wire_of_long_frames(edit rng, skip_up_to)
-  expect_agreement(edit rng, wire, max_payload, 1, [wire.size / 8], skip_up_to)
+  settings = Settings { max_payload, lock_after: 1, skip_up_to }
+  expect_agreement(edit rng, wire, settings, piece_limits: [wire.size / 8])
 }
 
 test "it agrees with the model where chains compete for long frames" (
@@ -81,16 +87,13 @@ test "it agrees with the model where chains compete for long frames" (
   skip_up_to = u16(8 + rng.below(40))
   wire = wires.crowded_wire(edit rng, skip_up_to + 4)
   breaks = List.filled_by(rng.below(4), _ => rng.below(wire.size + 1))
+  settings = Settings { max_payload, lock_after, skip_up_to, has_checks, unlock_after }
   expect_agreement(
     edit rng,
     wire,
-    max_payload,
-    lock_after,
-    [9, 70, 100_000],
-    skip_up_to,
-    has_checks,
-    unlock_after,
-    breaks.sorted(),
+    settings,
+    piece_limits: [9, 70, 100_000],
+    breaks: breaks.sorted(),
   )
 }
 
@@ -104,16 +107,8 @@ test "it agrees with the model on a rough wire with checks" (
   set_time_limit(120s)
   var rng = random.new(seed)
   wire = wires.rough_checked_wire(edit rng, max(max_payload, skip_up_to))
-  expect_agreement(
-    edit rng,
-    wire,
-    max_payload,
-    lock_after,
-    [9, 70, 100_000],
-    skip_up_to,
-    true,
-    unlock_after,
-  )
+  settings = Settings { max_payload, lock_after, skip_up_to, has_checks: true, unlock_after }
+  expect_agreement(edit rng, wire, settings, piece_limits: [9, 70, 100_000])
 }
 
 test "it agrees with the model where a check takes the sizes to their limit" {
@@ -122,9 +117,15 @@ test "it agrees with the model where a check takes the sizes to their limit" {
     each((65_535, 0, [65_531, 1]), (65_531, 0, [65_531, 1]), (65_530, 65_535, [1]), (65_530, 0, []))
   longest = wires.checked_frame(rng.bytes(65_531))
   wire = wires.header_bits(0) + longest + wires.flipped(longest, [40]) + wires.checked_frame("z")
-  expected = model.receive(wire, max_payload, 2, skip_up_to, true)
-  expect expected.deliveries.map(frame => frame.payload.size) == sizes
-  expect_agreement(edit rng, wire, u16(max_payload), 2, [100_000], u16(skip_up_to), true)
+  settings = Settings {
+    max_payload: u16(max_payload),
+    lock_after: 2,
+    skip_up_to: u16(skip_up_to),
+    has_checks: true,
+  }
+
+  expect model.receive(wire, settings).deliveries.map(frame => frame.payload.size) == sizes
+  expect_agreement(edit rng, wire, settings, piece_limits: [100_000])
 }
 
 test "it agrees with the model on a rough wire with breaks" (
@@ -137,6 +138,7 @@ test "it agrees with the model on a rough wire with breaks" (
 ) {
   set_time_limit(120s)
   var rng = random.new(seed)
+  settings = Settings { max_payload, lock_after, skip_up_to, has_checks, unlock_after }
   size = max(max_payload, skip_up_to)
   wire = if has_checks {
     wires.rough_checked_wire(edit rng, size)
@@ -145,7 +147,7 @@ test "it agrees with the model on a rough wire with breaks" (
   }
 
   // Some are at the very edges of frames, or straight after one another.
-  unbroken = model.receive(wire, max_payload, lock_after, skip_up_to, has_checks, unlock_after)
+  unbroken = model.receive(wire, settings)
   edges = [0, wire.size] + unbroken.deliveries.map(frame => frame.end) + unbroken.failures
   breaks = List.filled_by(1 + rng.below(12), _ => {
     if rng.chance(0.4) { edges[rng.below(edges.size)] } else { rng.below(wire.size + 1) }
@@ -154,13 +156,9 @@ test "it agrees with the model on a rough wire with breaks" (
   expect_agreement(
     edit rng,
     wire,
-    max_payload,
-    lock_after,
-    [9, 70, 100_000],
-    skip_up_to,
-    has_checks,
-    unlock_after,
-    breaks.sorted(),
+    settings,
+    piece_limits: [9, 70, 100_000],
+    breaks: breaks.sorted(),
   )
 }
 
@@ -174,7 +172,8 @@ test "it agrees with the model for any max_payload, with breaks" (seed: Int, max
     + wires.frame(rng.bytes(rng.below(Int(max_payload) + 1)))
     + wires.rough_wire(edit rng, 4)
   breaks = [32 + rng.below(8 * Int(max_payload) + 1), wire.size - rng.below(100)]
-  expect_agreement(edit rng, wire, max_payload, 2, [wire.size / 8], breaks: breaks.sorted())
+  settings = Settings { max_payload, lock_after: 2 }
+  expect_agreement(edit rng, wire, settings, piece_limits: [wire.size / 8], breaks: breaks.sorted())
 }
 
 // Gives one receiver the wire a bit at a time. Then, for each limit, gives another the wire in
@@ -182,17 +181,12 @@ test "it agrees with the model for any max_payload, with breaks" (seed: Int, max
 fn expect_agreement(
   edit rng: Rng,
   wire: [Bool],
-  max_payload: u16,
-  lock_after: ChainLength,
+  settings: Settings,
   piece_limits: [Int],
-  skip_up_to: u16 = 0,
-  has_checks: Bool = false,
-  unlock_after: u8 = 8,
   breaks: [Int] = [],
 ) {
-  expected =
-    model.receive(wire, max_payload, lock_after, skip_up_to, has_checks, unlock_after, breaks)
-  var receiver = Receiver.new(max_payload, lock_after, skip_up_to, has_checks, unlock_after)
+  expected = model.receive(wire, settings, breaks)
+  var receiver = new_receiver(settings)
   var start = 0
   for done, stop in breaks + [wire.size] {
     if done > 0 { expect_of_break(edit receiver, start, expected) }
@@ -201,7 +195,7 @@ fn expect_agreement(
   }
 
   for longest in piece_limits {
-    receiver = Receiver.new(max_payload, lock_after, skip_up_to, has_checks, unlock_after)
+    receiver = new_receiver(settings)
     start = 0
     for done, stop in breaks + [wire.size] {
       if done > 0 { expect_of_break(edit receiver, start, expected) }
@@ -214,6 +208,11 @@ fn expect_agreement(
       }
     }
   }
+}
+
+fn new_receiver(settings: Settings) -> Receiver {
+  Settings { max_payload, lock_after, skip_up_to, has_checks, unlock_after } = settings
+  Receiver.new(max_payload, lock_after, skip_up_to, has_checks, unlock_after)
 }
 
 fn expect_of_break(edit receiver: Receiver, heard: Int, expected: Hearing) {

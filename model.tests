@@ -2,6 +2,14 @@
 
 import ./wires { crc_32, header_bits, header_value, pack }
 
+pub data Settings {
+  max_payload: u16,
+  lock_after: u8,
+  skip_up_to: u16 = 0,
+  has_checks: Bool = false,
+  unlock_after: u8 = 8,
+}
+
 pub data Delivery {
   // How many bits of the wire had come when the frame was complete.
   end: Int,
@@ -22,15 +30,8 @@ pub data Hearing {
 }
 
 // Each break is given as the number of bits before it, and they're in order.
-pub fn receive(
-  wire: [Bool],
-  max_payload: Int,
-  lock_after: Int,
-  skip_up_to: Int = 0,
-  has_checks: Bool = false,
-  unlock_after: Int = 8,
-  breaks: [Int] = [],
-) -> Hearing {
+pub fn receive(wire: [Bool], settings: Settings, breaks: [Int] = []) -> Hearing {
+  Settings { max_payload, lock_after, skip_up_to, has_checks, unlock_after } = settings
   check_size = if has_checks { 4 } else { 0 }
   var is_locked_after = List.filled(wire.size + 1, false)
   var deliveries = List<Delivery>(), chains = Map<Int, Int>(), start = 0, is_locked = false
@@ -54,9 +55,9 @@ pub fn receive(
     exact = exact_size(window)
     found = if is_locked { exact else mended_size(window) } else { exact }
     size = found else Int.max_value()
-    is_long = size > max_payload + check_size
+    is_long = size > Int(max_payload) + check_size
     gives_up = is_locked and unlock_after != 0 and run == unlock_after
-    if gives_up or (is_long and size > skip_up_to + check_size) {
+    if gives_up or (is_long and size > Int(skip_up_to) + check_size) {
       is_locked = false
       start += 1
       continue
