@@ -83,6 +83,21 @@ test "a failed frame doesn't use up is_first" {
   expect hear(listener(), checked_frames("a b c* d e* f")).outcome() == Outcome("!?d ?f", 2, [176])
 }
 
+test "one frame can have all three marks" {
+  wire = flipped(checked_frames("a b c* d e"), [216 + each(0..32)])
+  run = hear(listener(skip_up_to: 200, unlock_after: 8), wire)
+  expect run.outcome() == Outcome("!~?d e", 1, [176])
+}
+
+test "mending the header of filler or of a failed frame doesn't mark the next frame" {
+  flips = [216 + each(0..32)]
+  receiver = listener(skip_up_to: 200, unlock_after: 8)
+  expect hear(receiver, flipped(checked_frames("a b c - d"), flips)).outcome()
+    == Outcome("!c d", 0, [176])
+  expect hear(receiver, flipped(checked_frames("a b c d* e"), flips)).outcome()
+    == Outcome("!c ?e", 1, [176])
+}
+
 test "filler is neither delivered nor failed, and counts toward a chain" {
   wire = checked_frames("- -")
     + checked_frame("")
@@ -156,6 +171,11 @@ test "it's refused even if it's filler, long or mendable" {
 test "filler and skipped frames neither add to a run nor restart it" {
   wire = checked_frames("a b c d* long - e* f g h i")
   expect hear(listener(skip_up_to: 4), wire).outcome() == Outcome("!c !?i", 2, [176, 520, 736])
+}
+
+test "after giving up, it can lock again through a long frame" {
+  run = hear(listener(skip_up_to: 200), checked_frames("a b c d* e* f g long h i"))
+  expect run.outcome() == Outcome("!c !?h i", 2, [176, 392, 632])
 }
 
 test "a new lock restarts the run, however the last one ended" {

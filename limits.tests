@@ -117,6 +117,17 @@ test "a long frame that doesn't complete a chain is hunted through" {
   expect hear(Receiver.new(max_payload: 3, skip_up_to: 20), wire).sizes() == "!1 1"
 }
 
+test "after a break in a frame that's being skipped, frames inside it can be delivered" {
+  wire = frames(["a", "b", "c"]) + wires.frame(wires.pack(frames(["u", "v", "w", "x", "y"])))
+  receiver = Receiver.new(max_payload: 3, skip_up_to: 200)
+  expect hear(receiver, wire).payloads() == "!c"
+
+  var run = hear(receiver, wire[..8 * 20])
+  run.mark_break()
+  run.hear(wire[8 * 21..])
+  expect run.payloads() == "!c !x y"
+}
+
 test "a lost bit costs one more frame than a stray one, since its next header ends during the lock" {
   before = frames(["a", "b", "c"])
   after = frames(["22", "333", "4444", "55555"])
@@ -198,6 +209,17 @@ test "the same join fails if the frames inside have no check" {
   (before, after) = wire_around_a_loss(text => wires.frame(text))
   run = hear(Receiver.new(max_payload: 64, has_checks: true), before + after)
   expect run.frames().is_empty() and run.failure_count() == 1
+}
+
+test "the same join fails if each reading inside ends in a CRC-32C" {
+  expect wires.crc_32c("12 kWh") == [0x61, 0x9e, 0x91, 0x6b]
+
+  (before, after) = wire_around_a_loss(text => wires.unpack(concat([text, wires.crc_32c(text)])))
+  expect before.size == 8 * 22 and after.size == 8 * 14  // So 28 of the 64 bytes are lost.
+
+  receiver = Receiver.new(max_payload: 64, skip_up_to: 200, has_checks: true)
+  run = hear(receiver, before + after + checked_frame("z"))
+  expect run.payloads() == "!?z" and run.failure_count() == 1
 }
 
 test "damage that spans 33 bits can pass" {

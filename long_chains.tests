@@ -44,6 +44,30 @@ test "a long header ends its chain while another long frame is being followed" {
   expect_lock(listener(), wire, bit, payloads)
 }
 
+test "with checks on, a chain is carried through a payload of skip_up_to bytes, and no more" {
+  (size, bit, payloads) = each((200, 1768, "!b c d"), (201, 1920, "!d"))
+  wire = checked_frame("a") + checked_frame(List.filled(size, u8(0))) + checked_frames("b c d")
+  expect_lock(listener(has_checks: true), wire, bit, payloads)
+}
+
+test "where a chain through a long frame meets one inside it, the longer counts" {
+  three_inside = wires.frame(wires.pack(frames(["x", "y", "z"])))
+  inner_is_longer = frames(["a"]) + three_inside + frames(["b", "c", "d"])
+  expect_lock(listener(lock_after: 4), inner_is_longer, 224, "!b c d")
+
+  one_inside = wires.frame(wires.pack(frames(["x"])))
+  outer_is_longer = frames(["a", "b", "c"]) + one_inside + frames(["d", "e", "f"])
+  expect_lock(listener(lock_after: 5), outer_is_longer, 224, "!d e f")
+}
+
+test "while the place is taken, it takes lock_after - 1 frames in a row that fit to lock" {
+  start = frames(["x"]) + header_bits(200) + frames(["a", "long"])
+  expect_lock(listener(), start + frames(["", "", "b", "c"]), 272, "!b c")
+
+  run = hear(listener(), start + frames(["", "long", "b", "long", "c"]))
+  expect not run.is_locked() and run.frames().is_empty()
+}
+
 test "a false chain in a long payload doesn't take its place" {
   decoy = wires.frame(wires.pack(frames(["x"]) + header_bits(100)))
   expect_lock(listener(), frames(["a"]) + decoy + frames(["b", "c"]), 176, "!b c")

@@ -47,6 +47,19 @@ pub fn crc_32(bytes: [u8]) -> Int {
   check ^ 0xffff_ffff
 }
 
+// The usual shift register for CRC-32C, with its lowest byte first.
+pub fn crc_32c(bytes: [u8]) -> [u8; 4] {
+  var check = u32.max_value()
+  for byte in bytes {
+    check ^= u32(byte)
+    for _ in 0..8 {
+      check = if check % 2 == 1 { (check / 2) ^ 0x82f6_3b78 } else { check / 2 }
+    }
+  }
+
+  (~check).le_bytes()
+}
+
 pub fn checked_frame(payload: [u8]) -> List<Bool> {
   start = header_bits(payload.size + 4)
   start + unpack(payload) + bits_of(crc_32(pack(start) + payload), 32)
