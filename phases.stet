@@ -1,0 +1,157 @@
+// What a receiver does in each of its phases, and how it moves from one to the next.
+
+part of framelock
+
+type HeaderBits = Int where 1 <= it <= header.width
+type SkippedBits = Size where it >= 1
+
+// With checks on, a frame is gathered while :checking, and is only left :in_payload if it passes.
+type Phase = hunting | in_header | in_payload | skipping | checking
+
+fn Receiver.hunt(edit self, bytes: [u8], start: Size, end: Size) -> Size {
+  require start < end <= 8 * bytes.size
+  require @phase is :hunting
+
+  claim start < result <= end
+  claim @has_heard(old self, packed.bits(bytes, start, result))
+
+  (stop, found) = @hunter.read(bytes, start, end)
+  if found is some(size) { @start_payload(size, is_first: true) }
+  proof hunting_keeps_in_step(old self, self, packed.bits(bytes, start, stop), found)
+  stop
+}
+
+fn Receiver.read_header(edit self, bytes: [u8], start: Size, end: Size) -> Size {
+  require start < end <= 8 * bytes.size
+  require @phase is :in_header
+
+  claim start < result <= end
+  claim @has_heard(old self, packed.bits(bytes, start, result))
+
+  count = min(end - start, @header_missing)
+  number = packed.number_at(bytes, start, count)
+  @add_to_header(number, count)
+  proof a_header_keeps_in_step(old self, self, packed.bits(bytes, start, start + count), number)
+  start + count
+}
+
+fn Receiver.read_payload(edit self, bytes: [u8], start: Size, end: Size) -> Size {
+  require start < end <= 8 * bytes.size
+  require @phase is :in_payload and not @has_frame()
+
+  claim start < result <= end
+  claim @has_heard(old self, packed.bits(bytes, start, result))
+
+  count = min(end - start, @payload.missing())
+  @hunter.pass_over(count)
+  @payload.push_bits(bytes, start, count)
+  proof gathering_keeps_in_step(old self, self, packed.bits(bytes, start, start + count))
+  start + count
+}
+
+fn Receiver.read_checked(edit self, bytes: [u8], start: Size, end: Size) -> Size {
+  require start < end <= 8 * bytes.size
+  require @phase is :checking
+
+  claim start < result <= end
+  claim @has_heard(old self, packed.bits(bytes, start, result))
+
+  count = min(end - start, @payload.missing())
+  @hunter.pass_over(count)
+  @payload.push_bits(bytes, start, count)
+  @register = checksum.add_bits(@register, bytes, start, start + count)
+  spec gathered = @payload
+  if @payload.missing() == 0 {
+    @phase = :in_payload
+    @judge_check()
+  }
+
+  proof checking_keeps_in_step(old self, self, packed.bits(bytes, start, start + count), gathered)
+  start + count
+}
+
+// Takes the check off a frame that's complete, or drops the frame if it fails.
+fn Receiver.judge_check(edit self) {
+  require @has_frame()
+
+  if @payload.size >= checksum.size and @register == checksum.residue {
+    @payload.drop_last(checksum.size)
+    @follows_failure = @failures.is_recent
+    @failures.note_delivery()
+  } else {
+    @failures.note_failure()
+    @start_header()
+  }
+}
+
+fn Receiver.skip(edit self, count: Size) {
+  require count <= @skip_missing
+
+  @hunter.pass_over(count)
+  if count < @skip_missing { @skip_missing -= count } else { @start_header() }
+}
+
+fn Receiver.add_to_header(edit self, bits: u32, count: Size) {
+  require count <= @header_missing
+
+  claim @has_added(old self, bits, count)
+
+  @hunter.pass_over(count)
+  @header_bits = u32.wrap(u64(@header_bits) << count) | bits
+  if count < @header_missing { @header_missing -= count } else { @judge_header() }
+}
+
+// This is the only place where a header is mended, and it's only reached while locked.
+fn Receiver.judge_header(edit self) {
+  spec found = header.decode(old @header_bits) else header.mend(old @header_bits)
+
+  claim @is_locked()
+    == (found is some(size) and size <= @hunter.max_size and not (old @failures).are_too_many())
+  claim if @is_locked() and found is some(size) and (size > 0 or not @has_checks) {
+    if size <= @hunter.max_payload { @payload.size == size } else { @skip_missing == 8 * Int(size) }
+  }
+
+  exact = header.decode(@header_bits)
+  if (exact else header.mend(@header_bits)) is some(size)
+      and size <= @hunter.max_size
+      and not @failures.are_too_many() {
+    @start_payload(size, is_mended: exact is none, is_first: @is_first)
+  } else {
+    @hunter.resume(@header_bits)
+    @failures.note_lost_lock()
+    @phase = :hunting
+  }
+}
+
+fn Receiver.start_payload(edit self, size: u16, is_mended: Bool = false, is_first: Bool = false) {
+  @is_mended = is_mended
+  @is_first = is_first
+  if size > @payload.capacity() {
+    @skip_missing = 8 * Int(size)
+    @phase = :skipping
+  } else if not @has_checks {
+    @payload.start(size)
+    @phase = :in_payload
+  } else if size > 0 {
+    @payload.start(size)
+    @register = checksum.after_header(size)
+    @phase = :checking
+  } else {
+    @start_header()  // It's filler.
+  }
+}
+
+fn Receiver.start_header(edit self) {
+  @phase = :in_header
+  @header_missing = header.width
+}
+
+fn Receiver.has_frame(self) -> Bool { @phase is :in_payload and @payload.missing() == 0 }
+
+internal fn Receiver.release_frame(edit self) {
+  claim @has_heard(old self, []) and not @has_frame()
+
+  if not @has_frame() { return }
+  @is_first = false
+  @start_header()
+}
