@@ -10,20 +10,16 @@ spec fn with_check(payload: [u8]) -> [u8] {
   payload + check_for(payload).be_bytes()
 }
 
-// What should become of a frame, given the bytes that arrive behind its header.
-spec fn due_fate(bytes: [u8], max_payload: u16) -> Fate {
-  if bytes.size == 0 or bytes.size - 4 > min(max_payload, 65_531) { return :ignored }
-  if bytes.size >= 4 and bytes == with_check(bytes[..bytes.size - 4]) {
-    :delivered
-  } else {
-    :failed
-  }
+// What should become of a frame, given its body as that arrives.
+spec fn due_fate(body: [u8], max_payload: u16) -> Fate {
+  if body.size == 0 or body.size - 4 > min(max_payload, 65_531) { return :ignored }
+  if body.size >= 4 and body == with_check(body[..body.size - 4]) { :delivered } else { :failed }
 }
 
-// The payload that's due from those bytes, as a list of one or none.
-spec fn due_payloads(bytes: [u8], max_payload: u16) -> [List<Bool>] {
-  if due_fate(bytes, max_payload) is :delivered {
-    [packed.bits(bytes, 0, 8 * bytes.size - 32)]
+// The payload that's due from that body, as a list of one or none.
+spec fn due_payloads(body: [u8], max_payload: u16) -> [List<Bool>] {
+  if due_fate(body, max_payload) is :delivered {
+    [packed.bits(body, 0, 8 * body.size - 32)]
   } else {
     []
   }
@@ -38,29 +34,29 @@ spec fn payloads(listener: Listener, at: Int) -> [List<Bool>] {
 internal proof fn a_frame_is_delivered_just_if_it_is_intact(
   listener: Listener,
   lock: Lock,
-  bytes: [u8],
+  body: [u8],
 ) {
   spec before = lock.start - 1
-  spec fate = due_fate(bytes, listener.max_payload)
+  spec fate = due_fate(body, listener.max_payload)
 
-  require listener.has_checks, listener.lock(lock.start) == lock, bytes.size == lock.size
-  require carries(listener.wire, lock.start, packed.bits(bytes, 0, 8 * bytes.size))
+  require listener.has_checks, listener.lock(lock.start) == lock, body.size == lock.size
+  require carries(listener.wire, lock.start, packed.bits(body, 0, 8 * body.size))
 
   claim listener.fate(lock) == fate
   claim payloads(listener, lock.end())
-    == payloads(listener, before) + due_payloads(bytes, listener.max_payload)
+    == payloads(listener, before) + due_payloads(body, listener.max_payload)
   claim listener.tally(lock.end()).count == listener.tally(before).count + Int(fate is :failed)
   claim is_between_frames(listener, lock.end()) and stays_locked(listener, lock.start, lock.end())
 
-  a_payload_is_delivered_once(listener, lock)
-  if bytes.size >= 4 { intact_bytes_have_intact_bits(bytes) }
+  a_frame_is_delivered_once(listener, lock)
+  if body.size >= 4 { intact_bytes_have_intact_bits(body) }
 }
 
 // How many have failed in a row after these frames, if this many had before them.
 spec fn run_after(sent: [Sent], max_payload: u16, run: Int) -> Int {
   last = sent.last() else return run
   earlier = run_after(sent[..sent.size - 1], max_payload, run)
-  fate = due_fate(last.payload, max_payload)
+  fate = due_fate(last.body, max_payload)
   if fate is :delivered { 0 } else { earlier + Int(fate is :failed) }
 }
 
@@ -87,10 +83,9 @@ internal proof fn a_locked_listener_gets_every_intact_frame(
   decreases sent.size
 
   claim payloads(listener, end)
-    == payloads(listener, at) + sent.flat_map(frame => due_payloads(frame.payload, max_payload))
+    == payloads(listener, at) + sent.flat_map(frame => due_payloads(frame.body, max_payload))
   claim listener.tally(end).count
-    == listener.tally(at).count
-      + sent.count(frame => due_fate(frame.payload, max_payload) is :failed)
+    == listener.tally(at).count + sent.count(frame => due_fate(frame.body, max_payload) is :failed)
   claim is_between_frames(listener, end) and stays_locked(listener, at, end)
   claim listener.lock(end) is some(last)
     and listener.run_after(last) == run_after(sent, max_payload, run)
@@ -175,7 +170,7 @@ internal proof fn small_damage_fails_the_frame(
   claim listener.frames(lock.end()) == listener.frames(lock.start - 1)
   claim listener.tally(lock.end()).count == listener.tally(lock.start - 1).count + 1
 
-  a_payload_is_delivered_once(listener, lock)
+  a_frame_is_delivered_once(listener, lock)
   intact_bytes_have_intact_bits(with_check(payload))
   checksum.the_residue_shows_a_right_check(lock.size, sent)
   checksum.the_residue_shows_a_right_check(lock.size, heard)

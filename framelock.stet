@@ -1,5 +1,9 @@
 // Finds frames in a raw bit stream by their headers' checksums, with no marker and no escaping.
 //
+// A frame is a header and a body. The body is the caller's payload, and then its check if it has
+// one. A header gives the body's size, so max_fit and max_size, which limit that, count the check.
+// The caller's max_payload and skip_up_to don't.
+//
 // Callers can use whatever sender.stet and receiver.stet mark as pub. phases.stet has what a
 // receiver does with each bit. The other parts are only here for their proofs.
 
@@ -11,11 +15,11 @@ part break_laws, check_laws, in_step, laws, proofs/check_laws, proofs/in_step, p
 must not panic
 must terminate
 
+import ./buffer { Buffer }
 import ./checksum
 import ./failures { Failures }
 import ./header
 import ./hunter { Hunter }
 import ./ideal { Delivery, Fate, Listener, Lock }
 import ./packed
-import ./payload { Payload }
 import ./stream { carries, size_at, window_at }

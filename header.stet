@@ -1,6 +1,6 @@
 // The 32 bits that start a frame. They're sent highest bit first:
 //
-//   16 bits  the payload's size in bytes
+//   16 bits  the size in bytes of the frame's body, which is its payload and any check after that
 //   16 bits  the check, which makes the 32 bits a multiple of x^16 + x^12 + x^5 + 1
 //
 // All 32 are then XORed with a fixed mask. This is the core header of GFP (ITU-T G.7041).
@@ -38,7 +38,7 @@ pub fn encode(size: u16) -> u32 {
   (shifted | u32(remainder(shifted))) ^ mask
 }
 
-// Returns the payload's size, if the window is exactly a header.
+// Returns the body's size, if the window is exactly a header.
 pub fn decode(window: u32) -> u16? {
   claim if result is some(size) { window == encode(size) }
 
@@ -46,7 +46,7 @@ pub fn decode(window: u32) -> u16? {
   if syndrome(window) == 0 { size_field(window) } else { none }
 }
 
-// Returns the payload's size, if the window is a header with exactly one bit flipped.
+// Returns the body's size, if the window is a header with exactly one bit flipped.
 pub fn mend(window: u32) -> u16? {
   claim if result is some(size) { is_one_flip_from(window, encode(size)) }
 
@@ -214,7 +214,7 @@ pub proof fn two_flipped_bits_are_refused(size: u16, first: Int, second: Int) {
 }
 
 // If a listener's clock loses or gains a few bits, it reads the next header too late or too early,
-// along with some bits of a neighboring payload.
+// along with some bits of a neighboring body.
 pub proof fn a_slipped_header_is_refused(size: u16, slip: Int, neighbor: u8) {
   require 1 <= slip <= 6, neighbor >> slip == 0
 

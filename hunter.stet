@@ -1,5 +1,4 @@
-// The search for a chain of headers, each of which starts where the payload before it ends. Here
-// a payload is all that a header's size counts, so it includes any check.
+// The search for a chain of headers, each of which starts where the frame before it ends.
 
 part proofs/hunter
 
@@ -16,19 +15,20 @@ const block_words = 4  // This fills an AVX2 vector.
 pub type ChainLength = u8 where it >= 1
 
 pub type Hunter {
-  pub readonly max_payload: u16,
-  // The largest size that a header may give. A payload over max_payload is to be skipped.
+  // The size of the largest body that fits the receiver's buffer.
+  pub readonly max_fit: u16,
+  // The largest size that a header may give. A body over max_fit is long, and is to be skipped.
   pub readonly max_size: u16,
   pub readonly lock_after: ChainLength,
   pub readonly window: Window,
   pub readonly candidates: Candidates,
 }
-  claim @candidates.max_ahead() == header.frame_bits(@max_payload)
+  claim @candidates.max_ahead() == header.frame_bits(@max_fit)
 
 // Whether it has the chains that the listener still awaited after `heard` bits, in a ring that has
 // turned to `now`.
 pub spec fn Hunter.has_chains(self, listener: Listener, heard: Int, now: Int) -> Bool {
-  @max_payload == listener.max_fit()
+  @max_fit == listener.max_fit()
     and @max_size == listener.max_size()
     and @lock_after == listener.lock_after
     and max(@candidates.long_ahead(), 0) == max(listener.long_due(heard) - now, 0)
@@ -57,14 +57,13 @@ pub spec fn Hunter.has_hunted(self, earlier: Hunter, bits: [Bool], found: u16?) 
   }
 }
 
-pub fn Hunter.new(max_payload: u16, lock_after: ChainLength, skip_up_to: u16 = 0) -> Hunter {
-  max_size = max(max_payload, skip_up_to)
-  candidates = Candidates.new(header.frame_bits(max_payload))
-  Hunter { max_payload, max_size, lock_after, window: Window.empty(), candidates }
+pub fn Hunter.new(max_fit: u16, max_size: u16, lock_after: ChainLength) -> Hunter {
+  candidates = Candidates.new(header.frame_bits(max_fit))
+  Hunter { max_fit, max_size, lock_after, window: Window.empty(), candidates }
 }
 
 // Hears one bit. If it ends the last header of a long enough chain, this returns the size of the
-// payload that comes next.
+// body that comes next.
 pub fn Hunter.push_bit(edit self, bit: Bool) -> u16? {
   claim @has_hunted(old self, [bit], result)
 
@@ -154,7 +153,7 @@ inline fn Hunter.judge_window(edit self) -> u16? {
       result == size
     } else {
       result is none
-        and ((size > @max_payload and not may_follow_long)
+        and ((size > @max_fit and not may_follow_long)
           or @candidates.chain_at(8 * Int(size) + 32) >= chain)
     }
   } else {
@@ -174,7 +173,7 @@ inline fn Hunter.judge_window(edit self) -> u16? {
   earlier = @candidates.chain_at(0)
   if earlier >= @lock_after - 1 { return size }
 
-  if size <= @max_payload {
+  if size <= @max_fit {
     @candidates.predict(header.frame_bits(size), earlier + 1)
   } else if earlier > 0 and @candidates.long_ahead() <= 0 {
     @candidates.predict_long(header.frame_bits(size), earlier + 1)

@@ -2,10 +2,11 @@ import random
 import ./wires { frames, header_bits, silence }
 
 // Returns how many bits it takes to lock, which has to be the same however they're passed in.
-fn bits_to_lock(wire: [Bool], lock_after: ChainLength, max_payload: u16 = 100) -> Int? {
-  by_bits = lock_by_bits(Hunter.new(max_payload, lock_after), wire)
+fn bits_to_lock(wire: [Bool], lock_after: ChainLength, max_fit: u16 = 100) -> Int? {
+  hunter = Hunter.new(max_fit, max_size: max_fit, lock_after: lock_after)
+  by_bits = lock_by_bits(hunter, wire)
   for piece_size in [1, 11, wire.size] {
-    expect lock_by_pieces(Hunter.new(max_payload, lock_after), wire, piece_size) == by_bits
+    expect lock_by_pieces(hunter, wire, piece_size) == by_bits
   }
 
   by_bits
@@ -53,21 +54,21 @@ test "a flipped header bit breaks the chain" {
   expect bits_to_lock(wire, 3) is none
 }
 
-test "a header doesn't count if its payload is too long" {
-  expect bits_to_lock(frames(["abc", "abc"]), 2, max_payload: 3) == 88
-  expect bits_to_lock(frames(["abc", "abc"]), 1, max_payload: 2) is none
+test "a header doesn't count if its body is too long" {
+  expect bits_to_lock(frames(["abc", "abc"]), 2, max_fit: 3) == 88
+  expect bits_to_lock(frames(["abc", "abc"]), 1, max_fit: 2) is none
 }
 
 test "a header doesn't count unless all of it was heard" {
   wire = header_bits(0xb6ab)  // The mask makes this begin with 16 zeros.
-  expect bits_to_lock(wire, 1, max_payload: 65_535) == 32
-  expect bits_to_lock(wire[each(1, 16)..], 1, max_payload: 65_535) is none
+  expect bits_to_lock(wire, 1, max_fit: 65_535) == 32
+  expect bits_to_lock(wire[each(1, 16)..], 1, max_fit: 65_535) is none
 }
 
 test "false headers on both sides of a real one don't crowd it out" {
   decoys = List.filled(20, header_bits(500)).flat_map(decoy => decoy)
   wire = decoys + header_bits(80) + decoys + header_bits(0)
-  expect bits_to_lock(wire, 2, max_payload: 500) == wire.size
+  expect bits_to_lock(wire, 2, max_fit: 500) == wire.size
 }
 
 test "a false header that joins a chain neither shortens nor lengthens it" {
@@ -84,11 +85,11 @@ test "skipping quiet blocks misses no header, and keeps the candidates in step" 
     bytes = wires.pack(wire + noise)
     start = gap % 13
 
-    var hunter = Hunter.new(100, 2)
+    var hunter = Hunter.new(max_fit: 100, max_size: 100, lock_after: 2)
     expect hunter.read(bytes, start, 8 * bytes.size) == (wire.size, 7)
 
     // The header's last bit is in the buffer, but mustn't be looked at until it's given.
-    hunter = Hunter.new(100, 2)
+    hunter = Hunter.new(max_fit: 100, max_size: 100, lock_after: 2)
     expect hunter.read(bytes, start, wire.size - 1) == (wire.size - 1, none)
     expect hunter.push_bit(wire[wire.size - 1]) == 7
   }

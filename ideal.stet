@@ -27,12 +27,12 @@ pub spec fn Listener.after_break(self, at: Int, wire: [Bool]) -> Listener {
   Listener { ..self, wire, inherited: @tally(at) }
 }
 
-// A header's size counts the payload and any check.
+// A header gives the size of its frame's body, which is the payload and any check.
 pub spec fn Listener.check_size(self) -> Int {
   if @has_checks { 4 } else { 0 }
 }
 
-// The largest size of a frame that fits.
+// The size of the largest body that fits.
 pub spec fn Listener.max_fit(self) -> u16 { u16(min(@max_payload + @check_size(), 65_535)) }
 
 // The largest size that a header may give. One that's over max_fit is long.
@@ -40,7 +40,7 @@ pub spec fn Listener.max_size(self) -> u16 {
   u16(min(max(@max_payload, @skip_up_to) + @check_size(), 65_535))
 }
 
-// The header that a listener is locked on. Its payload begins at start. It's first if no frame has
+// The header that a listener is locked on. Its body begins at start. It's first if no frame has
 // been delivered since the listener was last hunting. The run is how many frames have failed since
 // then, or since the last delivery if that's later.
 pub spec data Lock { start: Int, size: u16, is_mended: Bool, is_first: Bool, run: Int }
@@ -89,7 +89,7 @@ pub spec fn Listener.run_after(self, lock: Lock) -> Int {
 
 pub spec fn Listener.gives_up(self, run: Int) -> Bool { @unlock_after > 0 and run >= @unlock_after }
 
-// The payload's size, if an exact header ends here and its payload fits or can be skipped.
+// The body's size, if an exact header ends here and its frame fits or can be skipped.
 pub spec fn Listener.size_at(self, at: Int) -> u16? {
   if stream.size_at(@wire, at) is some(size) and size <= @max_size() { size } else { none }
 }

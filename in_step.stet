@@ -67,8 +67,8 @@ internal spec fn Receiver.follows(self, listener: Listener, at: Int) -> Bool {
       and @is_first == listener.is_first_after(lock)
       and @has_run(listener.run_after(lock))
     :in_payload => listener.fate(lock) is :delivered
-      and at == lock.start + @payload.filled + 8 * listener.check_size()
-      and @payload.size == lock.size - listener.check_size()
+      and at == lock.start + @buffer.filled + 8 * listener.check_size()
+      and @buffer.size == lock.size - listener.check_size()
       and (@has_frame() or not @has_checks)
       and @has_gathered(listener, lock)
       and @follows_failure == listener.tally(lock.end() - 1).is_recent
@@ -78,8 +78,8 @@ internal spec fn Receiver.follows(self, listener: Listener, at: Int) -> Bool {
       and @is_first == lock.is_first
       and @has_run(lock.run)
     :checking => @has_checks
-      and at == lock.start + @payload.filled
-      and @payload.size == lock.size
+      and at == lock.start + @buffer.filled
+      and @buffer.size == lock.size
       and @has_gathered(listener, lock)
       and @register
         == checksum.divide(checksum.header_register(lock.size), listener.wire[lock.start..at])
@@ -102,10 +102,10 @@ spec fn Receiver.has_run(self, run: Int) -> Bool {
 
 // Whether it has this frame's marks, and its bits so far.
 spec fn Receiver.has_gathered(self, listener: Listener, lock: Lock) -> Bool {
-  0 <= lock.start <= listener.wire.size - @payload.filled
+  0 <= lock.start <= listener.wire.size - @buffer.filled
     and @is_mended == lock.is_mended
     and @is_first == lock.is_first
-    and every k in 0..@payload.filled { @payload.bit_at(k) == listener.wire[lock.start + k] }
+    and every k in 0..@buffer.filled { @buffer.bit_at(k) == listener.wire[lock.start + k] }
 }
 
 // Whether two windows are the same, apart from their highest few bits.

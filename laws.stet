@@ -177,23 +177,23 @@ fn crc_16(message: u16) -> u16 {
 }
 
 // A frame as the sender made it, and the one bit of its header that was flipped on the way, if any.
-// Its payload is all that follows the header, so that includes any check.
-internal spec data Sent { payload: List<u8>, flipped: Int? }
+internal spec data Sent { body: List<u8>, flipped: Int? }
 
 spec fn Sent.is_receivable(self, max_size: u16) -> Bool {
-  @payload.size <= max_size and 0 <= (@flipped else 0) < 32
+  @body.size <= max_size and 0 <= (@flipped else 0) < 32
 }
 
 // What append_frame adds to a wire, with that bit flipped.
 spec fn Sent.bits(self) -> [Bool] {
-  if @payload.size > 65_535 { return [] }
-  bytes = header_for(u16(@payload.size)) + @payload
+  if @body.size > 65_535 { return [] }
+  bytes = header_for(u16(@body.size)) + @body
   range_list(0, 8 * bytes.size).map(at => packed.bit_at(bytes, at) != (@flipped == at))
 }
 
+// With checks off, a body is all payload.
 spec fn Sent.delivery(self, is_first: Bool) -> Delivery {
   Delivery {
-    payload: packed.bits(@payload, 0, 8 * @payload.size),
+    payload: packed.bits(@body, 0, 8 * @body.size),
     is_mended: @flipped is not none,
     is_first,
     follows_failure: false,
@@ -204,7 +204,7 @@ spec fn Sent.delivery(self, is_first: Bool) -> Delivery {
 spec fn deliveries(sent: [Sent], max_payload: u16, marks_first: Bool) -> [Delivery] {
   last = sent.last() else return []
   earlier = deliveries(sent[..sent.size - 1], max_payload, marks_first)
-  if last.payload.size > max_payload { return earlier }
+  if last.body.size > max_payload { return earlier }
   earlier + [last.delivery(is_first: marks_first and earlier.size == 0)]
 }
 
@@ -240,7 +240,7 @@ internal proof fn the_frame_that_locks_is_delivered_if_it_fits(
   claim is_between_frames(listener, end) and stays_locked(listener, at, end)
   claim has_delivered_none(listener, end) == is_long
 
-  a_payload_is_delivered_once(listener, Lock {
+  a_frame_is_delivered_once(listener, Lock {
     start: at,
     size,
     is_mended: false,
@@ -377,7 +377,7 @@ internal proof fn two_flipped_bits_lose_the_lock(
   }
 }
 
-// A gap in which the wire stays high or low loses the lock, unless both the next payload and
+// A gap in which the wire stays high or low loses the lock, unless both the next frame and
 // one of the settings are large. Only a gap's first 32 bits count, so this covers longer ones too.
 // The size is the header's, which counts any check.
 internal proof fn an_idle_gap_loses_the_lock(

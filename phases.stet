@@ -16,7 +16,7 @@ fn Receiver.hunt(edit self, bytes: [u8], start: Size, end: Size) -> Size {
   claim @has_heard(old self, packed.bits(bytes, start, result))
 
   (stop, found) = @hunter.read(bytes, start, end)
-  if found is some(size) { @start_payload(size, is_first: true) }
+  if found is some(size) { @start_body(size, is_first: true) }
   proof hunting_keeps_in_step(old self, self, packed.bits(bytes, start, stop), found)
   stop
 }
@@ -42,9 +42,9 @@ fn Receiver.read_payload(edit self, bytes: [u8], start: Size, end: Size) -> Size
   claim start < result <= end
   claim @has_heard(old self, packed.bits(bytes, start, result))
 
-  count = min(end - start, @payload.missing())
+  count = min(end - start, @buffer.missing())
   @hunter.pass_over(count)
-  @payload.push_bits(bytes, start, count)
+  @buffer.push_bits(bytes, start, count)
   proof gathering_keeps_in_step(old self, self, packed.bits(bytes, start, start + count))
   start + count
 }
@@ -56,12 +56,12 @@ fn Receiver.read_checked(edit self, bytes: [u8], start: Size, end: Size) -> Size
   claim start < result <= end
   claim @has_heard(old self, packed.bits(bytes, start, result))
 
-  count = min(end - start, @payload.missing())
+  count = min(end - start, @buffer.missing())
   @hunter.pass_over(count)
-  @payload.push_bits(bytes, start, count)
+  @buffer.push_bits(bytes, start, count)
   @register = checksum.add_bits(@register, bytes, start, start + count)
-  spec gathered = @payload
-  if @payload.missing() == 0 {
+  spec gathered = @buffer
+  if @buffer.missing() == 0 {
     @phase = :in_payload
     @judge_check()
   }
@@ -74,8 +74,8 @@ fn Receiver.read_checked(edit self, bytes: [u8], start: Size, end: Size) -> Size
 fn Receiver.judge_check(edit self) {
   require @has_frame()
 
-  if @payload.size >= checksum.size and @register == checksum.residue {
-    @payload.drop_last(checksum.size)
+  if @buffer.size >= checksum.size and @register == checksum.residue {
+    @buffer.drop_last(checksum.size)
     @follows_failure = @failures.is_recent
     @failures.note_delivery()
   } else {
@@ -108,14 +108,14 @@ fn Receiver.judge_header(edit self) {
   claim @is_locked()
     == (found is some(size) and size <= @hunter.max_size and not (old @failures).are_too_many())
   claim if @is_locked() and found is some(size) and (size > 0 or not @has_checks) {
-    if size <= @hunter.max_payload { @payload.size == size } else { @skip_missing == 8 * Int(size) }
+    if size <= @hunter.max_fit { @buffer.size == size } else { @skip_missing == 8 * Int(size) }
   }
 
   exact = header.decode(@header_bits)
   if (exact else header.mend(@header_bits)) is some(size)
       and size <= @hunter.max_size
       and not @failures.are_too_many() {
-    @start_payload(size, is_mended: exact is none, is_first: @is_first)
+    @start_body(size, is_mended: exact is none, is_first: @is_first)
   } else {
     @hunter.resume(@header_bits)
     @failures.note_lost_lock()
@@ -123,17 +123,17 @@ fn Receiver.judge_header(edit self) {
   }
 }
 
-fn Receiver.start_payload(edit self, size: u16, is_mended: Bool = false, is_first: Bool = false) {
+fn Receiver.start_body(edit self, size: u16, is_mended: Bool = false, is_first: Bool = false) {
   @is_mended = is_mended
   @is_first = is_first
-  if size > @payload.capacity() {
+  if size > @buffer.max_fit() {
     @skip_missing = 8 * Int(size)
     @phase = :skipping
   } else if not @has_checks {
-    @payload.start(size)
+    @buffer.start(size)
     @phase = :in_payload
   } else if size > 0 {
-    @payload.start(size)
+    @buffer.start(size)
     @register = checksum.after_header(size)
     @phase = :checking
   } else {
@@ -146,7 +146,7 @@ fn Receiver.start_header(edit self) {
   @header_missing = header.width
 }
 
-fn Receiver.has_frame(self) -> Bool { @phase is :in_payload and @payload.missing() == 0 }
+fn Receiver.has_frame(self) -> Bool { @phase is :in_payload and @buffer.missing() == 0 }
 
 internal fn Receiver.release_frame(edit self) {
   claim @has_heard(old self, []) and not @has_frame()

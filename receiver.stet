@@ -20,11 +20,11 @@ pub data Frame {
 pub type Receiver {
   phase: Phase = :hunting,
   hunter: Hunter,
-  payload: Payload,
+  buffer: Buffer,
   // The part of a header that has come while locked, and how many of its bits are still to come.
   header_bits: u32 = 0,
   header_missing: HeaderBits = header.width,
-  // How many bits are still to come of a payload that's being skipped.
+  // How many bits are still to come of a body that's being skipped.
   skip_missing: SkippedBits = 1,
   is_mended: Bool = false,
   // This stays set from the start of a lock until its first frame is released.
@@ -36,8 +36,8 @@ pub type Receiver {
   register: u32 = 0,
   failures: Failures,
 }
-  claim @payload.capacity() == @hunter.max_payload
-  claim @phase is not :checking or @payload.missing() > 0
+  claim @buffer.max_fit() == @hunter.max_fit
+  claim @phase is not :checking or @buffer.missing() > 0
 
 // Makes a receiver for payloads of up to max_payload bytes, which locks once lock_after consecutive
 // headers have checked out. It passes over longer payloads of up to skip_up_to bytes, and keeps its
@@ -67,12 +67,13 @@ pub fn Receiver.new(
     }
   }
 
-  // To the hunter and the buffer, a check is just more payload.
+  // The hunter and the buffer go by a frame's whole body, so their sizes count any check.
   check_size: u16 = if has_checks { checksum.size } else { 0 }
-  capacity = max_payload.saturating_add(check_size)
+  max_fit = max_payload.saturating_add(check_size)
+  max_size = max(max_payload, skip_up_to).saturating_add(check_size)
   Receiver {
-    hunter: Hunter.new(capacity, lock_after, skip_up_to.saturating_add(check_size)),
-    payload: Payload.new(capacity),
+    hunter: Hunter.new(max_fit, max_size, lock_after),
+    buffer: Buffer.new(max_fit),
     has_checks,
     failures: Failures.new(unlock_after),
   }
@@ -111,7 +112,7 @@ pub fn Receiver.feed_bits(edit self, bytes: [u8], start: Size, end: Size, on_fra
 pub fn Receiver.frame(self) -> Frame? {
   if not @has_frame() { return none }
   Frame {
-    payload: @payload.bytes(),
+    payload: @buffer.bytes(),
     is_mended: @is_mended,
     is_first: @is_first,
     follows_failure: @follows_failure,
@@ -168,7 +169,7 @@ pub fn Receiver.push_bit(edit self, bit: Bool) {
   match @phase {
     :hunting => {
       found = @hunter.push_bit(bit)
-      if found is some(size) { @start_payload(size, is_first: true) }
+      if found is some(size) { @start_body(size, is_first: true) }
       proof hunting_keeps_in_step(released, self, [bit], found)
     }
     :in_header => {
@@ -177,7 +178,7 @@ pub fn Receiver.push_bit(edit self, bit: Bool) {
     }
     :in_payload => {
       @hunter.pass_over(1)
-      @payload.push_bit(bit)
+      @buffer.push_bit(bit)
     }
     :skipping => {
       @skip(1)
@@ -185,10 +186,10 @@ pub fn Receiver.push_bit(edit self, bit: Bool) {
     }
     :checking => {
       @hunter.pass_over(1)
-      @payload.push_bit(bit)
+      @buffer.push_bit(bit)
       @register = checksum.add_bit(@register, bit)
-      spec gathered = @payload
-      if @payload.missing() == 0 {
+      spec gathered = @buffer
+      if @buffer.missing() == 0 {
         @phase = :in_payload
         @judge_check()
       }

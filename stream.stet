@@ -8,7 +8,7 @@ pub spec fn window_at(wire: [Bool], end: Int) -> u32 {
   if 0 < end <= wire.size { (window_at(wire, end - 1) <<% 1) | u32(wire[end - 1]) } else { 0 }
 }
 
-// The payload's size, if an exact header ends here.
+// The body's size, if an exact header ends here.
 pub spec fn size_at(wire: [Bool], end: Int) -> u16? {
   if 32 <= end <= wire.size { header.decode(window_at(wire, end)) } else { none }
 }

@@ -45,7 +45,7 @@ pub fn Window.jump(edit self, word: u64, count: Size) {
   @missing -= u8(min(count, @missing))
 }
 
-// Returns the payload's size, if the window holds an exact header.
+// Returns the body's size, if the window holds an exact header.
 pub fn Window.decode(self) -> u16? {
   claim result == if @missing == 0 { header.decode(@bits) } else { none }
 

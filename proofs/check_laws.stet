@@ -24,13 +24,13 @@ proof fn the_next_frame_is_checked(listener: Listener, last: Lock, sent: Sent) {
   spec at = last.end()
   spec end = at + sent.bits().size
   spec run = listener.run_after(last)
-  spec fate = due_fate(sent.payload, listener.max_payload)
+  spec fate = due_fate(sent.body, listener.max_payload)
 
   require listener.has_checks, listener.lock(at) == last, not listener.gives_up(run)
   require carries(listener.wire, at, sent.bits()), sent.is_receivable(listener.max_size())
 
   claim payloads(listener, end)
-    == payloads(listener, at) + due_payloads(sent.payload, listener.max_payload)
+    == payloads(listener, at) + due_payloads(sent.body, listener.max_payload)
   claim listener.tally(end).count == listener.tally(at).count + Int(fate is :failed)
   claim is_between_frames(listener, end) and stays_locked(listener, at, end)
   claim listener.lock(end) is some(next)
@@ -40,7 +40,7 @@ proof fn the_next_frame_is_checked(listener: Listener, last: Lock, sent: Sent) {
   ideal.a_lock_lasts_until_the_next_header(listener, last, at, at + 31)
   if listener.lock(end) is some(next) {
     a_lock_begins_at_its_header(listener, next, end)
-    a_frame_is_delivered_just_if_it_is_intact(listener, next, sent.payload)
+    a_frame_is_delivered_just_if_it_is_intact(listener, next, sent.body)
   }
 }
 

@@ -4,7 +4,7 @@ part of framelock
 
 // Whether it has just locked, or kept its lock, on this header.
 spec fn Receiver.has_started(self, size: u16, is_mended: Bool, is_first: Bool) -> Bool {
-  if size > @hunter.max_payload {
+  if size > @hunter.max_fit {
     return @phase is :skipping and @skip_missing == 8 * Int(size) and @is_first == is_first
   }
 
@@ -17,8 +17,8 @@ spec fn Receiver.has_started(self, size: u16, is_mended: Bool, is_first: Bool) -
   } else {
     @phase is :in_payload
   })
-    and @payload.size == size
-    and @payload.filled == 0
+    and @buffer.size == size
+    and @buffer.filled == 0
     and @is_mended == is_mended
     and @is_first == is_first
 }
@@ -93,9 +93,9 @@ proof fn gathering_keeps_in_step(earlier: Receiver, now: Receiver, bits: [Bool])
   require earlier.phase is :in_payload, now.phase is :in_payload, now.has_same_failures(earlier)
   require now.is_mended == earlier.is_mended, now.is_first == earlier.is_first
   require now.hunter.has_passed(earlier.hunter, bits.size)
-  require bits.size > 0, now.payload.extends(earlier.payload, bits.size)
-  require every k in earlier.payload.filled..now.payload.filled {
-    now.payload.bit_at(k) == bits[k - earlier.payload.filled]
+  require bits.size > 0, now.buffer.extends(earlier.buffer, bits.size)
+  require every k in earlier.buffer.filled..now.buffer.filled {
+    now.buffer.bit_at(k) == bits[k - earlier.buffer.filled]
   }
 
   claim now.has_heard(earlier, bits)
@@ -112,16 +112,16 @@ proof fn gathering_keeps_in_step(earlier: Receiver, now: Receiver, bits: [Bool])
 }
 
 // Whether it has made of a frame's gathered bits what judge_check does, or is waiting for more.
-spec fn Receiver.has_judged(self, earlier: Receiver, gathered: Payload) -> Bool {
+spec fn Receiver.has_judged(self, earlier: Receiver, gathered: Buffer) -> Bool {
   if gathered.missing() > 0 {
-    return @phase is :checking and identical(@payload, gathered) and @has_same_failures(earlier)
+    return @phase is :checking and identical(@buffer, gathered) and @has_same_failures(earlier)
   }
 
   before = earlier.failures
   if gathered.size >= 4 and @register == checksum.residue {
     @has_frame()
-      and @payload.size == gathered.size - 4
-      and (every k in 0..@payload.filled { @payload.bit_at(k) == gathered.bit_at(k) })
+      and @buffer.size == gathered.size - 4
+      and (every k in 0..@buffer.filled { @buffer.bit_at(k) == gathered.bit_at(k) })
       and @follows_failure == before.is_recent
       and @failures.has(before.unlock_after, before.count, false, 0)
   } else {
@@ -132,13 +132,13 @@ spec fn Receiver.has_judged(self, earlier: Receiver, gathered: Payload) -> Bool 
   }
 }
 
-proof fn checking_keeps_in_step(earlier: Receiver, now: Receiver, bits: [Bool], gathered: Payload) {
+proof fn checking_keeps_in_step(earlier: Receiver, now: Receiver, bits: [Bool], gathered: Buffer) {
   require earlier.phase is :checking, now.has_checks == earlier.has_checks
   require now.is_mended == earlier.is_mended, now.is_first == earlier.is_first
   require now.hunter.has_passed(earlier.hunter, bits.size)
-  require bits.size > 0, gathered.extends(earlier.payload, bits.size), gathered.missing() >= 0
-  require every k in earlier.payload.filled..gathered.filled {
-    gathered.bit_at(k) == bits[k - earlier.payload.filled]
+  require bits.size > 0, gathered.extends(earlier.buffer, bits.size), gathered.missing() >= 0
+  require every k in earlier.buffer.filled..gathered.filled {
+    gathered.bit_at(k) == bits[k - earlier.buffer.filled]
   }
 
   require now.register == checksum.divide(earlier.register, bits), now.has_judged(earlier, gathered)

@@ -102,7 +102,7 @@ proof fn no_chain_means_no_lock(listener: Listener, end: Int) {
   a_hunt_locks_just_at_the_end_of_a_chain(listener, end - 1)
 }
 
-proof fn a_payload_is_delivered_once(listener: Listener, lock: Lock) {
+proof fn a_frame_is_delivered_once(listener: Listener, lock: Lock) {
   require listener.lock(lock.start) == lock, lock.end() <= listener.wire.size
 
   claim listener.lock(lock.end()) == lock and stays_locked(listener, lock.start, lock.end())
@@ -175,7 +175,7 @@ proof fn the_next_frame_is_delivered(listener: Listener, at: Int, sent: Sent) {
 
   spec end = at + sent.bits().size
   spec is_first = has_delivered_none(listener, at)
-  spec is_long = sent.payload.size > listener.max_payload
+  spec is_long = sent.body.size > listener.max_payload
 
   claim listener.frames(end)
     == listener.frames(at) + if is_long { [] } else { [sent.delivery(is_first)] }
@@ -192,7 +192,7 @@ proof fn the_next_frame_keeps_the_lock(listener: Listener, last: Lock, sent: Sen
   require carries(listener.wire, at, sent.bits()), sent.is_receivable(listener.max_size())
 
   spec end = at + sent.bits().size
-  spec size = u16(sent.payload.size)
+  spec size = u16(sent.body.size)
   spec next = Lock {
     start: at + 32,
     size,
@@ -202,26 +202,26 @@ proof fn the_next_frame_keeps_the_lock(listener: Listener, last: Lock, sent: Sen
   }
 
   claim next.end() == end and listener.lock(end) == next and stays_locked(listener, at, end)
-  claim listener.wire[at + 32..end] == packed.bits(sent.payload, 0, 8 * sent.payload.size)
+  claim listener.wire[at + 32..end] == packed.bits(sent.body, 0, 8 * sent.body.size)
   claim listener.frames(end) == listener.frames(at) + listener.frames_ending_at(end)
   claim listener.tally(end - 1) == listener.tally(at)
 
-  a_sent_frame_is_a_header_and_a_payload(listener.wire, at, sent, size)
+  a_sent_frame_is_a_header_and_a_body(listener.wire, at, sent, size)
   if sent.flipped is some(flipped) { header.one_flipped_bit_is_mended(size, 31 - flipped) }
   ideal.a_lock_lasts_until_the_next_header(listener, last, at, at + 31)
   prove every later in at..at + 32 { listener.lock(later) == last }
-  a_payload_is_delivered_once(listener, next)
+  a_frame_is_delivered_once(listener, next)
 }
 
-proof fn a_sent_frame_is_a_header_and_a_payload(wire: [Bool], at: Int, sent: Sent, size: u16) {
-  require carries(wire, at, sent.bits()), sent.payload.size == size, sent.is_receivable(size)
+proof fn a_sent_frame_is_a_header_and_a_body(wire: [Bool], at: Int, sent: Sent, size: u16) {
+  require carries(wire, at, sent.bits()), sent.body.size == size, sent.is_receivable(size)
 
   spec count = 8 * Int(size)
   spec window = damaged_header(size, sent.flipped)
 
   claim sent.bits().size == 32 + count
   claim window_at(wire, at + 32) == window
-  claim wire[at + 32..at + 32 + count] == packed.bits(sent.payload, 0, count)
+  claim wire[at + 32..at + 32 + count] == packed.bits(sent.body, 0, count)
 
   prove every k in 0..32 { has_bit(window, 31 - k) == wire[at + k] } by {
     bit_of_a_header(size, sent.flipped, k)
@@ -229,7 +229,7 @@ proof fn a_sent_frame_is_a_header_and_a_payload(wire: [Bool], at: Int, sent: Sen
   }
 
   stream.a_number_slides_the_window(wire, at, window, 32)
-  prove every k in 0..count { wire[at + 32 + k] == packed.bit_at(sent.payload, k) } by {
+  prove every k in 0..count { wire[at + 32 + k] == packed.bit_at(sent.body, k) } by {
     prove sent.bits()[32 + k] == wire[at + 32 + k]
   }
 }

@@ -1,51 +1,52 @@
-// The fixed buffer in which one payload at a time is gathered.
+// The fixed buffer in which one frame's body at a time is gathered.
 
 import ./packed
 
-pub type Payload {
-  buffer: List<u8>,
+pub type Buffer {
+  memory: List<u8>,
   pub readonly size: u16 = 0,
   // How many bits have come. Those of an unfinished byte are at its low end.
   pub readonly filled: Size = 0,
 }
-  claim @size <= @buffer.size and @filled <= 8 * Int(@size)
+  claim @size <= @memory.size and @filled <= 8 * Int(@size)
 
-pub fn Payload.new(capacity: u16) -> Payload { Payload { buffer: List.filled(capacity, u8(0)) } }
+pub fn Buffer.new(max_fit: u16) -> Buffer { Buffer { memory: List.filled(max_fit, u8(0)) } }
 
-pub fn Payload.capacity(self) -> Size { @buffer.size }
+// The size of the largest body that fits.
+pub fn Buffer.max_fit(self) -> Size { @memory.size }
 
-pub fn Payload.start(edit self, size: u16) {
-  require size <= @capacity()
+pub fn Buffer.start(edit self, size: u16) {
+  require size <= @max_fit()
 
   @size = size
   @filled = 0
 }
 
 // Returns how many bits are still to come.
-pub fn Payload.missing(self) -> Int { 8 * Int(@size) - @filled }
+pub fn Buffer.missing(self) -> Int { 8 * Int(@size) - @filled }
 
 // One of the bits that have come, counting from the first.
-pub spec fn Payload.bit_at(self, at: Int) -> Bool {
-  0 <= at < @filled and has_bit(@buffer[at / 8], min(7 - at % 8, @filled - 1 - at))
+pub spec fn Buffer.bit_at(self, at: Int) -> Bool {
+  0 <= at < @filled and has_bit(@memory[at / 8], min(7 - at % 8, @filled - 1 - at))
 }
 
-// Whether this is an earlier payload with some more bits.
-pub spec fn Payload.extends(self, earlier: Payload, count: Int) -> Bool {
+// Whether this is an earlier buffer with some more bits.
+pub spec fn Buffer.extends(self, earlier: Buffer, count: Int) -> Bool {
   @size == earlier.size
     and @filled == earlier.filled + count
     and every at in 0..earlier.filled { @bit_at(at) == earlier.bit_at(at) }
 }
 
-pub fn Payload.bytes(self) -> [u8] {
+pub fn Buffer.bytes(self) -> [u8] {
   claim result.size == @size
   claim if @missing() == 0 {
     every at in 0..@filled { packed.bit_at(result, at) == @bit_at(at) }
   }
 
-  @buffer[..@size]
+  @memory[..@size]
 }
 
-pub fn Payload.push_bit(edit self, bit: Bool) {
+pub fn Buffer.push_bit(edit self, bit: Bool) {
   require @missing() > 0
 
   claim @extends(old self, 1) and @bit_at(old @filled) == bit
@@ -55,7 +56,7 @@ pub fn Payload.push_bit(edit self, bit: Bool) {
 
 // Adds count bits, starting at this bit of the bytes. Unless it's inlined, Receiver.read loses its
 // copy for AVX2.
-pub inline fn Payload.push_bits(edit self, bytes: [u8], start: Size, count: Size) {
+pub inline fn Buffer.push_bits(edit self, bytes: [u8], start: Size, count: Size) {
   require count <= @missing(), start + count <= 8 * bytes.size
 
   spec offset = start - old @filled
@@ -69,7 +70,7 @@ pub inline fn Payload.push_bits(edit self, bytes: [u8], start: Size, count: Size
   whole = (count - head) / 8
   if whole > 0 {
     first = @filled / 8
-    packed.copy_bytes(bytes, start + head, edit @buffer[first..first + whole])
+    packed.copy_bytes(bytes, start + head, edit @memory[first..first + whole])
     @filled += 8 * whole
   }
 
@@ -79,8 +80,8 @@ pub inline fn Payload.push_bits(edit self, bytes: [u8], start: Size, count: Size
   }
 }
 
-// Takes some bytes off the end of a payload that's complete.
-pub fn Payload.drop_last(edit self, count: u16) {
+// Takes some bytes off the end of a body that's complete.
+pub fn Buffer.drop_last(edit self, count: u16) {
   require @missing() == 0, count <= @size
 
   claim @size == old @size - count and @missing() == 0
@@ -90,14 +91,14 @@ pub fn Payload.drop_last(edit self, count: u16) {
   @filled = 8 * Int(@size)
 }
 
-fn Payload.shift_in(edit self, bits: u32, count: Size) {
+fn Buffer.shift_in(edit self, bits: u32, count: Size) {
   require 1 <= count <= @missing(), @filled % 8 + count <= 8
   proved require u64(bits) >> count == 0
 
   claim @extends(old self, count)
   claim every at in old @filled..@filled { @bit_at(at) == has_bit(bits, @filled - 1 - at) }
 
-  edit byte = @buffer[@filled / 8]
+  edit byte = @memory[@filled / 8]
   byte = u8.wrap((u32(byte) << count) | bits)
   @filled += count
 }
