@@ -5,6 +5,9 @@ pub type Failures {
   pub readonly count: u32 = 0,
   // Whether there's been one since the last delivery.
   pub readonly is_recent: Bool = false,
+  // What is_recent was just before the last delivery, which is that frame's follows_failure. The
+  // caller only asks for a frame after it has been noted here, when is_recent has been cleared.
+  pub readonly was_recent: Bool = false,
   // How many there have been in a row in this lock, counting no higher than unlock_after.
   pub readonly run: u8 = 0,
   pub readonly unlock_after: u8,
@@ -26,6 +29,7 @@ pub fn Failures.note_failure(edit self) {
 }
 
 pub fn Failures.note_delivery(edit self) {
+  @was_recent = @is_recent
   @is_recent = false
   @run = 0
 }

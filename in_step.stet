@@ -60,18 +60,23 @@ internal spec fn Receiver.follows(self, listener: Listener, at: Int) -> Bool {
   if not @has_tally(listener, at) { return false }
   lock = listener.lock(at)
     else return @phase is :hunting and @hunter.window.is_at(listener.wire, at) and @has_run(0)
+  if @phase is not :in_header and @header_missing != 32 { return false }
   match @phase {
     :hunting => false
     :in_header => at + @header_missing == lock.end() + 32
       and agree(@header_bits, window_at(listener.wire, at), @header_missing)
       and @is_first == listener.is_first_after(lock)
       and @has_run(listener.run_after(lock))
-    :in_payload => listener.fate(lock) is :delivered
-      and at == lock.start + @buffer.filled + 8 * listener.check_size()
-      and @buffer.size == lock.size - listener.check_size()
-      and (@has_frame() or not @has_checks)
+    :gathering => not @has_checks
+      and at == lock.start + @buffer.filled
+      and @buffer.size == lock.size
       and @has_gathered(listener, lock)
-      and @follows_failure == listener.tally(lock.end() - 1).is_recent
+      and @has_run(0)
+    :ready => listener.fate(lock) is :delivered
+      and at == lock.end()
+      and @buffer.size == lock.size - listener.check_size()
+      and @has_gathered(listener, lock)
+      and @failures.was_recent == listener.tally(lock.end() - 1).is_recent
       and @has_run(0)
     :skipping => at + @skip_missing == lock.end()
       and lock.size > listener.max_fit()
@@ -93,7 +98,7 @@ spec fn Receiver.has_tally(self, listener: Listener, at: Int) -> Bool {
     and @failures.unlock_after == listener.unlock_after
     and @failure_count() == min(listener.tally(at).count, 4_294_967_295)
     and @failures.is_recent == listener.tally(at).is_recent
-    and (@has_checks or not @follows_failure)
+    and (@has_checks or not @failures.was_recent)
 }
 
 spec fn Receiver.has_run(self, run: Int) -> Bool {

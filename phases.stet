@@ -5,8 +5,14 @@ part of framelock
 type HeaderBits = Int where 1 <= it <= header.width
 type SkippedBits = Size where it >= 1
 
-// With checks on, a frame is gathered while :checking, and is only left :in_payload if it passes.
-type Phase = hunting | in_header | in_payload | skipping | checking
+// It's locked in every phase but the first.
+type Phase =
+  | hunting
+  | in_header
+  | gathering  // A body that fits is coming, with checks off.
+  | checking   // A body that fits is coming, with checks on.
+  | skipping   // A long body is going by.
+  | ready      // The buffer holds a payload for the caller, until the next call releases it.
 
 fn Receiver.hunt(edit self, bytes: [u8], start: Size, end: Size) -> Size {
   require start < end <= 8 * bytes.size
@@ -35,9 +41,9 @@ fn Receiver.read_header(edit self, bytes: [u8], start: Size, end: Size) -> Size 
   start + count
 }
 
-fn Receiver.read_payload(edit self, bytes: [u8], start: Size, end: Size) -> Size {
+fn Receiver.read_unchecked(edit self, bytes: [u8], start: Size, end: Size) -> Size {
   require start < end <= 8 * bytes.size
-  require @phase is :in_payload and not @has_frame()
+  require @phase is :gathering
 
   claim start < result <= end
   claim @has_heard(old self, packed.bits(bytes, start, result))
@@ -45,6 +51,7 @@ fn Receiver.read_payload(edit self, bytes: [u8], start: Size, end: Size) -> Size
   count = min(end - start, @buffer.missing())
   @hunter.pass_over(count)
   @buffer.push_bits(bytes, start, count)
+  if @buffer.missing() == 0 { @phase = :ready }
   proof gathering_keeps_in_step(old self, self, packed.bits(bytes, start, start + count))
   start + count
 }
@@ -62,25 +69,38 @@ fn Receiver.read_checked(edit self, bytes: [u8], start: Size, end: Size) -> Size
   @register = checksum.add_bits(@register, bytes, start, start + count)
   spec gathered = @buffer
   if @buffer.missing() == 0 {
-    @phase = :in_payload
-    @judge_check()
+    @phase = judge_check(edit @buffer, @register, edit @failures)
   }
 
   proof checking_keeps_in_step(old self, self, packed.bits(bytes, start, start + count), gathered)
   start + count
 }
 
-// Takes the check off a frame that's complete, or drops the frame if it fails.
-fn Receiver.judge_check(edit self) {
-  require @has_frame()
+fn Receiver.read_skipped(edit self, bytes: [u8], start: Size, end: Size) -> Size {
+  require start < end <= 8 * bytes.size
+  require @phase is :skipping
 
-  if @buffer.size >= checksum.size and @register == checksum.residue {
-    @buffer.drop_last(checksum.size)
-    @follows_failure = @failures.is_recent
-    @failures.note_delivery()
+  claim start < result <= end
+  claim @has_heard(old self, packed.bits(bytes, start, result))
+
+  count = min(end - start, @skip_missing)
+  @skip(count)
+  proof skipping_keeps_in_step(old self, self, packed.bits(bytes, start, start + count))
+  start + count
+}
+
+// Takes the check off a whole body, or fails its frame, and returns the phase that comes next. It
+// can't be a method, since a Receiver's claims don't hold again until that phase is set.
+fn judge_check(edit buffer: Buffer, register: u32, edit failures: Failures) -> Phase {
+  require buffer.missing() == 0
+
+  if buffer.size >= checksum.size and register == checksum.residue {
+    buffer.drop_last(checksum.size)
+    failures.note_delivery()
+    :ready
   } else {
-    @failures.note_failure()
-    @start_header()
+    failures.note_failure()
+    :in_header
   }
 }
 
@@ -88,7 +108,7 @@ fn Receiver.skip(edit self, count: Size) {
   require count <= @skip_missing
 
   @hunter.pass_over(count)
-  if count < @skip_missing { @skip_missing -= count } else { @start_header() }
+  if count < @skip_missing { @skip_missing -= count } else { @phase = :in_header }
 }
 
 fn Receiver.add_to_header(edit self, bits: u32, count: Size) {
@@ -126,32 +146,28 @@ fn Receiver.judge_header(edit self) {
 fn Receiver.start_body(edit self, size: u16, is_mended: Bool = false, is_first: Bool = false) {
   @is_mended = is_mended
   @is_first = is_first
+  @header_missing = header.width
   if size > @buffer.max_fit() {
     @skip_missing = 8 * Int(size)
     @phase = :skipping
   } else if not @has_checks {
     @buffer.start(size)
-    @phase = :in_payload
+    @phase = if size > 0 { :gathering } else { :ready }
   } else if size > 0 {
     @buffer.start(size)
     @register = checksum.after_header(size)
     @phase = :checking
   } else {
-    @start_header()  // It's filler.
+    @phase = :in_header  // It's filler.
   }
 }
 
-fn Receiver.start_header(edit self) {
-  @phase = :in_header
-  @header_missing = header.width
-}
-
-fn Receiver.has_frame(self) -> Bool { @phase is :in_payload and @buffer.missing() == 0 }
+fn Receiver.has_frame(self) -> Bool { @phase is :ready }
 
 internal fn Receiver.release_frame(edit self) {
   claim @has_heard(old self, []) and not @has_frame()
 
   if not @has_frame() { return }
   @is_first = false
-  @start_header()
+  @phase = :in_header
 }

@@ -21,7 +21,8 @@ pub type Receiver {
   phase: Phase = :hunting,
   hunter: Hunter,
   buffer: Buffer,
-  // The part of a header that has come while locked, and how many of its bits are still to come.
+  // The part of the next header that has come while locked, and how many of its bits are still to
+  // come. That count is reset as each body starts.
   header_bits: u32 = 0,
   header_missing: HeaderBits = header.width,
   // How many bits are still to come of a body that's being skipped.
@@ -29,7 +30,6 @@ pub type Receiver {
   is_mended: Bool = false,
   // This stays set from the start of a lock until its first frame is released.
   is_first: Bool = false,
-  follows_failure: Bool = false,
   has_checks: Bool,
   // The checksum's register, while :checking. It keeps up with the bits, so no frame's last bit has
   // more to do than any other's.
@@ -37,7 +37,8 @@ pub type Receiver {
   failures: Failures,
 }
   claim @buffer.max_fit() == @hunter.max_fit
-  claim @phase is not :checking or @buffer.missing() > 0
+  claim if @phase is :gathering | :checking { @buffer.missing() > 0 }
+  claim if @phase is :ready { @buffer.missing() == 0 }
 
 // Makes a receiver for payloads of up to max_payload bytes, which locks once lock_after consecutive
 // headers have checked out. It passes over longer payloads of up to skip_up_to bytes, and keeps its
@@ -115,7 +116,7 @@ pub fn Receiver.frame(self) -> Frame? {
     payload: @buffer.bytes(),
     is_mended: @is_mended,
     is_first: @is_first,
-    follows_failure: @follows_failure,
+    follows_failure: @failures.was_recent,
   }
 }
 
@@ -131,7 +132,7 @@ pub fn Receiver.read(edit self, bytes: [u8], start: Size, end: Size) -> Size {
 
   @release_frame()
   var at = start
-  while at < end and not @has_frame() {
+  while at < end {
     // It takes at least one bit to complete a frame.
     invariant start <= at <= end and (at > start or not @has_frame())
     invariant @has_heard(old self, packed.bits(bytes, start, at))
@@ -142,14 +143,10 @@ pub fn Receiver.read(edit self, bytes: [u8], start: Size, end: Size) -> Size {
     at = match @phase {
       :hunting => @hunt(bytes, at, end)
       :in_header => @read_header(bytes, at, end)
-      :in_payload => @read_payload(bytes, at, end)
-      :skipping => {
-        count = min(end - at, @skip_missing)
-        @skip(count)
-        proof skipping_keeps_in_step(before, self, packed.bits(bytes, at, at + count))
-        at + count
-      }
+      :gathering => @read_unchecked(bytes, at, end)
       :checking => @read_checked(bytes, at, end)
+      :skipping => @read_skipped(bytes, at, end)
+      :ready => break
     }
 
     proof reads_add_up(old self, before, self, bytes, start, turn, at, [])
@@ -176,13 +173,11 @@ pub fn Receiver.push_bit(edit self, bit: Bool) {
       @add_to_header(u32(bit), 1)
       proof a_header_keeps_in_step(released, self, [bit], u32(bit))
     }
-    :in_payload => {
+    :gathering => {
       @hunter.pass_over(1)
       @buffer.push_bit(bit)
-    }
-    :skipping => {
-      @skip(1)
-      proof skipping_keeps_in_step(released, self, [bit])
+      if @buffer.missing() == 0 { @phase = :ready }
+      proof gathering_keeps_in_step(released, self, [bit])
     }
     :checking => {
       @hunter.pass_over(1)
@@ -190,12 +185,16 @@ pub fn Receiver.push_bit(edit self, bit: Bool) {
       @register = checksum.add_bit(@register, bit)
       spec gathered = @buffer
       if @buffer.missing() == 0 {
-        @phase = :in_payload
-        @judge_check()
+        @phase = judge_check(edit @buffer, @register, edit @failures)
       }
 
       proof checking_keeps_in_step(released, self, [bit], gathered)
     }
+    :skipping => {
+      @skip(1)
+      proof skipping_keeps_in_step(released, self, [bit])
+    }
+    :ready => never  // It has just been released.
   }
 
   proof hearing_adds_up(old self, released, self, [], [bit], [])

@@ -4,18 +4,17 @@ part of framelock
 
 // Whether it has just locked, or kept its lock, on this header.
 spec fn Receiver.has_started(self, size: u16, is_mended: Bool, is_first: Bool) -> Bool {
+  if @header_missing != 32 { return false }
   if size > @hunter.max_fit {
     return @phase is :skipping and @skip_missing == 8 * Int(size) and @is_first == is_first
   }
 
-  if @has_checks and size == 0 {
-    return @phase is :in_header and @header_missing == 32 and @is_first == is_first
-  }
+  if @has_checks and size == 0 { return @phase is :in_header and @is_first == is_first }
 
   (if @has_checks {
     @phase is :checking and @register == checksum.header_register(size)
   } else {
-    @phase is :in_payload
+    @phase is :gathering | :ready
   })
     and @buffer.size == size
     and @buffer.filled == 0
@@ -25,9 +24,7 @@ spec fn Receiver.has_started(self, size: u16, is_mended: Bool, is_first: Bool) -
 
 // Whether no frame has been judged since the earlier state, and no lock has been lost.
 spec fn Receiver.has_same_failures(self, earlier: Receiver) -> Bool {
-  @has_checks == earlier.has_checks
-    and @follows_failure == earlier.follows_failure
-    and @failures == earlier.failures
+  @has_checks == earlier.has_checks and @failures == earlier.failures
 }
 
 // has_heard, for one listener and one position.
@@ -90,7 +87,8 @@ proof fn hunting_keeps_in_step(earlier: Receiver, now: Receiver, bits: [Bool], f
 }
 
 proof fn gathering_keeps_in_step(earlier: Receiver, now: Receiver, bits: [Bool]) {
-  require earlier.phase is :in_payload, now.phase is :in_payload, now.has_same_failures(earlier)
+  require earlier.phase is :gathering, now.phase is :gathering | :ready
+  require now.has_same_failures(earlier), now.header_missing == earlier.header_missing
   require now.is_mended == earlier.is_mended, now.is_first == earlier.is_first
   require now.hunter.has_passed(earlier.hunter, bits.size)
   require bits.size > 0, now.buffer.extends(earlier.buffer, bits.size)
@@ -122,18 +120,18 @@ spec fn Receiver.has_judged(self, earlier: Receiver, gathered: Buffer) -> Bool {
     @has_frame()
       and @buffer.size == gathered.size - 4
       and (every k in 0..@buffer.filled { @buffer.bit_at(k) == gathered.bit_at(k) })
-      and @follows_failure == before.is_recent
+      and @failures.was_recent == before.is_recent
       and @failures.has(before.unlock_after, before.count, false, 0)
   } else {
     run = if before.run < before.unlock_after { before.run + 1 } else { before.run }
     @phase is :in_header
-      and @header_missing == 32
       and @failures.has(before.unlock_after, min(before.count + 1, 4_294_967_295), true, run)
   }
 }
 
 proof fn checking_keeps_in_step(earlier: Receiver, now: Receiver, bits: [Bool], gathered: Buffer) {
   require earlier.phase is :checking, now.has_checks == earlier.has_checks
+  require now.header_missing == earlier.header_missing
   require now.is_mended == earlier.is_mended, now.is_first == earlier.is_first
   require now.hunter.has_passed(earlier.hunter, bits.size)
   require bits.size > 0, gathered.extends(earlier.buffer, bits.size), gathered.missing() >= 0
@@ -172,11 +170,12 @@ proof fn skipping_keeps_in_step(earlier: Receiver, now: Receiver, bits: [Bool]) 
   require earlier.phase is :skipping,
     0 < bits.size <= earlier.skip_missing,
     now.has_same_failures(earlier)
+  require now.header_missing == earlier.header_missing
   require now.is_first == earlier.is_first, now.hunter.has_passed(earlier.hunter, bits.size)
   require if bits.size < earlier.skip_missing {
     now.phase is :skipping and now.skip_missing == earlier.skip_missing - bits.size
   } else {
-    now.phase is :in_header and now.header_missing == 32
+    now.phase is :in_header
   }
 
   claim now.has_heard(earlier, bits)
@@ -215,7 +214,7 @@ spec fn Receiver.has_added(self, earlier: Receiver, number: u32, count: Int) -> 
       and @hunter.window.bits == window
       and @hunter.window.missing == 0
       and @has_checks == earlier.has_checks
-      and @follows_failure == earlier.follows_failure
+      and @failures.was_recent == earlier.failures.was_recent
       and @failures.has(
         earlier.failures.unlock_after,
         earlier.failures.count,
