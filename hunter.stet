@@ -23,7 +23,7 @@ pub type Hunter {
   pub readonly window: Window,
   pub readonly candidates: Candidates,
 }
-  claim @candidates.max_ahead() == header.frame_bits(@max_fit)
+  claim @candidates.ring.max_ahead() == header.frame_bits(@max_fit)
 
 // Whether it has the chains that the listener still awaited after `heard` bits, in a ring that has
 // turned to `now`.
@@ -31,7 +31,7 @@ pub spec fn Hunter.has_chains(self, listener: Listener, heard: Int, now: Int) ->
   @max_fit == listener.max_fit()
     and @max_size == listener.max_size()
     and @lock_after == listener.lock_after
-    and max(@candidates.long_ahead(), 0) == max(listener.long_due(heard) - now, 0)
+    and @candidates.long_wait() == max(listener.long_due(heard) - now, 0)
     and every ahead in 0..=header.max_frame_bits {
       now + ahead <= heard or @candidates.chain_at(ahead) == listener.chain(heard, now + ahead)
     }
@@ -144,7 +144,7 @@ pub fn Hunter.restart(edit self) {
 // Unless this is inlined, push_bit pays for a call at every bit of a hunt.
 inline fn Hunter.judge_window(edit self) -> u16? {
   spec chain = Int((old @candidates).chain_at(0)) + 1
-  spec may_follow_long = chain > 1 and (old @candidates).long_ahead() <= 0
+  spec may_follow_long = chain > 1 and (old @candidates).long_wait() == 0
 
   // An exact header that fits either completes its chain or is followed further. So is a long one,
   // unless it would start a chain or another long frame is being followed.
@@ -175,7 +175,7 @@ inline fn Hunter.judge_window(edit self) -> u16? {
 
   if size <= @max_fit {
     @candidates.predict(header.frame_bits(size), earlier + 1)
-  } else if earlier > 0 and @candidates.long_ahead() <= 0 {
+  } else if earlier > 0 and @candidates.long_wait() == 0 {
     @candidates.predict_long(header.frame_bits(size), earlier + 1)
   }
 
