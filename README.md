@@ -236,8 +236,8 @@ mending. A *chain* is a run of exact headers, each of which starts where the fra
   gives, and `envelope_for` returns the same header and check without allocating.
 
 To read the claims, start with ideal.stet, which defines an ideal listener. proved.stet shows that any
-series of calls does what that does, with a new listener after each break. laws.stet, check_laws.stet and
-break_laws.stet have the rules that it keeps. The lemmas in proofs/ can be skipped.
+series of calls does what that does, with a new listener after each break. The files in laws/
+have the rules that it keeps. The lemmas in proofs/ can be skipped.
 
 The proofs stop here:
 - They can't tell a sender's header from noise or a payload that looks like one. So a lock can be false, and a

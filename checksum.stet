@@ -2,7 +2,7 @@
 //
 // A register holds the remainder of the bits so far, so it can take them as they come.
 
-part proofs/checksum, proofs/damage
+part proofs/checksum, proofs/checksum_damage
 
 import ./header
 import ./packed

@@ -5,12 +5,19 @@
 // The caller's max_payload and skip_up_to don't.
 //
 // Callers can use whatever sender.stet and receiver.stet mark as pub. phases.stet has what a
-// receiver does with each bit. The other parts are only here for their proofs.
+// receiver does with each bit.
+//
+// The other parts are only here for their proofs. laws/ has a file for each subject, and proofs/
+// has their lemmas. Most laws are about the listener in ideal.stet, and proved.stet shows that a
+// receiver does the same by any way in. The rules' numbers are those in NOTES.md.
 
 pub module
 
 part phases, receiver, sender
-part break_laws, check_laws, in_step, laws, proofs/check_laws, proofs/in_step, proofs/laws
+part in_step, proofs/in_step
+part laws/allocation, laws/breaks, laws/checks, laws/damage, laws/delivery, laws/format
+part laws/locking
+part proofs/checks, proofs/damage, proofs/delivery, proofs/locking
 
 must not panic
 must terminate

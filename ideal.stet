@@ -1,8 +1,8 @@
 // What a receiver has to do, said as plainly as possible. A listener has the whole wire before it,
 // and knows nothing of calls, buffers or rings. Nothing in this file is built.
 //
-// Each way into a Receiver is proved to keep it in step with a listener, and laws.stet says what
-// follows from that.
+// Each way into a Receiver is proved to keep it in step with a listener, and the files in laws/ say
+// what follows from that.
 //
 // A listener's wire has no break in it. At a break, a new listener takes over, which inherits the
 // tally of failures and nothing else.

@@ -1,4 +1,4 @@
-// The lemmas behind check_laws.stet.
+// The lemmas behind laws/checks.stet.
 
 part of framelock
 

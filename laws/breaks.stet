@@ -1,5 +1,5 @@
 // What a break does. After one, a new listener hears just the bits up to the next, so all the other
-// laws hold there too. This file is only here for its proofs.
+// laws hold there too.
 
 part of framelock
 

@@ -1,5 +1,5 @@
-// What a receiver with checks on does over a whole wire, beyond what laws.stet says of any
-// receiver. This file is only here for its proofs.
+// What a receiver with checks on does over a whole wire, beyond what the other laws say of any
+// receiver.
 
 part of framelock
 
