@@ -1,6 +1,38 @@
-// Why the 64 divisions that find_ends does side by side give each window's own remainder.
+// The lemmas behind header.stet and laws/header.stet.
 
 part of header
+
+proof fn flips_leave_their_own_remainder(size: u16, flips: u32) {
+  claim syndrome(encode(size) ^ flips) == remainder(flips) by bits
+}
+
+proof fn the_check_is_linear(window: u32, flips: u32) {
+  claim syndrome(window ^ flips) == syndrome(window) ^ remainder(flips) by bits
+}
+
+proof fn a_matching_flip_leaves_a_header(window: u32, place: Place) {
+  spec flip = u32(1) << place
+
+  require remainder(flip) == syndrome(window)
+
+  claim window == encode(size_field(window ^ flip)) ^ flip
+
+  the_check_is_linear(window, flip)
+  prove decode(window ^ flip) == size_field(window ^ flip)
+}
+
+proof fn other_damage_is_refused(window: u32) {
+  require syndrome(window) != 0 and is_no_single_flip(syndrome(window))
+
+  claim is_refused(window)
+
+  if flipped_place(syndrome(window)) is some(place) {
+    prove not is_no_single_flip(remainder(u32(1) << place)) by bits
+  }
+}
+
+// The rest shows why the 64 divisions that find_ends does side by side give each window's own
+// remainder.
 
 // The term of find_ends for this power of x, when some of the division's 16 steps are left.
 spec fn term(earlier: u64, word: u64, left: Int, power: Int) -> u64 {
