@@ -165,7 +165,7 @@ inline fn Hunter.judge_window(edit self) -> u16? {
     ahead == 0 or @candidates.chain_at(ahead) >= (old @candidates).chain_at(ahead)
   }
 
-  claim @has_judged(old self, result)
+  claim @has_judged_window(old self, result)
 
   size = try @window.decode()
   if size > @max_size { return none }

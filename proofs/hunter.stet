@@ -3,7 +3,7 @@
 part of hunter
 
 // Whether it has made of its window what a hunting listener makes of the bit that has just come.
-spec fn Hunter.has_judged(self, earlier: Hunter, found: u16?) -> Bool {
+spec fn Hunter.has_judged_window(self, earlier: Hunter, found: u16?) -> Bool {
   every listener: Listener {
     every at in 1..=listener.wire.size {
       if earlier.has_chains(listener, at - 1, at)
@@ -180,7 +180,7 @@ proof fn a_jump_misses_nothing(
   require header.marks_ends(ends, earlier.window.bits, word)
   require jumped.window.bits == header.slid(earlier.window.bits, word, count)
   require jumped.window.missing == max(earlier.window.missing - count, 0)
-  require jumped.has_passed(earlier, count), now.has_judged(jumped, found)
+  require jumped.has_passed(earlier, count), now.has_judged_window(jumped, found)
 
   claim now.has_hunted(earlier, bits, found)
 

@@ -110,7 +110,7 @@ proof fn gathering_keeps_in_step(earlier: Receiver, now: Receiver, bits: [Bool])
 }
 
 // Whether it has made of a frame's gathered bits what judge_check does, or is waiting for more.
-spec fn Receiver.has_judged(self, earlier: Receiver, gathered: Buffer) -> Bool {
+spec fn Receiver.has_judged_check(self, earlier: Receiver, gathered: Buffer) -> Bool {
   if gathered.missing() > 0 {
     return @phase is :checking and identical(@buffer, gathered) and @has_same_failures(earlier)
   }
@@ -139,7 +139,8 @@ proof fn checking_keeps_in_step(earlier: Receiver, now: Receiver, bits: [Bool], 
     gathered.bit_at(k) == bits[k - earlier.buffer.filled]
   }
 
-  require now.register == checksum.divide(earlier.register, bits), now.has_judged(earlier, gathered)
+  require now.register == checksum.divide(earlier.register, bits),
+    now.has_judged_check(earlier, gathered)
 
   claim now.has_heard(earlier, bits)
 
