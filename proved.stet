@@ -18,7 +18,7 @@ type Call = push_bit(Bool) | read(Piece) | feed_bits(Piece) | feed(List<u8>)
 // The frames that a caller has been given.
 type Received = ProofOnly<List<Delivery>>
 
-// Rule 3. However the bits are divided, and whichever way each piece goes in, the caller gets the
+// Rule 2. However the bits are divided, and whichever way each piece goes in, the caller gets the
 // ideal listeners' frames, marks and count of failures, and the receiver is locked just when the
 // last of them is. So the laws about a listener hold for every way in, and between any two breaks.
 //
@@ -41,7 +41,7 @@ fn only_the_bits_matter(
   claim result.1 == (last.lock(last.wire.size) is not none)
   claim result.2 == min(last.tally(last.wire.size).count, 4_294_967_295)
 
-  // Rule 11. Every payload is a run of bits from just one stretch.
+  // Rule 9. Every payload is a run of bits from just one stretch.
   claim every frame in result.0 { is_within_a_stretch(frame.payload, calls, later) }
 
   claim never panics

@@ -2,7 +2,7 @@
 
 part of framelock
 
-// Rule 7. With a callback that ends and doesn't allocate, so do feed and feed_bits. They can't
+// Rule 6. With a callback that ends and doesn't allocate, so do feed and feed_bits. They can't
 // claim that themselves, since it would forbid any other callback.
 fn feeding_allocates_nothing(edit receiver: Receiver, bytes: [u8], start: Size, end: Size) {
   require start <= end <= 8 * bytes.size

@@ -8,7 +8,7 @@ internal spec fn is_within(bits: [Bool], wire: [Bool]) -> Bool {
   any start in 0..=wire.size { carries(wire, start, bits) }
 }
 
-// Rule 11. Each payload lies within one listener's wire, which has no break in it.
+// Rule 9. Each payload lies within one listener's wire, which has no break in it.
 internal proof fn every_payload_is_within_the_wire(listener: Listener, at: Int) {
   decreases at
 
@@ -23,8 +23,8 @@ internal proof fn every_payload_is_within_the_wire(listener: Listener, at: Int) 
   }
 }
 
-// Rule 12, and more. Wherever a break falls, the listener after it starts out hunting. It has the
-// same count of failures, and its next frame follows_failure if the last listener's would have.
+// Rule 9, for the count. Wherever a break falls, the listener after it starts out hunting. It has
+// the same count of failures, and its next frame follows_failure if the last listener's would have.
 internal proof fn a_break_keeps_the_tally(listener: Listener, at: Int, wire: [Bool]) {
   spec next = listener.after_break(at, wire)
 

@@ -29,7 +29,7 @@ spec fn payloads(listener: Listener, at: Int) -> [List<Bool>] {
   listener.frames(at).map(frame => frame.payload)
 }
 
-// Rule 4, for any frame that it's locked on, the first included. If it fits and is intact, it's
+// Rule 3, for any frame that it's locked on, the first included. If it fits and is intact, it's
 // delivered without its check. If it fits and isn't, it fails, unless it's filler.
 internal proof fn a_frame_is_delivered_just_if_it_is_intact(
   listener: Listener,
@@ -60,7 +60,7 @@ spec fn run_after(sent: [Sent], max_payload: u16, run: Int) -> Int {
   if fate is :delivered { 0 } else { earlier + Int(fate is :failed) }
 }
 
-// Rule 4, for frames that are sent back to back after one that it's locked on. They keep the lock
+// Rule 3, for frames that are sent back to back after one that it's locked on. They keep the lock
 // until unlock_after have failed in a row, even if every header has a flipped bit. The intact ones
 // that fit are delivered once each, in order and with nothing else, and each failure is counted.
 internal proof fn a_locked_listener_gets_every_intact_frame(
@@ -150,7 +150,7 @@ internal proof fn a_frame_after_a_failure_is_marked(
   a_failure_is_recent_until_a_delivery(listener, since, at - 1)
 }
 
-// Rule 10. Behind a header that was read rightly, a frame fails if its first and last flipped bits
+// Rule 8. Behind a header that was read rightly, a frame fails if its first and last flipped bits
 // are the only ones, or are within 32 consecutive bits, whatever is flipped between them.
 internal proof fn small_damage_fails_the_frame(
   listener: Listener,

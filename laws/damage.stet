@@ -3,7 +3,7 @@
 
 part of framelock
 
-// Rule 5. A header with two flipped bits loses the lock, and isn't mended into any length.
+// Rule 4. A header with two flipped bits loses the lock, and isn't mended into any length.
 internal proof fn two_flipped_bits_lose_the_lock(
   listener: Listener,
   at: Int,

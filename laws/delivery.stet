@@ -35,7 +35,7 @@ spec fn deliveries(sent: [Sent], max_payload: u16, marks_first: Bool) -> [Delive
   earlier + [last.delivery(is_first: marks_first and earlier.size == 0)]
 }
 
-// Rule 4 with checks off, for the frame that it locks on. Its payload is the bits that come next,
+// Rule 3 with checks off, for the frame that it locks on. Its payload is the bits that come next,
 // whatever they are. If it's long, nothing is delivered, and the mark of is_first is kept for
 // later.
 internal proof fn the_frame_that_locks_is_delivered_if_it_fits(
@@ -76,7 +76,7 @@ internal proof fn the_frame_that_locks_is_delivered_if_it_fits(
   })
 }
 
-// Rule 4 with checks off, for the rest. Frames that are sent back to back after that one keep the
+// Rule 3 with checks off, for the rest. Frames that are sent back to back after that one keep the
 // lock, even if every header has a flipped bit. Those that fit are delivered once each, in order
 // and with nothing else, however many long ones come between.
 internal proof fn a_locked_listener_gets_every_frame(listener: Listener, at: Int, sent: [Sent]) {
@@ -116,7 +116,7 @@ spec fn has_delivered_none(listener: Listener, at: Int) -> Bool {
   listener.lock(at) is some(lock) and listener.is_first_after(lock)
 }
 
-// Rule 4, on any wire. No frame that's delivered, nor its header or check, overlaps one that's
+// Rule 3, on any wire. No frame that's delivered, nor its header or check, overlaps one that's
 // skipped.
 internal proof fn no_part_of_a_skipped_frame_is_delivered(
   listener: Listener,
@@ -155,7 +155,7 @@ internal proof fn the_first_frame_of_each_lock_is_marked(
 
 // No frame is made up, on any wire. Its payload and any check are the bits that have just come.
 // Before those is the header for that size, with one flipped bit if the frame says so and otherwise
-// none. Rule 9 is that the check is right for the payload and the header as it was mended.
+// none. For rule 8, the check is right for the payload and the header as it was mended.
 internal proof fn every_frame_was_on_the_wire(listener: Listener, at: Int, frame: Delivery) {
   require listener.frames_ending_at(at).has(frame)
 
@@ -176,7 +176,7 @@ internal proof fn every_frame_was_on_the_wire(listener: Listener, at: Int, frame
       }
   }
 
-  // Rule 2. Only a listener that was already locked mends a header.
+  // Rule 1. Only a listener that was already locked mends a header.
   claim if frame.is_mended { listener.lock(start - 1) is not none }
   claim frame.is_first
     == (listener.lock(start - 1) is none or has_delivered_none(listener, start - 1))

@@ -36,7 +36,7 @@ spec fn fits_or_is_long(listener: Listener, end: Int) -> Bool {
     and size - listener.check_size() <= max(listener.max_payload, listener.skip_up_to)
 }
 
-// Rules 1 and 2. Whenever a receiver locks, even after losing any number of locks, the bit that it
+// Rule 1. Whenever a receiver locks, even after losing any number of locks, the bit that it
 // has just heard ends a chain of lock_after consecutive headers. None of them has a flipped bit.
 // This returns whether it locked on the wire's last bit.
 fn locks_only_on_a_whole_chain(
@@ -79,7 +79,7 @@ spec fn ends_hunted_chain(listener: Listener, end: Int, length: Int) -> Bool {
     })
 }
 
-// Rule 6, with its exact limit. A chain ends in a lock if the listener was hunting as each of its
+// Rule 5, with its exact limit. A chain ends in a lock if the listener was hunting as each of its
 // headers ended, and was free to follow each long one, whatever false headers or false locks came
 // between them. Nothing else does.
 internal proof fn a_hunt_locks_just_at_the_end_of_a_chain(listener: Listener, at: Int) {
