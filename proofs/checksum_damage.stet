@@ -88,8 +88,9 @@ pub proof fn small_damage_shows(register: u32, sent: [Bool], heard: [Bool], firs
     a_damaged_word_shows(register, sent, heard, start)
     equal_bits_shift_the_difference(register, sent, heard, start + 32, sent.size)
   } else {
-    // The first flip leaves the polynomial.
     a_difference_steps(register, sent, heard, first)
+
+    // The first flip leaves the polynomial.
     prove difference(register, sent, heard, first + 1) == polynomial
     equal_bits_shift_the_difference(register, sent, heard, first + 1, last)
     a_frame_is_too_short_to_cancel(safe_distance, last - first - 1)
